@@ -1,0 +1,44 @@
+// One benchmark's timings on one side of the patch: builds hold boots, which hold runs, which hold
+// iterations.
+import math
+
+// The range keeps every ratio and square of timings well inside what a float can hold.
+pub type Seconds = F64 where 1e-15 <= it <= 1e9, "has to be from 1e-15 to 1e9"
+
+// The levels of repetition, from the top down.
+pub type Level = build | boot | run | iteration
+
+// A run's iterations are in the order that they ran.
+pub data Run { iterations: List<Seconds> } where iterations.size > 0
+pub data Boot { runs: List<Run> } where runs.size > 0
+pub data Build { boots: List<Boot> } where boots.size > 0
+pub data Side { builds: List<Build> } where builds.size > 0
+
+pub fn Side.boot_count(self) -> Int { @builds.sum(build => build.boots.size) }
+
+// Adds up `f` over every run.
+pub fn Side.sum_runs(self, f: fn(Run) -> Int) -> Int {
+  @builds.sum(build => build.boots.sum(boot => boot.runs.sum(run => f(run))))
+}
+
+// Returns how many of a level's units there are on the whole side.
+pub fn Side.count(self, level: Level) -> Int {
+  match level {
+    :build => @builds.size
+    :boot => @boot_count()
+    :run => @sum_runs(_ => 1)
+    :iteration => @sum_runs(run => run.iterations.size)
+  }
+}
+
+// Each mean weighs its parts equally, so a boot with a thousand timings counts as one boot.
+pub fn Run.mean(self) -> F64 { mean_of(@iterations, seconds => seconds) }
+pub fn Boot.mean(self) -> F64 { mean_of(@runs, run => run.mean()) }
+pub fn Build.mean(self) -> F64 { mean_of(@boots, boot => boot.mean()) }
+pub fn Side.mean(self) -> F64 { mean_of(@builds, build => build.mean()) }
+
+pub fn mean_of<T>(items: [T], value: fn(T) -> F64) -> F64 {
+  require items.size > 0
+
+  math.sum_of(items, item => value(item)) / F64(items.size)
+}
