@@ -1,0 +1,44 @@
+import ./fixtures { run_of, side_of_boots }
+
+fn kept(iterations: [F64], policy: Policy = :detect) -> List<F64> {
+  trim_run(run_of(iterations), policy).iterations.map(seconds => F64(seconds))
+}
+
+test "a slow opening is removed" {
+  expect kept([9.0, 4.0, 1.0, 1.1, 0.9, 1.0, 1.1, 0.9]) == [1.0, 1.1, 0.9, 1.0, 1.1, 0.9]
+  expect kept([9.0, 1.0, 1.0, 1.0, 1.0]) == [1.0, 1.0, 1.0, 1.0]
+}
+
+test "a stall after the first steady iteration is kept" {
+  expect kept([9.0, 1.0, 9.0, 1.0, 1.0, 1.0, 1.0, 1.0]) == [1.0, 9.0, 1.0, 1.0, 1.0, 1.0, 1.0]
+}
+
+test "a stall late in the run doesn't hide its warm-up" {
+  steady: List<F64> = [1.0, 1.0, 1.0, 1.0, 1.0, 1.0, 1.0, 50.0, 1.0]
+  expect kept([9.0] + steady) == steady
+}
+
+test "a run with no warm-up to find is left whole" {
+  whole: List<F64> = each(
+    [1.0, 1.0, 1.0, 1.0, 1.0, 1.0],
+    [1.1, 0.9, 1.0, 1.1, 0.9, 1.0],
+    [1.0, 1.0, 2.0, 2.0, 2.0, 2.0],  // It starts fast, as a machine does until it throttles.
+    [9.0, 1.0, 1.0, 1.0],            // It's too short to tell.
+    [9.0],
+  )
+  expect kept(whole) == whole
+}
+
+test "a run that never settles keeps its later half, and is counted" {
+  falling: List<F64> = [64.0, 32.0, 16.0, 4.0, 3.0, 2.0]
+  expect kept(falling) == [4.0, 3.0, 2.0]
+  side = side_of_boots([falling, [9.0, 1.0, 1.0, 1.0, 1.0, 1.0], [1.0]])
+  expect unsettled_runs(side, :detect) == 1
+  expect unsettled_runs(side, :fixed(3)) == 0
+}
+
+test "a fixed warm-up takes just that many, and never a whole run" {
+  expect kept([1.0, 2.0, 3.0], :fixed(0)) == [1.0, 2.0, 3.0]
+  expect kept([1.0, 2.0, 3.0], :fixed(2)) == [3.0]
+  expect kept([1.0, 2.0, 3.0], :fixed(3)) fails RunTooShort { iterations: 3 }
+}
