@@ -6,6 +6,7 @@ pub type ConfidencePercent = Percent where 50 <= it <= 99.9, "has to be from 50 
 
 // The planner asks for a great many critical values, so the slow ones are worked out once.
 pub type Confidence {
+  pub readonly percent: ConfidencePercent,
   pub readonly probability: F64,
   normal: F64,       // the critical value for unlimited degrees of freedom
   exact: List<F64>,  // those for 1 to `max_exact_degrees`
@@ -16,6 +17,7 @@ const max_exact_degrees = 100
 pub fn Confidence.new(percent: ConfidencePercent) -> Confidence {
   probability = F64(percent) / 100.0
   Confidence {
+    percent,
     probability,
     normal: solve(probability, 10.0, z => (z / F64(2).sqrt()).erf()),
     exact: List.filled_by(max_exact_degrees, i => exact_critical(probability, i + 1)),

@@ -4,17 +4,40 @@
 import cli
 import io
 import system
+import ./benchmark { Settings }
+import ./confidence { Confidence, ConfidencePercent }
+import ./interval { Method, Resamples }
+import ./report
 import ./results
 import ./timings { Side }
+import ./verdict { Tolerance }
 
 // Judges a kernel patch from timings nested within builds, boots and runs. Each file is CSV, with
 // the columns benchmark, build, boot, run, iteration and seconds.
 data Options {
   before: cli.File,  // timings without the patch
-  after: cli.File,   // timings with the patch
+  after: cli.File,  // timings with the patch
+  tolerance: Tolerance = 2,  // the largest change that counts as equivalent
+  confidence: ConfidencePercent = 95,  // the confidence of each interval
+  warmup: Size?,  // trim this many iterations from each run, instead of detecting its warm-up
+  resamples: Resamples = 2000,  // how many times to resample
+  seed: Int = 1,  // the seed for resampling
 }
 
-Options is cli.Cli { before as "BEFORE", after as "AFTER" }
+Options is cli.Cli {
+  before as "BEFORE",
+  after as "AFTER",
+  tolerance as "--tolerance PERCENT",
+  confidence as "--confidence PERCENT"
+}
+
+fn Options.settings(self) -> Settings {
+  Settings {
+    warmup: if @warmup is some(count) { :fixed(count) } else { :detect },
+    method: Method { confidence: Confidence(@confidence), resamples: @resamples, seed: @seed },
+    tolerance: @tolerance,
+  }
+}
 
 // Holds the message for the user.
 type BadInput { message: Text }
@@ -27,7 +50,15 @@ fn read_results(path: Path, name: Str) -> Map<Text, Side> {
 fn make_report(options: Options) -> Text {
   before = read_results(options.before.path(), options.before.text())
   after = read_results(options.after.path(), options.after.text())
-  "{before.size.with_noun("benchmark", "benchmarks")} before, {after.size} after\n"
+  settings = options.settings()
+  benchmarks = benchmark.assess_all(before, after, settings) catch e {
+    length = e.iterations.with_noun("iteration", "iterations")
+    fail BadInput {
+      message: "--warmup leaves nothing of a run of {e.benchmark}, which has {length}",
+    }
+  }
+
+  report.render(benchmarks, settings)
 }
 
 fn main() -> u8 {

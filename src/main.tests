@@ -16,15 +16,74 @@ fn refusal(message: Str) -> CommandResult {
   CommandResult { exit_code: 2, stderr: "verdicts: {message}\n" }
 }
 
-test "both files are read" with scenarios {
+// Returns the rows of a benchmark with one build, whose boots each hold one timing.
+fn boots(name: Str, timings: [F64]) -> Text {
+  var rows = ""
+  for boot, seconds in timings { rows += "{name},a,{boot},1,1,{seconds}\n" }
+  rows
+}
+
+const steady: List<F64> = [0.999, 1.0, 1.001]
+
+test "every benchmark of either file is called" with scenarios {
+  before =
+    ["exec", "fork", "gone", "mmap", "once", "pipe"].map(name => boots(name, steady)).join("")
+  after = boots("pipe", [0.9, 1.0, 1.1])
+    + boots("exec", [1.249, 1.25, 1.251])
+    + boots("fork", [0.499, 0.5, 0.501])
+    + boots("mmap", steady)
+    + boots("new", steady)
+    + boots("once", [0.5])
   with_tool(() => {
-    expect run_on("f,a,1,1,1,2\n", "f,a,1,1,1,2\ng,a,1,1,1,2\n")
-      == CommandResult { stdout: "1 benchmark before, 2 after\n" }
+    result = run_on(before, after)
+    expect (result.exit_code, result.stderr) == (0, "")
+    expect result.stdout.lines()[..10].join("\n") == """
+      benchmark  verdict     speed ratio  95% interval
+      exec       slower           0.8000  0.7974 to 0.8026
+      fork       faster           2.0000  1.9889 to 2.0112
+      gone       undecided             -  -
+      mmap       equivalent       1.0000  0.9964 to 1.0036
+      new        undecided             -  -
+      once       undecided        2.0000  -
+      pipe       undecided        1.0000  0.7800 to 1.2821
+
+      A ratio above 1 is faster. Equivalent means an interval within 0.9804 to 1.0200.
+      """
+    expect result.stdout.contains("gone\n  There are no timings after the patch.\n")
+    expect result.stdout.contains("new\n  There are no timings before the patch.\n")
+    expect result.stdout.contains("Only one boot after: there's no verdict without a second.")
+    expect result.stdout.contains("Only one build on each side")
   })
+}
+
+test "the tolerance and the confidence can be set" with scenarios {
+  rows = boots("f", steady)
+  with_tool(() => {
+    expect run_on(rows, rows, "--tolerance 0.37").stdout.contains("f          equivalent")
+    expect run_on(rows, rows, "--tolerance 0.35").stdout.contains("f          undecided")
+    expect run_on(rows, rows, "--confidence 99.9").stdout.contains("0.9745 to 1.0262")
+  })
+}
+
+test "an option that's out of range is refused" with scenarios {
+  option =
+    each("--tolerance -1", "--confidence 0.95", "--confidence 100", "--resamples 0", "--warmup -1")
+  with_tool(() => {
+    result = run_on(boots("f", steady), boots("f", steady), option)
+    expect (result.exit_code, result.stdout) == (2, "")
+    expect result.stderr.contains(option.cut(' ').0)
+  })
+}
+
+test "a benchmark's name can't write to the terminal" with scenarios {
+  rows = boots("\u{1b}[2Jf", steady)
+  with_tool(() => { expect not run_on(rows, rows).stdout.contains("\u{1b}") })
 }
 
 test "bad input is refused, with its file and line" with scenarios {
   with_tool(() => {
+    expect run_on("f,a,1,1,1,2\n", "f,a,1,1,1,2\n", "--warmup 1")
+      == refusal("--warmup leaves nothing of a run of f, which has 1 iteration")
     expect run_command("x y") == refusal("x: no such file or folder")
     expect run_on("", "f,a,1,1,1,2\n") == refusal("before.csv: there are no timings")
     expect run_on("f,a,1,1,1,2\n", "f,a,1,1,1,0\n")

@@ -20,7 +20,7 @@ expect_text() {
 
 printf 'benchmark,build,boot,run,iteration,seconds\nfork,a,1,1,1,2\n' > in.csv
 expect_exit 0 "$PROGRAM" in.csv in.csv
-expect_text out '1 benchmark'
+expect_text out 'Only one boot on each side'
 
 expect_exit 2 "$PROGRAM" in.csv missing
 expect_text err 'no such file or folder'

@@ -1,0 +1,77 @@
+// Takes one benchmark from its raw timings to its verdict.
+import ./interval { Interval, Method }
+import ./timings { Side }
+import ./verdict { Tolerance, Verdict }
+import ./warmup { Policy }
+
+pub data Settings { warmup: Policy, method: Method, tolerance: Tolerance }
+
+// One side's timings without their warm-up, and what was learned in removing it.
+pub data Trimmed { steady: Side, warmup_iterations: Int, unsettled_runs: Int }
+
+// Only `assess` can make one, so a report can't show a verdict that came from anywhere else.
+pub type Assessment {
+  pub readonly before: Trimmed,
+  pub readonly after: Trimmed,
+  pub readonly interval: Interval?,
+  pub readonly verdict: Verdict,
+}
+
+spec fn has_one_boot(side: Side) -> Bool {
+  side.builds.size == 1 and side.builds[0].boots.size == 1
+}
+
+pub fn assess(before: Side, after: Side, settings: Settings) -> Assessment {
+  claim if succeeds and (has_one_boot(before) or has_one_boot(after)) {
+    result.verdict == :undecided and result.interval is none
+  }
+
+  claim if succeeds {
+    result.verdict == verdict.decide(result.interval, settings.tolerance)
+  }
+
+  trimmed_before = trimmed(before, settings.warmup)
+  trimmed_after = trimmed(after, settings.warmup)
+  bounds = interval.bound(trimmed_before.steady, trimmed_after.steady, settings.method)
+  Assessment {
+    before: trimmed_before,
+    after: trimmed_after,
+    interval: bounds,
+    verdict: verdict.decide(bounds, settings.tolerance),
+  }
+}
+
+fn trimmed(side: Side, policy: Policy) -> Trimmed {
+  steady = warmup.trim(side, policy)
+  Trimmed {
+    steady,
+    warmup_iterations: side.count(:iteration) - steady.count(:iteration),
+    unsettled_runs: warmup.unsettled_runs(side, policy),
+  }
+}
+
+pub fn Assessment.ratio(self) -> F64 { interval.speed_ratio(@before.steady, @after.steady) }
+
+// A benchmark that only one file has can't be assessed, and is undecided.
+pub type Outcome = assessed(Assessment) | only_before | only_after
+pub data Benchmark { name: Text, outcome: Outcome }
+
+// A fixed warm-up would leave nothing of one of this benchmark's runs.
+pub data WarmupTooLong { benchmark: Text, iterations: Int }
+
+// Returns every benchmark that either side has, in the order of their names.
+pub fn assess_all(
+  before: Map<Text, Side>,
+  after: Map<Text, Side>,
+  settings: Settings,
+) -> List<Benchmark> {
+  Set.of(before.keys() + after.keys()).keys().sorted().map(name => {
+    old_side = before.get(name) else return Benchmark { name, outcome: :only_after }
+    new_side = after.get(name) else return Benchmark { name, outcome: :only_before }
+    assessment = assess(old_side, new_side, settings) catch e {
+      fail WarmupTooLong { benchmark: name, iterations: e.iterations }
+    }
+
+    Benchmark { name, outcome: :assessed(assessment) }
+  })
+}

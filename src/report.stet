@@ -1,0 +1,82 @@
+// Words and lays out the report.
+import printf
+import unicode
+import ./benchmark { Assessment, Benchmark, Settings, Trimmed }
+import ./interval { Interval }
+import ./verdict
+
+pub fn render(benchmarks: [Benchmark], settings: Settings) -> Text {
+  var sections: List<Text> = [summary(benchmarks, settings)]
+  for benchmark in benchmarks { sections.push(details(benchmark)) }
+  sections.join("\n")
+}
+
+fn summary(benchmarks: [Benchmark], settings: Settings) -> Text {
+  percent = settings.method.confidence.percent.text().without_trailing_zeros()
+  header: List<Text> = ["benchmark", "verdict", "speed ratio", "{percent}% interval"]
+  rows = [header] + benchmarks.map(benchmark => summary_row(benchmark))
+  unicode.format_table(rows, [:left, :left, :right])
+    + "\nA ratio above 1 is faster. Equivalent means an interval within "
+    + "{range(verdict.band(settings.tolerance))}.\n"
+}
+
+fn summary_row(benchmark: Benchmark) -> List<Text> {
+  :assessed(assessment) = benchmark.outcome else return [benchmark.name, "undecided", "-", "-"]
+  bounds = assessment.interval.map(bounds => range(bounds)) else "-"
+  [benchmark.name, assessment.verdict.name, assessment.ratio().to_fixed(4), bounds]
+}
+
+fn range(bounds: Interval) -> Text { "{bounds.low.to_fixed(4)} to {bounds.high.to_fixed(4)}" }
+
+fn details(benchmark: Benchmark) -> Text {
+  body = match benchmark.outcome {
+    :only_before => "There are no timings after the patch.\n"
+    :only_after => "There are no timings before the patch.\n"
+    :assessed(assessment) => means(assessment) + cautions(assessment)
+  }
+
+  "{printf.replace_control_chars(benchmark.name)}\n{indented(body)}"
+}
+
+fn means(assessment: Assessment) -> Text {
+  Assessment { before, after, .. } = assessment
+  "Mean time: {timing(before.steady.mean())} before, {timing(after.steady.mean())} after.\n"
+    + "Warm-up iterations trimmed: {before.warmup_iterations} before, "
+    + "{after.warmup_iterations} after.\n"
+}
+
+// Says what the verdict doesn't cover.
+fn cautions(assessment: Assessment) -> Text {
+  var text = ""
+  if sides_where(assessment, side => side.steady.boot_count() == 1) is some(sides) {
+    text += "Only one boot {sides}: there's no verdict without a second.\n"
+  } else if sides_where(assessment, side => side.steady.builds.size == 1) is some(sides) {
+    text += "Only one build {sides}: the interval leaves out how much a rebuild would differ.\n"
+  }
+
+  unsettled = assessment.before.unsettled_runs + assessment.after.unsettled_runs
+  if unsettled > 0 {
+    text += "{unsettled.with_noun("run", "runs")} still looked slow halfway, and may need longer to warm up.\n"
+  }
+
+  text
+}
+
+fn sides_where(assessment: Assessment, applies: fn(Trimmed) -> Bool) -> Text? {
+  match (applies(assessment.before), applies(assessment.after)) {
+    (true, true) => "on each side"
+    (true, false) => "before"
+    (false, true) => "after"
+    (false, false) => none
+  }
+}
+
+fn timing(seconds: F64) -> Text {
+  for (unit, size) in [("s", 1.0), ("ms", 1e-3), ("us", 1e-6)] {
+    if seconds >= size { return "{(seconds / size).to_fixed(3)}{unit}" }
+  }
+
+  "{(seconds * 1e9).to_fixed(3)}ns"
+}
+
+fn indented(text: Str) -> Text { text.lines().map(line => "  {line}\n").join("") }
