@@ -56,6 +56,19 @@ test "every benchmark of either file is called" with scenarios {
   })
 }
 
+test "each side's variation is shown by level" with scenarios {
+  after = "f,a,1,1,1,99\nf,a,1,1,2,101\nf,b,1,1,1,104\nf,b,1,1,2,106\n"
+  with_tool(() => {
+    expect run_on(boots("f", steady), after).stdout.contains("""
+        level      before  variation  after  variation
+        build           1          -      2      3.31%
+        boot            3      0.10%      2          -
+        run             3          -      2          -
+        iteration       3          -      4      1.38%
+      """)
+  })
+}
+
 test "the tolerance and the confidence can be set" with scenarios {
   rows = boots("f", steady)
   with_tool(() => {

@@ -3,6 +3,8 @@ import printf
 import unicode
 import ./benchmark { Assessment, Benchmark, Settings, Trimmed }
 import ./interval { Interval }
+import ./timings { Level }
+import ./variation { Variation }
 import ./verdict
 
 pub fn render(benchmarks: [Benchmark], settings: Settings) -> Text {
@@ -32,7 +34,7 @@ fn details(benchmark: Benchmark) -> Text {
   body = match benchmark.outcome {
     :only_before => "There are no timings after the patch.\n"
     :only_after => "There are no timings before the patch.\n"
-    :assessed(assessment) => means(assessment) + cautions(assessment)
+    :assessed(assessment) => means(assessment) + levels(assessment) + cautions(assessment)
   }
 
   "{printf.replace_control_chars(benchmark.name)}\n{indented(body)}"
@@ -43,6 +45,30 @@ fn means(assessment: Assessment) -> Text {
   "Mean time: {timing(before.steady.mean())} before, {timing(after.steady.mean())} after.\n"
     + "Warm-up iterations trimmed: {before.warmup_iterations} before, "
     + "{after.warmup_iterations} after.\n"
+}
+
+// Shows how many units each level has, and the standard deviation that it adds.
+fn levels(assessment: Assessment) -> Text {
+  Assessment { before, after, .. } = assessment
+  old_variation = variation.of_side(before.steady)
+  new_variation = variation.of_side(after.steady)
+  var rows: List<List<Text>> = [["level", "before", "variation", "after", "variation"]]
+  for level in Level.all {
+    rows.push([
+      level.name,
+      "{before.steady.count(level)}",
+      deviation(old_variation, level),
+      "{after.steady.count(level)}",
+      deviation(new_variation, level),
+    ])
+  }
+
+  unicode.format_table(rows, [:left, :right, :right, :right, :right])
+}
+
+fn deviation(measured: Variation, level: Level) -> Text {
+  variance = measured.at(level) else return "-"
+  "{(100.0 * variance.sqrt()).to_fixed(2)}%"
 }
 
 // Says what the verdict doesn't cover.
