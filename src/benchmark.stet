@@ -7,7 +7,7 @@ import ./warmup { Policy }
 pub data Settings { warmup: Policy, method: Method, tolerance: Tolerance }
 
 // One side's timings without their warm-up, and what was learned in removing it.
-pub data Trimmed { steady: Side, warmup_iterations: Int, unsettled_runs: Int }
+pub data Trimmed { steady: Side, warmup_iterations: Int, warmup_seconds: F64, unsettled_runs: Int }
 
 // Only `assess` can make one, so a report can't show a verdict that came from anywhere else.
 pub type Assessment {
@@ -46,6 +46,7 @@ fn trimmed(side: Side, policy: Policy) -> Trimmed {
   Trimmed {
     steady,
     warmup_iterations: side.count(:iteration) - steady.count(:iteration),
+    warmup_seconds: side.seconds() - steady.seconds(),
     unsettled_runs: warmup.unsettled_runs(side, policy),
   }
 }

@@ -1,14 +1,5 @@
 import random
-import ./confidence { Confidence }
-import ./fixtures { side_of_boots, simulated }
-
-fn settings(warmup: Policy = :detect) -> Settings {
-  Settings {
-    warmup,
-    method: Method { confidence: Confidence(95), resamples: 200, seed: 1 },
-    tolerance: 2,
-  }
-}
+import ./fixtures { settings, side_of_boots, simulated }
 
 fn verdict_on(after_mean: F64, boots: Int, boot_noise: F64) -> Verdict {
   var rng = random.new(3)
@@ -37,5 +28,6 @@ test "warm-up doesn't count toward the verdict" {
   assessment = assess(cold, warm, settings())
   expect assessment.verdict == :equivalent
   expect (assessment.before.warmup_iterations, assessment.after.warmup_iterations) == (2, 0)
+  expect (assessment.before.warmup_seconds, assessment.after.warmup_seconds) == (18.0, 0.0)
   expect assess(cold, warm, settings(:fixed(0))).ratio() == 2.6
 }

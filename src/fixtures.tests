@@ -1,6 +1,11 @@
-// Ways to write down timings in tests.
+// Ways to write down timings and settings in tests.
 import random { Rng }
+import ./benchmark { Settings }
+import ./confidence { Confidence }
+import ./costs { Costs }
+import ./interval { Method }
 import ./timings { Boot, Build, Run, Seconds, Side }
+import ./warmup { Policy }
 
 pub fn run_of(iterations: [F64]) -> Run {
   Run { iterations: iterations.map(seconds => Seconds(seconds)) }
@@ -37,3 +42,13 @@ pub fn simulated(edit rng: Rng, mean: F64, shape: Shape, noise: Noise) -> Side {
 
   Side { builds }
 }
+
+pub fn settings(warmup: Policy = :detect) -> Settings {
+  Settings {
+    warmup,
+    method: Method { confidence: Confidence(95), resamples: 200, seed: 1 },
+    tolerance: 2,
+  }
+}
+
+pub const usual_costs = Costs { build: 10m, boot: 1m, run: 1s }

@@ -6,6 +6,7 @@ import io
 import system
 import ./benchmark { Settings }
 import ./confidence { Confidence, ConfidencePercent }
+import ./costs { Cost, Costs }
 import ./interval { Method, Resamples }
 import ./report
 import ./results
@@ -20,6 +21,9 @@ data Options {
   tolerance: Tolerance = 2,  // the largest change that counts as equivalent
   confidence: ConfidencePercent = 95,  // the confidence of each interval
   warmup: Size?,  // trim this many iterations from each run, instead of detecting its warm-up
+  build_cost: Cost = 10m,  // the machine time for a build
+  boot_cost: Cost = 1m,  // the machine time for a boot
+  run_cost: Cost = 1s,  // the machine time to start a run, apart from its iterations
   resamples: Resamples = 2000,  // how many times to resample
   seed: Int = 1,  // the seed for resampling
 }
@@ -58,7 +62,8 @@ fn make_report(options: Options) -> Text {
     }
   }
 
-  report.render(benchmarks, settings)
+  costs = Costs { build: options.build_cost, boot: options.boot_cost, run: options.run_cost }
+  report.render(benchmarks, settings, costs)
 }
 
 fn main() -> u8 {

@@ -56,15 +56,17 @@ test "every benchmark of either file is called" with scenarios {
   })
 }
 
-test "each side's variation is shown by level" with scenarios {
+test "each level is shown with its variation and its gain" with scenarios {
   after = "f,a,1,1,1,99\nf,a,1,1,2,101\nf,b,1,1,1,104\nf,b,1,1,2,106\n"
   with_tool(() => {
     expect run_on(boots("f", steady), after).stdout.contains("""
-        level      before  variation  after  variation
-        build           1          -      2      3.31%
-        boot            3      0.10%      2          -
-        run             3          -      2          -
-        iteration       3          -      4      1.38%
+        level      before  variation  after  variation  gain
+        build           1          -      2      3.31%   79%
+        boot            3      0.10%      2          -    4%
+        run             3          -      2          -     -
+        iteration       3          -      4      1.38%    4%
+        Only one build before: the interval leaves out how much a rebuild would differ.
+        More machine time is best spent on builds.
       """)
   })
 }
@@ -78,9 +80,23 @@ test "the tolerance and the confidence can be set" with scenarios {
   })
 }
 
+test "the costs can be set, and the report says what they were" with scenarios {
+  rows = boots("f", steady)
+  with_tool(() => {
+    expect run_on(rows, rows, "--build-cost 3720.5s --boot-cost 90s --run-cost 0s").stdout
+      .contains("A build is taken to cost 1h2m500ms, a boot 1m30s, and starting a run 0s.")
+  })
+}
+
 test "an option that's out of range is refused" with scenarios {
-  option =
-    each("--tolerance -1", "--confidence 0.95", "--confidence 100", "--resamples 0", "--warmup -1")
+  option = each(
+    "--tolerance -1",
+    "--confidence 0.95",
+    "--confidence 100",
+    "--resamples 0",
+    "--warmup -1",
+    "--boot-cost -1s",
+  )
   with_tool(() => {
     result = run_on(boots("f", steady), boots("f", steady), option)
     expect (result.exit_code, result.stdout) == (2, "")

@@ -1,15 +1,22 @@
 // Words and lays out the report.
 import printf
 import unicode
+import ./advice { Advice }
 import ./benchmark { Assessment, Benchmark, Settings, Trimmed }
+import ./confidence { Confidence }
+import ./costs { Costs }
 import ./interval { Interval }
 import ./timings { Level }
 import ./variation { Variation }
 import ./verdict
 
-pub fn render(benchmarks: [Benchmark], settings: Settings) -> Text {
+pub fn render(benchmarks: [Benchmark], settings: Settings, costs: Costs) -> Text {
   var sections: List<Text> = [summary(benchmarks, settings)]
-  for benchmark in benchmarks { sections.push(details(benchmark)) }
+  for benchmark in benchmarks {
+    sections.push(details(benchmark, settings.method.confidence, costs))
+  }
+
+  sections.push(legend(costs))
   sections.join("\n")
 }
 
@@ -30,11 +37,14 @@ fn summary_row(benchmark: Benchmark) -> List<Text> {
 
 fn range(bounds: Interval) -> Text { "{bounds.low.to_fixed(4)} to {bounds.high.to_fixed(4)}" }
 
-fn details(benchmark: Benchmark) -> Text {
+fn details(benchmark: Benchmark, confidence: Confidence, costs: Costs) -> Text {
   body = match benchmark.outcome {
     :only_before => "There are no timings after the patch.\n"
     :only_after => "There are no timings before the patch.\n"
-    :assessed(assessment) => means(assessment) + levels(assessment) + cautions(assessment)
+    :assessed(assessment) => {
+      advised = advice.advise(assessment, confidence, costs)
+      means(assessment) + levels(assessment, advised) + cautions(assessment) + best_level(advised)
+    }
   }
 
   "{printf.replace_control_chars(benchmark.name)}\n{indented(body)}"
@@ -47,12 +57,13 @@ fn means(assessment: Assessment) -> Text {
     + "{after.warmup_iterations} after.\n"
 }
 
-// Shows how many units each level has, and the standard deviation that it adds.
-fn levels(assessment: Assessment) -> Text {
+// Shows how many units each level has, the standard deviation that it adds, and what more of it
+// would gain.
+fn levels(assessment: Assessment, advised: Advice) -> Text {
   Assessment { before, after, .. } = assessment
   old_variation = variation.of_side(before.steady)
   new_variation = variation.of_side(after.steady)
-  var rows: List<List<Text>> = [["level", "before", "variation", "after", "variation"]]
+  var rows: List<List<Text>> = [["level", "before", "variation", "after", "variation", "gain"]]
   for level in Level.all {
     rows.push([
       level.name,
@@ -60,15 +71,29 @@ fn levels(assessment: Assessment) -> Text {
       deviation(old_variation, level),
       "{after.steady.count(level)}",
       deviation(new_variation, level),
+      advised.gain(level).map(gain => percentage(gain, 0)) else "-",
     ])
   }
 
-  unicode.format_table(rows, [:left, :right, :right, :right, :right])
+  unicode.format_table(rows, [:left, :right, :right, :right, :right, :right])
 }
 
 fn deviation(measured: Variation, level: Level) -> Text {
   variance = measured.at(level) else return "-"
-  "{(100.0 * variance.sqrt()).to_fixed(2)}%"
+  percentage(variance.sqrt(), 2)
+}
+
+fn best_level(advised: Advice) -> Text {
+  level =
+    advised.best() else return "The timings don't vary, so no level needs more machine time.\n"
+  "More machine time is best spent on {level.name}s.\n"
+}
+
+fn legend(costs: Costs) -> Text {
+  "Variation is the standard deviation that a level adds by itself, or - if it wasn't repeated.\n"
+    + "Gain is how much narrower the interval would be if as much time again went to that level.\n"
+    + "A build is taken to cost {duration(costs.build)}, a boot {duration(costs.boot)}, "
+    + "and starting a run {duration(costs.run)}.\n"
 }
 
 // Says what the verdict doesn't cover.
@@ -95,6 +120,19 @@ fn sides_where(assessment: Assessment, applies: fn(Trimmed) -> Bool) -> Text? {
     (false, true) => "after"
     (false, false) => none
   }
+}
+
+fn percentage(fraction: F64, places: Int) -> Text { "{(100.0 * fraction).to_fixed(places)}%" }
+
+// Writes a duration exactly, in the form that the options take, such as 1h30m or 2m500ms.
+fn duration(time: Duration) -> Text {
+  var text = "", rest = time
+  for (unit, size) in [("h", 1h), ("m", 1m)] {
+    if rest >= size { text += "{rest / size}{unit}" }
+    rest -= rest.round_down(size)
+  }
+
+  if rest > 0s or text.is_empty() { "{text}{rest}" } else { text }
 }
 
 fn timing(seconds: F64) -> Text {

@@ -31,6 +31,21 @@ pub fn Side.count(self, level: Level) -> Int {
   }
 }
 
+// Returns the level whose units are independent of one another. With one build, those are its
+// boots.
+pub fn Side.top_level(self) -> Level {
+  if @builds.size == 1 { :boot } else { :build }
+}
+
+// Returns the time that all the iterations took.
+pub fn Side.seconds(self) -> F64 {
+  math.sum_of(@builds, build => math.sum_of(build.boots, boot => boot.seconds()))
+}
+
+fn Boot.seconds(self) -> F64 {
+  math.sum_of(@runs, run => run.mean() * F64(run.iterations.size))
+}
+
 // Each mean weighs its parts equally, so a boot with a thousand timings counts as one boot.
 pub fn Run.mean(self) -> F64 { mean_of(@iterations, seconds => seconds) }
 pub fn Boot.mean(self) -> F64 { mean_of(@runs, run => run.mean()) }

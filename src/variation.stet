@@ -11,6 +11,18 @@ pub type Variation { variances: [F64?; 4] }
 
 pub fn Variation.at(self, level: Level) -> F64? { @variances[Int(level)] }
 
+// Returns what each level adds to the variance of a side's mean. An interval knows nothing of a
+// level above the side's top one, so such a level adds nothing here either.
+pub fn Variation.in_mean_of(self, side: Side) -> [F64; 4] {
+  var tally = Tally {}, terms = [0.0; 4]
+  weights = tally.add_side(side).weights
+  for level in Int(side.top_level())..4 {
+    if @variances[level] is some(variance) { terms[level] = weights[level] * variance }
+  }
+
+  terms
+}
+
 pub fn of_side(side: Side) -> Variation {
   var tally = Tally {}
   _ = tally.add_side(side)
