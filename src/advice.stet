@@ -68,8 +68,9 @@ fn standing(side: Trimmed, pooled: Variation, costs: Costs) -> Standing {
   }
 }
 
+// An interval knows nothing of the levels above the top one.
 fn Standing.squared_margin(self, confidence: Confidence) -> F64 {
-  confidence.critical(@units).powi(2) * math.sum(@variances)
+  confidence.critical(@units).powi(2) * math.sum(@variances[Int(@top)..])
 }
 
 // Spends the side's time again on more units of one level, each with all that it holds.

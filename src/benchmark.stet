@@ -7,7 +7,13 @@ import ./warmup { Policy }
 pub data Settings { warmup: Policy, method: Method, tolerance: Tolerance }
 
 // One side's timings without their warm-up, and what was learned in removing it.
-pub data Trimmed { steady: Side, warmup_iterations: Int, warmup_seconds: F64, unsettled_runs: Int }
+pub data Trimmed {
+  steady: Side,
+  warmup_iterations: Int,
+  warmup_seconds: F64,
+  longest_warmup: Size,
+  unsettled_runs: Int,
+}
 
 // Only `assess` can make one, so a report can't show a verdict that came from anywhere else.
 pub type Assessment {
@@ -47,6 +53,7 @@ fn trimmed(side: Side, policy: Policy) -> Trimmed {
     steady,
     warmup_iterations: side.count(:iteration) - steady.count(:iteration),
     warmup_seconds: side.seconds() - steady.seconds(),
+    longest_warmup: warmup.longest(side, policy),
     unsettled_runs: warmup.unsettled_runs(side, policy),
   }
 }

@@ -11,15 +11,14 @@ pub type Variation { variances: [F64?; 4] }
 
 pub fn Variation.at(self, level: Level) -> F64? { @variances[Int(level)] }
 
-// Returns what each level adds to the variance of a side's mean. An interval knows nothing of a
-// level above the side's top one, so such a level adds nothing here either.
+// Returns the variance that's counted at this level, which is nothing if it was never repeated.
+pub fn Variation.known(self, level: Level) -> F64 { @at(level) else 0.0 }
+
+// Returns what each level adds to the variance of a side's mean.
 pub fn Variation.in_mean_of(self, side: Side) -> [F64; 4] {
   var tally = Tally {}, terms = [0.0; 4]
   weights = tally.add_side(side).weights
-  for level in Int(side.top_level())..4 {
-    if @variances[level] is some(variance) { terms[level] = weights[level] * variance }
-  }
-
+  for level in Level.all { terms[Int(level)] = weights[Int(level)] * @known(level) }
   terms
 }
 

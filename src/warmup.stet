@@ -91,6 +91,24 @@ pub fn trim(side: Side, policy: Policy) -> Side {
   Side { builds: side.builds.map(build => trim_build(build, policy)) }
 }
 
+// Returns the most iterations that any run loses.
+pub fn longest(side: Side, policy: Policy) -> Size {
+  var most: Size = 0
+  for build in side.builds {
+    for boot in build.boots {
+      for run in boot.runs { most = max(most, policy.length(run)) }
+    }
+  }
+
+  most
+}
+
+// Returns the fewest steady iterations that a new run needs after a warm-up of this length, for
+// that warm-up to be trimmed and the run to count as settled.
+pub fn Policy.least_steady(self, length: Size) -> Int {
+  if self is :fixed(_) or length == 0 { 1 } else { max(length + 2, shortest_detectable - length) }
+}
+
 // Counts the runs whose whole first half is slow, so that they may have been warming up throughout.
 pub fn unsettled_runs(side: Side, policy: Policy) -> Int {
   if policy is :fixed(_) { return 0 }

@@ -42,3 +42,11 @@ test "a fixed warm-up takes just that many, and never a whole run" {
   expect kept([1.0, 2.0, 3.0], :fixed(2)) == [3.0]
   expect kept([1.0, 2.0, 3.0], :fixed(3)) fails RunTooShort { iterations: 3 }
 }
+
+test "the shortest run that's planned for a warm-up lets it be found" {
+  length = each(0..12)
+  steady = Policy.detect.least_steady(length)
+  side = side_of_boots([List.filled(length, 9.0) + List.filled(steady, 1.0), [1.0]])
+  expect longest(side, :detect) == length
+  expect unsettled_runs(side, :detect) == 0
+}

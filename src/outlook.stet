@@ -1,0 +1,121 @@
+// Predicts what more repetitions would do for one undecided benchmark, and what they would cost.
+import arrays
+import math
+import ./benchmark { Assessment, Settings, Trimmed }
+import ./confidence { Confidence }
+import ./costs { Costs }
+import ./plan { Count, Price, Unit, Work }
+import ./timings { Level }
+import ./variation { Variation }
+
+// What a side already has: its units of the level that the round repeats, and its mean's variance.
+data Sample { units: Int, variance: F64 }
+
+pub type Outlook {
+  pub readonly least: Work,  // one run, as short as it can be
+  variances: [F64; 4],
+  sides: [Sample; 2],
+}
+
+// With one boot on each side, nothing shows how much boots differ. The plan takes it to be 1%, so
+// that it doesn't spend the budget on iterations.
+const unseen_boot_variance = 0.01 * 0.01
+
+// The round repeats the level `top`. Returns none if a single run's cost is too much for an Int.
+pub fn of(name: Str, assessment: Assessment, top: Level, settings: Settings) -> Outlook? {
+  Assessment { before, after, .. } = assessment
+  warmup = max(before.longest_warmup, after.longest_warmup)
+  iteration = try nanoseconds(before.steady.mean() + after.steady.mean())
+  cold_start = try nanoseconds(extra_warmup(before) + extra_warmup(after))
+  least = Work {
+    benchmark: name,
+    runs: 1,
+    warmup,
+    steady: settings.warmup.least_steady(warmup),
+    price: Price { iteration, cold_start },
+  }
+
+  pooled = variation.pooled(before.steady, after.steady)
+  var variances = arrays.map(Level.all, level => pooled.known(level))
+  unseen = if pooled.at(:build) is none and pooled.at(:boot) is none {
+    unseen_boot_variance
+  } else {
+    0.0
+  }
+
+  variances[Int(Level.boot)] += unseen
+  sides = [sample(before, top, pooled, unseen), sample(after, top, pooled, unseen)]
+  Outlook { least, variances, sides }
+}
+
+fn sample(side: Trimmed, top: Level, pooled: Variation, unseen: F64) -> Sample {
+  Sample {
+    units: side.steady.count(top),
+    variance: math.sum(pooled.in_mean_of(side.steady)) + unseen,
+  }
+}
+
+// Rounds up, so that a price is never too low.
+fn nanoseconds(seconds: F64) -> Int? { (seconds * 1e9).ceil().to_int() }
+
+// Returns how much longer the average run's warm-up took than as many steady iterations. A fixed
+// warm-up may have been quicker by chance, but the plan doesn't count on that happening again.
+fn extra_warmup(side: Trimmed) -> F64 {
+  extra = side.warmup_seconds - F64(side.warmup_iterations) * side.steady.mean()
+  max(extra, 0.0) / F64(side.steady.count(:run))
+}
+
+fn Outlook.variance(self, level: Level) -> F64 { @variances[Int(level)] }
+
+// How many runs, and how many steady iterations in all, a boot should hold for each unit of effort.
+pub data Rates { runs: F64, iterations: F64 }
+
+// At these rates, another second gains as much on runs as on iterations, and as much on this
+// benchmark as on any other: each count is its level's deviation over the root of its cost.
+pub fn Outlook.rates(self, costs: Costs) -> Rates {
+  Work { warmup, steady, price, .. } = @least
+  iteration_cost = F64(price.iteration) / 1e9
+  run_cost =
+    2.0 * costs.run.float_seconds() + F64(price.cold_start) / 1e9 + F64(warmup) * iteration_cost
+
+  // Where the best run would be shorter than a run can be, its iterations come along with it.
+  shortest_variance = @variance(:iteration) / F64(steady)
+  shortest_cost = iteration_cost * F64(steady)
+  run_worth = if shortest_variance * run_cost <= @variance(:run) * shortest_cost {
+    (@variance(:run) + shortest_variance) / (run_cost + shortest_cost)
+  } else {
+    @variance(:run) / run_cost
+  }
+
+  Rates { runs: run_worth.sqrt(), iterations: (@variance(:iteration) / iteration_cost).sqrt() }
+}
+
+// Returns what a boot should do at this effort, or none if that's too much for an Int.
+pub fn Outlook.work_at(self, effort: F64, costs: Costs) -> Work? {
+  rates = @rates(costs)
+  runs = max(1, try (effort * rates.runs).round().to_int())
+  steady = max(@least.steady, try (effort * rates.iterations / F64(runs)).round().to_int())
+  Work { ..@least, runs, steady }
+}
+
+// Returns the square of the interval's margin once these units have been added to each side.
+pub fn Outlook.squared_margin(
+  self,
+  unit: Unit,
+  units: Count,
+  work: Work,
+  confidence: Confidence,
+) -> F64 {
+  of_run = @variance(:run) + @variance(:iteration) / F64(work.steady)
+  of_boot = @variance(:boot) + of_run / F64(work.runs)
+  of_unit = match unit {
+    :boot => of_boot
+    :build(boots) => @variance(:build) + of_boot / F64(boots)
+  }
+
+  math.sum_of(@sides, side => {
+    total = side.units + units
+    variance = (F64(side.units).powi(2) * side.variance + F64(units) * of_unit) / F64(total).powi(2)
+    confidence.critical(total).powi(2) * variance
+  })
+}

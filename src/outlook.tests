@@ -1,0 +1,39 @@
+import ./benchmark
+import ./fixtures { boot_of, settings, side_of_boots, usual_costs }
+import ./timings { Build, Side }
+import ./warmup { Policy }
+
+fn outlook_of(before: Side, after: Side, policy: Policy = :detect) -> Outlook {
+  assessment = benchmark.assess(before, after, settings(policy))
+  of("f", assessment, before.top_level(), settings(policy)) else panic("the timings are short")
+}
+
+test "a run is priced from both sides' timings, with room for the longest warm-up" {
+  before = side_of_boots([[9.0, 5.0, 1.0, 1.0, 1.0, 1.0], [5.0, 1.0, 1.0, 1.0, 1.0, 1.0]])
+  after = side_of_boots([[2.0], [2.0]])
+  price = Price { iteration: 3_000_000_000, cold_start: 8_000_000_000 }
+  expect outlook_of(before, after).least
+    == Work { benchmark: "f", runs: 1, warmup: 2, steady: 4, price }
+}
+
+test "a warm-up that happened to be quick isn't priced below a steady iteration" {
+  side = side_of_boots([[1.0, 2.0], [1.0, 2.0]])
+  least = outlook_of(side, side, :fixed(1)).least
+  expect (least.warmup, least.steady, least.price.cold_start) == (1, 1, 0)
+}
+
+// Each side would have six boots that vary by 1%, so the margin is 2.5706 * 0.01 * sqrt(2 / 6).
+test "new boots add to the ones that are there" {
+  side = side_of_boots([[0.99], [1.0], [1.01]])
+  outlook = outlook_of(side, side)
+  expect outlook.squared_margin(:boot, 3, outlook.least, Confidence(95)).sqrt().to_fixed(5)
+    == "0.01484"
+}
+
+// Kalibera and Jones's best length for a run is sqrt(run cost / iteration cost) times the ratio of
+// the deviations. Here that's sqrt(1s / 10ms) * sqrt(2 / 7), which is about 5.
+test "a run has the length that the costs and the variation call for" {
+  boots = List.filled(2, boot_of([[0.0097, 0.0099], [0.0101, 0.0103]]))
+  side = Side { builds: [Build { boots }] }
+  expect outlook_of(side, side).work_at(1e4, usual_costs)?.steady == 5
+}
