@@ -98,6 +98,12 @@ pub fn Outlook.work_at(self, effort: F64, costs: Costs) -> Work? {
   Work { ..@least, runs, steady }
 }
 
+// Returns the square of the interval's margin as it is, which one unit leaves without a bound.
+pub fn Outlook.squared_margin_now(self, confidence: Confidence) -> F64 {
+  if @sides.any(side => side.units < 2) { return F64.infinity() }
+  math.sum_of(@sides, side => confidence.critical(side.units).powi(2) * side.variance)
+}
+
 // Returns the square of the interval's margin once these units have been added to each side.
 pub fn Outlook.squared_margin(
   self,

@@ -39,13 +39,17 @@ spec fn work_bill(work: Work, costs: Costs) -> Int {
     + work.runs * (work.warmup + work.steady) * work.price.iteration
 }
 
+// Whether the work really fits the budget, and the cost that's quoted lies between the two.
+pub spec fn Plan.is_within(self, costs: Costs, budget: Cost) -> Bool {
+  bill(@design, @units, costs) <= 1000 * @cost.micros() and @cost <= budget
+}
+
 // Repeats the design's unit as often as the budget allows. Returns none if it doesn't allow one.
 pub fn fit(design: Design, costs: Costs, budget: Cost) -> Plan? {
   claim (result is none) == (bill(design, 1, costs) > 1000 * budget.micros())
   claim if result is some(plan) {
     plan.design == design
-      and bill(design, plan.units, costs) <= 1000 * plan.cost.micros()
-      and plan.cost <= budget
+      and plan.is_within(costs, budget)
       and bill(design, plan.units + 1, costs) > 1000 * budget.micros()
   }
 
@@ -55,8 +59,13 @@ pub fn fit(design: Design, costs: Costs, budget: Cost) -> Plan? {
   Plan { design, units, cost: (units * each_unit).ceil_div(1000) * 1us }
 }
 
+// Returns the smallest budget that the design fits, or none if it fits no budget.
+pub fn least_budget(design: Design, costs: Costs) -> Cost? {
+  Cost.of((try unit_cost(design, costs)).ceil_div(1000) * 1us)
+}
+
 // Returns what one unit costs on the two sides together, or none if that's too much for an Int.
-pub fn unit_cost(design: Design, costs: Costs) -> Count? {
+fn unit_cost(design: Design, costs: Costs) -> Count? {
   claim match result {
     some(cost) => cost == bill(design, 1, costs)
     none => bill(design, 1, costs) > Int.max_value()

@@ -1,0 +1,129 @@
+// Searches for the round that narrows the undecided benchmarks' intervals the most.
+import math
+import ./benchmark { Assessment, Benchmark, Settings }
+import ./confidence { Confidence }
+import ./costs { Cost, Costs }
+import ./outlook { Outlook }
+import ./plan { Count, Design, Plan, Unit, Work }
+import ./timings { Level }
+
+pub type NextRound =
+  | planned(Plan)
+  | not_needed
+  | unaffordable(least: Cost?)  // what the smallest round costs, if any budget covers it
+  | no_gain  // all that the budget buys is noisier than what's there, and would weigh as much
+
+// Each try spends this much more on a boot's work than the last.
+const effort_step = 1.05
+
+pub fn next_round(
+  benchmarks: [Benchmark],
+  settings: Settings,
+  costs: Costs,
+  budget: Cost,
+) -> NextRound {
+  claim if result is :planned(chosen) { chosen.is_within(costs, budget) }
+
+  top = repeated_level(benchmarks)
+  var outlooks = List<Outlook>()
+  for benchmark in benchmarks {
+    assessment = still_open(benchmark) else continue
+    found = outlook.of(benchmark.name, assessment, top, settings) else return :unaffordable(none)
+    outlooks.push(found)
+  }
+
+  if outlooks.is_empty() { return :not_needed }
+
+  smallest = Design {
+    unit: if top == :build { :build(1) } else { :boot },
+    work: outlooks.map(each => each.least),
+  }
+
+  first =
+    plan.fit(smallest, costs, budget) else return :unaffordable(plan.least_budget(smallest, costs))
+  confidence = settings.method.confidence
+  best = search(first, outlooks, confidence, costs, budget)
+  doubt_now = math.sum_of(outlooks, each => each.squared_margin_now(confidence))
+  if doubt(best, outlooks, confidence) < doubt_now { :planned(best) } else { :no_gain }
+}
+
+// Returns the assessment of a benchmark that both sides have, if it's undecided.
+fn still_open(benchmark: Benchmark) -> read Assessment? {
+  :assessed(assessment) = benchmark.outcome else return none
+  if assessment.verdict == :undecided { assessment } else { none }
+}
+
+// More boots of the same builds would leave the builds' own variation as it is. But a second build
+// isn't asked of a maintainer who compares one with one.
+fn repeated_level(benchmarks: [Benchmark]) -> Level {
+  has_builds = benchmarks.any(benchmark => {
+    assessment = still_open(benchmark) else return false
+    assessment.before.steady.builds.size > 1 or assessment.after.steady.builds.size > 1
+  })
+
+  if has_builds { :build } else { :boot }
+}
+
+// Starting from the smallest design, tries ever more work in each boot, and ever more boots in each
+// build. The budget then decides how many units there are.
+fn search(
+  first: Plan,
+  outlooks: [Outlook],
+  confidence: Confidence,
+  costs: Costs,
+  budget: Cost,
+) -> Plan {
+  proved require first.is_within(costs, budget)
+  claim result.is_within(costs, budget)
+
+  var best = first, lowest = doubt(first, outlooks, confidence)
+  for work in work_ladder(first.design.unit, outlooks, costs, budget) {
+    var design = Design { unit: first.design.unit, work }
+    while plan.fit(design, costs, budget) is some(candidate) {
+      invariant best.is_within(costs, budget)
+
+      candidate_doubt = doubt(candidate, outlooks, confidence)
+      if candidate_doubt < lowest {
+        best = candidate
+        lowest = candidate_doubt
+      }
+
+      :build(boots) = design.unit else break
+      design.unit = :build(boots + boots.ceil_div(20))
+    }
+  }
+
+  best
+}
+
+// Returns what a boot might do, from the least up to the most that one unit could afford.
+fn work_ladder(unit: Unit, outlooks: [Outlook], costs: Costs, budget: Cost) -> List<List<Work>> {
+  var ladder: List<List<Work>> = [outlooks.map(each => each.least)]
+  var fastest = 0.0
+  for each in outlooks {
+    rates = each.rates(costs)
+    fastest = max(fastest, max(rates.runs, rates.iterations))
+  }
+
+  if fastest == 0.0 { return ladder }
+
+  var effort = 1.0 / fastest
+  loop {
+    effort *= effort_step
+    work = outlooks.filter_map(each => each.work_at(effort, costs))
+    if work.size < outlooks.size or plan.fit(Design { unit, work }, costs, budget) is none {
+      return ladder
+    }
+
+    if ladder.last() != work { ladder.push(work) }
+  }
+}
+
+// Adds up the squared margins that the benchmarks would have after this round.
+fn doubt(round: Plan, outlooks: [Outlook], confidence: Confidence) -> F64 {
+  math.sum_of_pairs(
+    outlooks,
+    round.design.work,
+    (each, work) => each.squared_margin(round.design.unit, round.units, work, confidence),
+  )
+}

@@ -1,0 +1,105 @@
+import random
+import ./fixtures { Noise, Shape, settings, side_of_boots, simulated, usual_costs }
+import ./timings { Side }
+
+// With no tolerance, a patch that does nothing is left undecided.
+fn strict() -> Settings { Settings { ..settings(:fixed(0)), tolerance: 0 } }
+
+fn compared(name: Text, before: Side, after: Side) -> Benchmark {
+  Benchmark { name, outcome: :assessed(benchmark.assess(before, after, strict())) }
+}
+
+fn undecided(name: Text, mean: F64, shape: Shape, noise: Noise) -> Benchmark {
+  var rng = random.new(4)
+  side = simulated(edit rng, mean, shape, noise)
+  compared(name, side, side)
+}
+
+fn plan_for(benchmarks: [Benchmark], budget: Cost, costs: Costs = usual_costs) -> Plan {
+  :planned(chosen) = next_round(benchmarks, strict(), costs, budget) else panic("expected a plan")
+  chosen
+}
+
+test "only an undecided benchmark that both sides have is planned for" {
+  faster = compared("faster", side_of_boots([[2.0], [2.0]]), side_of_boots([[1.0], [1.0]]))
+  gone = Benchmark { name: "gone", outcome: :only_before }
+  noisy = undecided("noisy", 0.1, (1, 3, 2, 3), (0.0, 0.03, 0.01, 0.01))
+  expect next_round([faster, gone], strict(), usual_costs, 1h) is :not_needed
+  expect plan_for([faster, gone, noisy], 1h).design.work.map(work => work.benchmark) == ["noisy"]
+}
+
+test "the time goes to the level that varies" {
+  boots = plan_for([undecided("f", 0.1, (1, 5, 3, 3), (0.0, 0.05, 0.001, 0.001))], 1h)
+  expect (boots.units, boots.design.work[0].runs) == (29, 1)
+
+  runs = plan_for([undecided("f", 0.1, (1, 20, 3, 3), (0.0, 0.0, 0.05, 0.001))], 1h)
+  expect runs.design.work[0].runs >= 3 and runs.design.work[0].steady == 1
+
+  builds = plan_for([undecided("f", 0.1, (5, 3, 2, 2), (0.05, 0.001, 0.001, 0.001))], 4h)
+  expect (builds.design.unit, builds.units) == (:build(1), 10)
+}
+
+test "one boot gets more boots, and not just more iterations" {
+  chosen = plan_for([undecided("f", 0.01, (1, 1, 3, 100), (0.0, 0.0, 0.002, 0.05))], 1h)
+  expect chosen.design.unit == :boot and chosen.units >= 25
+}
+
+test "a budget that's too small is answered with the least that would do" {
+  benchmarks = [compared("f", side_of_boots([[0.5]]), side_of_boots([[0.25]]))]
+  expect next_round(benchmarks, strict(), usual_costs, each(0s, 122s)) is :unaffordable(some(least))
+    and least == 122.75s
+  expect plan_for(benchmarks, 122.75s).units == 1
+}
+
+test "a round that would only dilute better boots isn't planned" {
+  benchmarks = [undecided("f", 0.1, (1, 10, 200, 1), (0.0, 0.0, 0.05, 0.0))]
+  expect next_round(benchmarks, strict(), usual_costs, 130s) is :no_gain
+  expect next_round(benchmarks, strict(), usual_costs, 1h) is :planned(_)
+}
+
+test "a benchmark that takes centuries fits no budget" {
+  side = side_of_boots([List.filled(each(1, 20), 1e9) + List.filled(21, 1e8)])
+  benchmarks = [
+    Benchmark { name: "f", outcome: :assessed(benchmark.assess(side, side, settings())) },
+  ]
+  expect next_round(benchmarks, settings(), usual_costs, 8760h) is :unaffordable(none)
+}
+
+test "the largest budget can be spent on the smallest timings, with nothing else to pay for" {
+  free = Costs { build: 0s, boot: 0s, run: 0s }
+  benchmark = undecided("f", 1e-12, (each(1, 3), 3, 2, 2), (0.01, 0.01, 0.01, 0.01))
+  expect plan_for([benchmark], 8760h, free).cost > 8759h
+}
+
+// Returns the least doubt that any small design leaves.
+fn least_doubt(only: Outlook, top: Level, budget: Cost, confidence: Confidence) -> F64 {
+  units: List<Unit> = if top == :boot { [:boot] } else { List.filled_by(12, i => :build(i + 1)) }
+  var least = F64.infinity()
+  for unit in units {
+    for runs in 1..=25 {
+      for steady in 1..=40 {
+        design = Design { unit, work: [Work { ..only.least, runs, steady }] }
+        round = plan.fit(design, usual_costs, budget) else continue
+        least = min(least, doubt(round, [only], confidence))
+      }
+    }
+  }
+
+  least
+}
+
+test "no small design does 2% better than the plan" {
+  set_time_limit(120s)
+  confidence = Confidence(95)
+  var rng = random.new(9)
+  for _ in 0..40 {
+    noise = (0.02 * rng.float(), 0.02 * rng.float(), 0.04 * rng.float(), 0.1 * rng.float())
+    benchmark = undecided("f", 0.05 + rng.float(), (1 + rng.below(3), 3, 3, 4), noise)
+    budget = (25 + rng.below(300)) * 1m
+    top = repeated_level([benchmark])
+    :assessed(assessment) = benchmark.outcome else panic("it has both sides")
+    only = outlook.of("f", assessment, top, strict()) else panic("the timings are short")
+    margin = doubt(plan_for([benchmark], budget), [only], confidence).sqrt()
+    expect margin <= 1.02 * least_doubt(only, top, budget, confidence).sqrt()
+  }
+}
