@@ -8,6 +8,7 @@ import ./benchmark { Settings }
 import ./confidence { Confidence, ConfidencePercent }
 import ./costs { Cost, Costs }
 import ./interval { Method, Resamples }
+import ./planner
 import ./report
 import ./results
 import ./timings { Side }
@@ -18,6 +19,7 @@ import ./verdict { Tolerance }
 data Options {
   before: cli.File,  // timings without the patch
   after: cli.File,  // timings with the patch
+  budget: Cost?,  // plan a next round that takes at most this much machine time, such as 2h
   tolerance: Tolerance = 2,  // the largest change that counts as equivalent
   confidence: ConfidencePercent = 95,  // the confidence of each interval
   warmup: Size?,  // trim this many iterations from each run, instead of detecting its warm-up
@@ -63,7 +65,9 @@ fn make_report(options: Options) -> Text {
   }
 
   costs = Costs { build: options.build_cost, boot: options.boot_cost, run: options.run_cost }
-  report.render(benchmarks, settings, costs)
+  text = report.render(benchmarks, settings, costs)
+  budget = options.budget else return text
+  "{text}\n{report.next_round(planner.next_round(benchmarks, settings, costs, budget), budget)}"
 }
 
 fn main() -> u8 {

@@ -88,6 +88,43 @@ test "the costs can be set, and the report says what they were" with scenarios {
   })
 }
 
+// Returns the report's last section.
+fn next_round(before: Str, after: Str, options: Str) -> Text {
+  run_on(before, after, options).stdout.cut_text("Next round\n").1 else panic("expected a plan")
+}
+
+// A boot on each side takes 2 * 60s, and its one run 2 * 1s + 3s + 4s.
+test "a budget brings a plan" with scenarios {
+  with_tool(() => {
+    expect next_round(boots("f", [3.0]), boots("f", [4.0]), "--budget 10m") == """
+        On each side, boot the same build 4 more times. In every boot, do:
+        benchmark  runs  iterations per run  of which warm-up
+        f             1                   1                 0
+        That takes 8m36s of the 10m budget. Add the new rows to the same files.
+
+      """
+    expect not run_on(boots("f", [3.0]), boots("f", [4.0])).stdout.contains("Next round")
+  })
+}
+
+test "results with several builds get new builds" with scenarios {
+  rows = "f,a,1,1,1,1\nf,b,1,1,1,2\n"
+  with_tool(() => {
+    expect next_round(rows, rows, "--budget 1h").contains("make 2 new builds, with 1 boot of each.")
+  })
+}
+
+test "the report says why there's no plan" with scenarios {
+  once = boots("f", [0.25])
+  with_tool(() => {
+    expect next_round(once, once, "--budget 2m").contains("the smallest round needs 2m3s.")
+    expect next_round(once, once, "--budget 122.5s").contains("takes 2m2.5s of the 2m2.5s budget")
+    expect next_round(once, once, "--budget 1h --boot-cost 8760h").contains("more than a year")
+    expect next_round(boots("f", steady), boots("f", steady), "--budget 1h")
+      .contains("None is needed")
+  })
+}
+
 test "an option that's out of range is refused" with scenarios {
   option = each(
     "--tolerance -1",
@@ -96,6 +133,7 @@ test "an option that's out of range is refused" with scenarios {
     "--resamples 0",
     "--warmup -1",
     "--boot-cost -1s",
+    "--budget 8761h",
   )
   with_tool(() => {
     result = run_on(boots("f", steady), boots("f", steady), option)

@@ -6,6 +6,8 @@ import ./benchmark { Assessment, Benchmark, Settings, Trimmed }
 import ./confidence { Confidence }
 import ./costs { Costs }
 import ./interval { Interval }
+import ./plan { Plan }
+import ./planner { NextRound }
 import ./timings { Level }
 import ./variation { Variation }
 import ./verdict
@@ -120,6 +122,39 @@ fn sides_where(assessment: Assessment, applies: fn(Trimmed) -> Bool) -> Text? {
     (false, true) => "after"
     (false, false) => none
   }
+}
+
+pub fn next_round(round: NextRound, budget: Duration) -> Text {
+  body = match round {
+    :planned(plan) => steps(plan, budget)
+    :not_needed => "None is needed: no benchmark that both sides have is undecided.\n"
+    :unaffordable(some(least)) =>
+      "The budget is too small: the smallest round needs {duration(least.round_up(1s))}.\n"
+    :unaffordable(none) => "The budget is too small: the smallest round needs more than a year.\n"
+    :no_gain => "Nothing that fits the budget would narrow the intervals.\n"
+  }
+
+  "Next round\n{indented(body)}"
+}
+
+fn steps(plan: Plan, budget: Duration) -> Text {
+  action = match plan.design.unit {
+    :boot => "boot the same build {plan.units.with_noun("more time", "more times")}"
+    :build(boots) => "make {plan.units.with_noun("new build", "new builds")}, "
+      + "with {boots.with_noun("boot", "boots")} of each"
+  }
+
+  var rows: List<List<Text>> = [["benchmark", "runs", "iterations per run", "of which warm-up"]]
+  for work in plan.design.work {
+    rows.push([work.benchmark, "{work.runs}", "{work.warmup + work.steady}", "{work.warmup}"])
+  }
+
+  // The cost is shown in whole seconds, unless that would take it past the budget.
+  cost = if plan.cost.round_up(1s) <= budget { plan.cost.round_up(1s) } else { plan.cost }
+  "On each side, {action}. In every boot, do:\n"
+    + unicode.format_table(rows, [:left, :right, :right, :right])
+    + "That takes {duration(cost)} of the {duration(budget)} budget. "
+    + "Add the new rows to the same files.\n"
 }
 
 fn percentage(fraction: F64, places: Int) -> Text { "{(100.0 * fraction).to_fixed(places)}%" }
