@@ -13,7 +13,7 @@ test "a run is priced from both sides' timings, with room for the longest warm-u
   after = side_of_boots([[2.0], [2.0]])
   price = Price { iteration: 3_000_000_000, cold_start: 8_000_000_000 }
   expect outlook_of(before, after).least
-    == Work { benchmark: "f", runs: 1, warmup: 2, steady: 4, price }
+    == Work { benchmark: "f", runs: 1, warmup: 2, steady: 6, price }
 }
 
 test "a warm-up that happened to be quick isn't priced below a steady iteration" {

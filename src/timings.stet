@@ -16,9 +16,9 @@ pub data Side { builds: List<Build> } where builds.size > 0
 
 pub fn Side.boot_count(self) -> Int { @builds.sum(build => build.boots.size) }
 
-// Adds up `f` over every run.
-pub fn Side.sum_runs(self, f: fn(Run) -> Int) -> Int {
-  @builds.sum(build => build.boots.sum(boot => boot.runs.sum(run => f(run))))
+// Returns `f` of every run.
+pub fn Side.map_runs<T>(self, f: fn(Run) -> T) -> List<T> {
+  @builds.flat_map(build => build.boots.flat_map(boot => boot.runs.map(run => f(run))))
 }
 
 // Returns how many of a level's units there are on the whole side.
@@ -26,8 +26,8 @@ pub fn Side.count(self, level: Level) -> Int {
   match level {
     :build => @builds.size
     :boot => @boot_count()
-    :run => @sum_runs(_ => 1)
-    :iteration => @sum_runs(run => run.iterations.size)
+    :run => @map_runs(_ => 1).sum()
+    :iteration => @map_runs(run => run.iterations.size).sum()
   }
 }
 
@@ -39,11 +39,7 @@ pub fn Side.top_level(self) -> Level {
 
 // Returns the time that all the iterations took.
 pub fn Side.seconds(self) -> F64 {
-  math.sum_of(@builds, build => math.sum_of(build.boots, boot => boot.seconds()))
-}
-
-fn Boot.seconds(self) -> F64 {
-  math.sum_of(@runs, run => run.mean() * F64(run.iterations.size))
+  math.sum(@map_runs(run => run.mean() * F64(run.iterations.size)))
 }
 
 // Each mean weighs its parts equally, so a boot with a thousand timings counts as one boot.

@@ -1,7 +1,9 @@
-import ./fixtures { run_of, side_of_boots }
+import random
+import ./fixtures { side_of_boots, simulated }
 
 fn kept(iterations: [F64], policy: Policy = :detect) -> List<F64> {
-  trim_run(run_of(iterations), policy).iterations.map(seconds => F64(seconds))
+  trim(side_of_boots([iterations]), policy).builds[0].boots[0].runs[0].iterations
+    .map(seconds => F64(seconds))
 }
 
 test "a slow opening is removed" {
@@ -27,6 +29,13 @@ test "a run with no warm-up to find is left whole" {
     [9.0],
   )
   expect kept(whole) == whole
+}
+
+// With a limit drawn from each run's own three later timings, one run in ten would lose some.
+test "ordinary jitter in short runs is seldom taken for warm-up" {
+  var rng = random.new(6)
+  side = simulated(edit rng, 1.0, (1, 100, 10, each(5, 6, 8, 20)), (0.0, 0.05, 0.02, 0.02))
+  expect side.count(:iteration) - trim(side, :detect).count(:iteration) <= 20
 }
 
 test "a run that never settles keeps its later half, and is counted" {
