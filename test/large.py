@@ -1,0 +1,37 @@
+#!/usr/bin/env python3
+"""Runs the built program on a long benchmark and on a wide suite, with the largest budget."""
+import os
+import random
+import subprocess
+from itertools import product
+
+
+def write(path, benchmarks, shape, mean, rng):
+    builds, boots, runs, iterations = shape
+    with open(path, "w") as file:
+        file.write("benchmark,build,boot,run,iteration,seconds\n")
+        for benchmark, build, boot in product(range(benchmarks), range(builds), range(boots)):
+            boot_mean = mean * rng.gauss(1, 0.02)
+            for run, iteration in product(range(runs), range(iterations)):
+                seconds = boot_mean * rng.gauss(1, 0.05)
+                file.write(f"b{benchmark},{build},{boot},{run},{iteration},{seconds:.6e}\n")
+
+
+def report(benchmarks, shape, after_mean):
+    rng = random.Random(1)
+    write("before.csv", benchmarks, shape, 1e-3, rng)
+    write("after.csv", benchmarks, shape, after_mean, rng)
+    command = [os.environ["PROGRAM"], "before.csv", "after.csv", "--budget", "8760h"]
+    return subprocess.run(command, check=True, stdout=subprocess.PIPE, text=True).stdout
+
+
+# A million timings on each side.
+long = report(1, (10, 10, 10, 1000), 1.1e-3)
+assert long.splitlines()[1].split()[:2] == ["b0", "slower"], long
+
+# A thousand benchmarks, nearly all of them undecided and so in the plan.
+wide = report(1000, (2, 2, 2, 10), 1e-3)
+undecided = [line.split()[0] for line in wide.splitlines()[1:1001] if line.split()[1] == "undecided"]
+plan = wide.split("Next round\n")[1].splitlines()
+assert len(undecided) > 900, len(undecided)
+assert [line.split()[0] for line in plan[2:-1]] == undecided, plan
