@@ -1,5 +1,4 @@
 // Predicts what more repetitions would do for one undecided benchmark, and what they would cost.
-import arrays
 import math
 import ./benchmark { Assessment, Settings, Trimmed }
 import ./confidence { Confidence }
@@ -36,7 +35,8 @@ pub fn of(name: Str, assessment: Assessment, top: Level, settings: Settings) -> 
   }
 
   pooled = variation.pooled(before.steady, after.steady)
-  var variances = arrays.map(Level.all, level => pooled.known(level))
+  var variances = [0.0; 4]
+  for level in Level.all { variances[Int(level)] = pooled.known(level) }
   unseen = if pooled.at(:build) is none and pooled.at(:boot) is none {
     unseen_boot_variance
   } else {
