@@ -22,3 +22,27 @@
    even with few boots.
 6. The same timings give me the same report, whatever order their rows are in.
 7. A row that can't be used stops the command and is named. It's never skipped or counted twice.
+
+## Other rules
+- Columns are found by name, in any order or case, and other columns are ignored.
+- A label names a unit only within its parent: boot 1 of two builds is two boots.
+- Two rows with the same five labels are refused, and so is a time outside 1e-15 to 1e9 seconds.
+- A benchmark that only one file has is undecided, and is left out of the plan.
+- At every level, a mean weighs its units equally, however many timings each holds.
+- Detected warm-up is the opening iterations that are over three standard deviations of the side's
+  jitter slower than the median of their run's later half. It's at most half of a run, and a run of
+  under five iterations has none. A run that's slow for all of its first half gets a warning.
+- A `--warmup` that would leave nothing of some run is refused.
+- The tolerance works both ways alike: 2% allows ratios from 1 / 1.02 to 1.02.
+- An interval is rounded outward to four places, and the verdict is on those printed numbers.
+- A level that's never repeated has no variation or gain of its own, and counts in the level above.
+- A gain is an estimate for that benchmark alone, as if no other shared its builds and boots.
+- The plan covers every undecided benchmark that both files have, and they share its builds and
+  boots. It does the same on both sides, and aims at the least sum of their squared margins.
+- The plan makes new builds if one of those benchmarks has several on either side. Otherwise it
+  boots the builds that are there. It never adds runs to a boot that's over.
+- A planned run has room for the longest warm-up that its benchmark has shown.
+- With one boot on each side, the plan takes boots to vary by 1%.
+- There's no plan if the budget can't cover one boot on each side with a run of each benchmark, or if
+  what it covers wouldn't narrow the intervals. The report says which.
+- A budget or a cost is from 0s to a year.
