@@ -157,3 +157,69 @@ test "bad input is refused, with its file and line" with scenarios {
       == refusal("after.csv: seconds: has to be from 1e-15 to 1e9, on line 2")
   })
 }
+
+// Returns the rows of a benchmark with one build, whose boots each hold one run.
+fn runs(name: Str, timings: [List<F64>]) -> Text {
+  var rows = ""
+  for boot, run in timings {
+    for iteration, seconds in run { rows += "{name},1,{boot + 1},1,{iteration + 1},{seconds}\n" }
+  }
+
+  rows
+}
+
+// Returns a run of `length` iterations that take 1s, except that the first `slow` take 1.5s.
+fn cold_run(slow: Size, length: Size) -> List<F64> {
+  List.filled(slow, 1.5) + List.filled(length - slow, 1.0)
+}
+
+test "a useless patch is equivalent when one side's runs are short" with scenarios {
+  before = runs("fork", List.filled(6, cold_run(1, 4)))
+  after = runs("fork", List.filled(6, cold_run(1, 5)))
+  with_tool(() => {
+    expect run_on(before, after) == CommandResult {
+      stdout: """
+        benchmark  verdict     speed ratio  95% interval
+        fork       equivalent       1.0000  1.0000 to 1.0000
+
+        A ratio above 1 is faster. Equivalent means an interval within 0.9804 to 1.0200.
+
+        fork
+          Mean time: 1.000s before, 1.000s after.
+          Warm-up iterations trimmed: 6 before, 6 after.
+          level      before  variation  after  variation  gain
+          build           1          -      1          -     -
+          boot            6      0.00%      6      0.00%     -
+          run             6          -      6          -     -
+          iteration      18      0.00%     24      0.00%     -
+          Only one build on each side: the interval leaves out how much a rebuild would differ.
+          The timings don't vary, so no level needs more machine time.
+
+        Variation is the standard deviation that a level adds by itself, or - if it wasn't repeated.
+        Gain is how much narrower the interval would be if as much time again went to that level.
+        A build is taken to cost 10m, a boot 1m, and starting a run 1s.
+
+        """,
+    }
+  })
+}
+
+// Returns a report's calls and what it says about warm-up, with single spaces between the words.
+fn findings(result: CommandResult) -> List<Text> {
+  expect (result.exit_code, result.stderr) == (0, "")
+  lines = result.stdout.lines().map(line => line.words().list().join(" "))
+  summary_end = lines.find("") else panic("a blank line follows the summary")
+  lines[1..summary_end] + lines.filter(line => line.contains("trimmed") or line.contains("halfway"))
+}
+
+test "a useless patch is equivalent when long runs are added to short ones" with scenarios {
+  planned = List.filled(19, cold_run(1, 8))
+  before = runs("fork", List.filled(20, cold_run(1, 3)) + planned)
+  after = runs("fork", List.filled(3, cold_run(1, 3)) + planned)
+  with_tool(() => {
+    expect findings(run_on(before, after)) == [
+      "fork equivalent 1.0000 1.0000 to 1.0000",
+      "Warm-up iterations trimmed: 39 before, 22 after.",
+    ]
+  })
+}
