@@ -1,5 +1,6 @@
 import random
-import ./fixtures { settings, side_of_boots, simulated }
+import ./fixtures { boot_of, cold_side, settings, side_of_boots, simulated }
+import ./timings { Build }
 
 fn verdict_on(after_mean: F64, boots: Int, boot_noise: F64) -> Verdict {
   var rng = random.new(3)
@@ -30,4 +31,60 @@ test "warm-up doesn't count toward the verdict" {
   expect (assessment.before.warmup_iterations, assessment.after.warmup_iterations) == (2, 0)
   expect (assessment.before.warmup_seconds, assessment.after.warmup_seconds) == (18.0, 0.0)
   expect assess(cold, warm, settings(:fixed(0))).ratio() == 2.6
+}
+
+type Few = Int where 1 <= it <= 6
+type Several<T> = List<T> where 1 <= it.size <= 4
+
+// For each build, boot and run, how many iterations follow the warm-up.
+type Layout = Several<Several<Several<Few>>>
+
+// Each run opens with `slow` iterations of 1.5s, and the rest take 1s. A run of five or more can
+// lose only half of itself, so it's made twice as long as its warm-up if it isn't already.
+fn laid_out(layout: Layout, slow: Size) -> Side {
+  builds = layout.map(boots => Build {
+    boots: boots.map(runs => boot_of(runs.map(steady => {
+      length = if slow + steady < 5 { steady } else { max(steady, slow) }
+      List.filled(slow, 1.5) + List.filled(length, 1.0)
+    }))),
+  })
+
+  Side { builds }
+}
+
+test "runs of any lengths lose just the warm-up that they share" (one: Layout, other: Layout) {
+  slow = each(0..=4)
+  var with_long_run = one
+  with_long_run[0][0][0] = 5
+  sides = [laid_out(with_long_run, slow), laid_out(other, slow)]
+  first = each(0, 1)
+  assessment = assess(sides[first], sides[1 - first], settings())
+  expect assessment.ratio() == 1.0
+  expect assessment.verdict == if assessment.interval is none { :undecided } else { :equivalent }
+  for side in [assessment.before, assessment.after] {
+    expect side.warmup_iterations == slow * side.steady.count(:run)
+  }
+}
+
+// 5% of 400 is 20.
+test "mixing short and long runs brings no more false alarms than the confidence allows" {
+  set_time_limit(120s)
+  var rng = random.new(7), false_alarms = 0
+  for _ in 0..400 {
+    slow = 1 + rng.below(3)
+    sides = List.filled_by(2, _ => {
+      short_share = rng.float()
+      List.filled_by(2 + rng.below(11), _ => {
+        if rng.float() < short_share { slow + 1 + rng.below(4 - slow) } else { 6 + rng.below(4) }
+      })
+    })
+
+    // One side is sure to have a long run.
+    long_side = rng.below(2)
+    before = cold_side(edit rng, slow, sides[0] + List.filled(1 - long_side, 8))
+    after = cold_side(edit rng, slow, sides[1] + List.filled(long_side, 8))
+    if assess(before, after, settings()).verdict is :faster | :slower { false_alarms += 1 }
+  }
+
+  expect false_alarms <= 20
 }

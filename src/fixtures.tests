@@ -43,6 +43,23 @@ pub fn simulated(edit rng: Rng, mean: F64, shape: Shape, noise: Noise) -> Side {
   Side { builds }
 }
 
+// Simulates a boot's runs of these lengths, whose first `slow` iterations take half as long again
+// as the rest. Boots and iterations each vary by 1%.
+pub fn cold_boot(edit rng: Rng, slow: Size, lengths: [Int]) -> Boot {
+  boot = 1.0 + 0.01 * rng.normal()
+  runs = lengths.map(length => List.filled_by(length, iteration => {
+    cold = if iteration < slow { 1.5 } else { 1.0 }
+    cold * (boot + 0.01 * rng.normal())
+  }))
+
+  boot_of(runs)
+}
+
+// Simulates a side with one build, whose boots each hold one such run.
+pub fn cold_side(edit rng: Rng, slow: Size, lengths: [Int]) -> Side {
+  Side { builds: [Build { boots: lengths.map(length => cold_boot(edit rng, slow, [length])) }] }
+}
+
 pub fn settings(warmup: Policy = :detect) -> Settings {
   Settings {
     warmup,

@@ -1,5 +1,7 @@
 import random
-import ./fixtures { Noise, Shape, settings, side_of_boots, simulated, usual_costs }
+import ./fixtures {
+  Noise, Shape, cold_boot, cold_side, settings, side_of_boots, simulated, usual_costs,
+}
 import ./timings { Side }
 
 // With no tolerance, a patch that does nothing is left undecided.
@@ -102,4 +104,29 @@ test "no small design does 2% better than the plan" {
     margin = doubt(plan_for([benchmark], budget), [only], confidence).sqrt()
     expect margin <= 1.02 * least_doubt(only, top, budget, confidence).sqrt()
   }
+}
+
+// 5% of 100 is 5.
+test "following a plan from short runs doesn't make a useless patch look like a change" {
+  set_time_limit(120s)
+  (before_boots, after_boots) = each((20, 3), (3, 20))
+  var rng = random.new(5), false_alarms = 0
+  for _ in 0..100 {
+    var before = cold_side(edit rng, 1, List.filled(before_boots, 3))
+    var after = cold_side(edit rng, 1, List.filled(after_boots, 3))
+    first = Benchmark { name: "f", outcome: :assessed(benchmark.assess(before, after, settings())) }
+    :planned(round) = next_round([first], settings(), usual_costs, 1h) else panic("expected a plan")
+    work = round.design.work[0]
+    lengths = List.filled(work.runs, work.warmup + work.steady)
+    for _ in 0..round.units {
+      before.builds[0].boots.push(cold_boot(edit rng, 1, lengths))
+      after.builds[0].boots.push(cold_boot(edit rng, 1, lengths))
+    }
+
+    if benchmark.assess(before, after, settings()).verdict is :faster | :slower {
+      false_alarms += 1
+    }
+  }
+
+  expect false_alarms <= 5
 }
