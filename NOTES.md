@@ -19,7 +19,7 @@
 3. "Equivalent" means that the entire interval lies within my tolerance.
 4. The plan never costs more than my budget.
 5. A patch that does nothing is called faster or slower no more often than my confidence allows,
-   even with few boots.
+   even with few boots, and also when short and long runs with the same warm-up are mixed.
 6. The same timings give me the same report, whatever order their rows are in.
 7. A row that can't be used stops the command and is named. It's never skipped or counted twice.
 
@@ -27,12 +27,14 @@
 - Columns are found by name, in any order or case, and other columns are ignored.
 - A label names a unit only within its parent: boot 1 of two builds is two boots.
 - Two rows with the same five labels are refused, and so is a time outside 1e-15 to 1e9 seconds.
-- A benchmark that only one file has is undecided, and is left out of the plan.
+- A benchmark that only one file has is undecided, and is left out of the plan. It isn't trimmed, so
+  its short runs are never refused.
 - At every level, a mean weighs its units equally, however many timings each holds.
-- Detected warm-up is the opening iterations that are over three standard deviations of the side's
-  jitter slower than the median of their run's later half. It's at most half of a run, and a run of
-  under five iterations has none. A run that's slow for all of its first half gets a warning.
+- In a run of five or more iterations, detected warm-up is the opening iterations that are over three
+  standard deviations of the side's jitter slower than the median of the run's later half. It's at
+  most half of the run. Such a run gets a warning if it's slow for all of its first half.
 - A `--warmup` that would leave nothing of some run is refused.
+- Where a warm-up would leave nothing of several runs, the refusal names just one of them.
 - The tolerance works both ways alike: 2% allows ratios from 1 / 1.02 to 1.02.
 - An interval is rounded outward to four places, and the verdict is on those printed numbers.
 - A level that's never repeated has no variation or gain of its own, and counts in the level above.

@@ -53,6 +53,22 @@ run's timings, and `seconds` is wall-clock time. The other labels can be any tex
 
 Two boots or two builds on a side give a very wide interval, since two say little about a third.
 
+## Warm-up
+Unless you give `--warmup`, a run of five or more iterations loses its slow opening, up to half of
+the run. A shorter run can't show its own warm-up, so it loses the benchmark's *usual warm-up*:
+
+- For each side, take the median number of iterations trimmed from its runs of five or more, using
+  the lower of two middle values. A side with no such run counts as 0. The usual warm-up is the
+  larger of the two sides' numbers.
+- Every run of under five iterations, on either side, loses that many opening iterations, whatever
+  their times, even if that's over half of it. They count as warm-up in the report and in a plan's
+  prices. Such a run never gets the "still looked slow halfway" warning.
+- If that would leave nothing of a run, there's no report, and the exit code is 2. Remove such runs,
+  or give `--warmup`.
+
+**A benchmark with only short runs isn't trimmed unless you give `--warmup`.** If it does warm up,
+and its runs differ in length, a patch that does nothing can then look faster or slower.
+
 ## What's proved
 - A side with one boot leaves its benchmark undecided, however many iterations it has.
 - Trimming keeps every build, boot and run. It takes only an unbroken opening stretch of a run, and

@@ -2,7 +2,7 @@
 import ./interval { Interval, Method }
 import ./timings { Side }
 import ./verdict { Tolerance, Verdict }
-import ./warmup { Policy }
+import ./warmup { Policy, Rule }
 
 pub data Settings { warmup: Policy, method: Method, tolerance: Tolerance }
 
@@ -36,8 +36,9 @@ pub fn assess(before: Side, after: Side, settings: Settings) -> Assessment {
     result.verdict == verdict.decide(result.interval, settings.tolerance)
   }
 
-  trimmed_before = trimmed(before, settings.warmup)
-  trimmed_after = trimmed(after, settings.warmup)
+  (before_rule, after_rule) = settings.warmup.rules(before, after)
+  trimmed_before = trimmed(before, before_rule)
+  trimmed_after = trimmed(after, after_rule)
   bounds = interval.bound(trimmed_before.steady, trimmed_after.steady, settings.method)
   Assessment {
     before: trimmed_before,
@@ -47,14 +48,14 @@ pub fn assess(before: Side, after: Side, settings: Settings) -> Assessment {
   }
 }
 
-fn trimmed(side: Side, policy: Policy) -> Trimmed {
-  steady = warmup.trim(side, policy)
+fn trimmed(side: Side, rule: Rule) -> Trimmed {
+  steady = warmup.trim(side, rule)
   Trimmed {
     steady,
     warmup_iterations: side.count(:iteration) - steady.count(:iteration),
     warmup_seconds: side.seconds() - steady.seconds(),
-    longest_warmup: warmup.longest(side, policy),
-    unsettled_runs: warmup.unsettled_runs(side, policy),
+    longest_warmup: warmup.longest(side, rule),
+    unsettled_runs: warmup.unsettled_runs(side, rule),
   }
 }
 
@@ -64,8 +65,8 @@ pub fn Assessment.ratio(self) -> F64 { interval.speed_ratio(@before.steady, @aft
 pub type Outcome = assessed(Assessment) | only_before | only_after
 pub data Benchmark { name: Text, outcome: Outcome }
 
-// A fixed warm-up would leave nothing of one of this benchmark's runs.
-pub data WarmupTooLong { benchmark: Text, iterations: Int }
+// A fixed or a usual warm-up would leave nothing of one of this benchmark's runs.
+pub data WarmupTooLong { benchmark: Text, iterations: Int, warmup: Int }
 
 // Returns every benchmark that either side has, in the order of their names.
 pub fn assess_all(
@@ -77,7 +78,7 @@ pub fn assess_all(
     old_side = before.get(name) else return Benchmark { name, outcome: :only_after }
     new_side = after.get(name) else return Benchmark { name, outcome: :only_before }
     assessment = assess(old_side, new_side, settings) catch e {
-      fail WarmupTooLong { benchmark: name, iterations: e.iterations }
+      fail WarmupTooLong { benchmark: name, iterations: e.iterations, warmup: e.warmup }
     }
 
     Benchmark { name, outcome: :assessed(assessment) }

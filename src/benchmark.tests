@@ -66,10 +66,9 @@ test "runs of any lengths lose just the warm-up that they share" (one: Layout, o
   }
 }
 
-// 5% of 400 is 20.
 test "mixing short and long runs brings no more false alarms than the confidence allows" {
   set_time_limit(120s)
-  var rng = random.new(7), false_alarms = 0
+  var rng = random.new(7), reports = 0, false_alarms = 0
   for _ in 0..400 {
     slow = 1 + rng.below(3)
     sides = List.filled_by(2, _ => {
@@ -83,8 +82,17 @@ test "mixing short and long runs brings no more false alarms than the confidence
     long_side = rng.below(2)
     before = cold_side(edit rng, slow, sides[0] + List.filled(1 - long_side, 8))
     after = cold_side(edit rng, slow, sides[1] + List.filled(long_side, 8))
-    if assess(before, after, settings()).verdict is :faster | :slower { false_alarms += 1 }
+    assessment = assess(before, after, settings()) catch e {
+      // A side's few long runs can lose a steady iteration by chance, and so set a usual warm-up
+      // that leaves nothing of a short run.
+      expect slow < e.iterations <= e.warmup
+      continue
+    }
+
+    reports += 1
+    if assessment.verdict is :faster | :slower { false_alarms += 1 }
   }
 
-  expect false_alarms <= 20
+  expect reports >= 380
+  expect 100 * false_alarms <= 5 * reports
 }

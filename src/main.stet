@@ -4,7 +4,7 @@
 import cli
 import io
 import system
-import ./benchmark { Settings }
+import ./benchmark { Settings, WarmupTooLong }
 import ./confidence { Confidence, ConfidencePercent }
 import ./costs { Cost, Costs }
 import ./interval { Method, Resamples }
@@ -13,6 +13,7 @@ import ./report
 import ./results
 import ./timings { Side }
 import ./verdict { Tolerance }
+import ./warmup { Policy }
 
 // Judges a kernel patch from timings nested within builds, boots and runs. Each file is CSV, with
 // the columns benchmark, build, boot, run, iteration and seconds.
@@ -53,15 +54,22 @@ fn read_results(path: Path, name: Str) -> Map<Text, Side> {
   results.parse(text) catch e { fail BadInput { message: "{name}: {e}" } }
 }
 
+fn nothing_left(problem: WarmupTooLong, policy: Policy) -> Text {
+  length = problem.iterations.with_noun("iteration", "iterations")
+  run = "a run of {problem.benchmark}, which has {length}"
+  match policy {
+    :fixed(_) => "--warmup leaves nothing of {run}"
+    :detect => "the usual warm-up of {problem.warmup.with_noun("iteration", "iterations")} "
+      + "leaves nothing of {run}: remove such runs, or give --warmup"
+  }
+}
+
 fn make_report(options: Options) -> Text {
   before = read_results(options.before.path(), options.before.text())
   after = read_results(options.after.path(), options.after.text())
   settings = options.settings()
   benchmarks = benchmark.assess_all(before, after, settings) catch e {
-    length = e.iterations.with_noun("iteration", "iterations")
-    fail BadInput {
-      message: "--warmup leaves nothing of a run of {e.benchmark}, which has {length}",
-    }
+    fail BadInput { message: nothing_left(e, settings.warmup) }
   }
 
   costs = Costs { build: options.build_cost, boot: options.boot_cost, run: options.run_cost }

@@ -10,7 +10,7 @@ fn outlook_of(before: Side, after: Side, policy: Policy = :detect) -> Outlook {
 
 test "a run is priced from both sides' timings, with room for the longest warm-up" {
   before = side_of_boots([[9.0, 5.0, 1.0, 1.0, 1.0, 1.0], [5.0, 1.0, 1.0, 1.0, 1.0, 1.0]])
-  after = side_of_boots([[2.0], [2.0]])
+  after = side_of_boots([[2.0, 2.0], [2.0, 2.0]])
   price = Price { iteration: 3_000_000_000, cold_start: 8_000_000_000 }
   expect outlook_of(before, after).least
     == Work { benchmark: "f", runs: 1, warmup: 2, steady: 6, price }

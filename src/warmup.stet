@@ -4,24 +4,49 @@ import ./timings { Boot, Build, Run, Seconds, Side }
 
 pub type Policy = detect | fixed(Size)
 
-// A fixed warm-up would leave nothing of a run.
-pub data RunTooShort { iterations: Int }
+// A fixed or a usual warm-up would leave nothing of a run.
+pub data RunTooShort { iterations: Int, warmup: Int }
 
 // In a shorter run, the later half is too small to say what a steady iteration looks like.
 const shortest_detectable = 5
 
+fn is_short(run: Run) -> Bool { run.iterations.size < shortest_detectable }
+
 // A policy as it applies to one side. An iteration is slow if it takes over `factor` times the
-// median of its run's later half.
-type Rule = slower_than(factor: F64) | fixed(Size)
+// median of its run's later half. A short run loses the `usual` number, whatever its times.
+pub type Rule = slower_than(factor: F64, usual: Size) | fixed(Size)
 
-// Allows three standard deviations of jitter. A short run has too few timings to show its own
-// jitter, so that comes from the later halves of all the runs, by a median that a stall won't move.
-fn Policy.rule(self, side: Side) -> Rule {
-  if self is :fixed(count) { return :fixed(count) }
+// Returns the rule for each side of a benchmark. A short run can't show its own warm-up, so it goes
+// by the long runs of both sides. If it kept what they lose, its side would look slower.
+pub fn Policy.rules(self, before: Side, after: Side) -> (Rule, Rule) {
+  if self is :fixed(count) { return (:fixed(count), :fixed(count)) }
 
+  before_factor = slow_factor(before)
+  after_factor = slow_factor(after)
+  usual = max(median_warmup(before, before_factor), median_warmup(after, after_factor))
+  (detecting(before_factor, usual), detecting(after_factor, usual))
+}
+
+// A side with no factor has only short runs.
+fn detecting(factor: F64?, usual: Size) -> Rule {
+  if factor is some(known) { :slower_than(known, usual) } else { :fixed(usual) }
+}
+
+// Returns the median warm-up of a side's long runs, or 0 if it has none. Of two middle values, it
+// takes the lower.
+fn median_warmup(side: Side, factor: F64?) -> Size {
+  known = factor else return 0
+  lengths = side.map_runs(run => detected_length(run, known)).filter_map(length => length).sorted()
+  lengths[(lengths.size - 1) / 2]
+}
+
+// Allows three standard deviations of jitter. One run may have too few timings to show its own
+// jitter, so that comes from the later halves of all the long runs, by a median that a stall won't
+// move. Returns none if there are no long runs.
+fn slow_factor(side: Side) -> F64? {
   deviations = side.map_runs(run => later_deviations(run)).flat_map(of_run => of_run)
-  if deviations.is_empty() { return :fixed(0) }
-  :slower_than((3.0 * median(deviations) / median_normal_deviation).exp())
+  if deviations.is_empty() { return none }
+  (3.0 * median(deviations) / median_normal_deviation).exp()
 }
 
 const median_normal_deviation = 0.6745
@@ -29,7 +54,7 @@ const median_normal_deviation = 0.6745
 // Returns how far the later iterations are from their median, on a log scale. The nearest is left
 // out, since it's only near because it helped to set that median.
 fn later_deviations(run: Run) -> List<F64> {
-  if run.iterations.size < shortest_detectable { return [] }
+  if is_short(run) { return [] }
 
   later = later_half(run)
   middle = median(later)
@@ -55,13 +80,17 @@ fn slow_opening(iterations: [Seconds], limit: F64) -> Size {
   iterations.find_where(seconds => not (seconds > limit)) else iterations.size
 }
 
+// Returns the warm-up that a run's own timings show, or none if it's too short to tell.
+fn detected_length(run: Run, factor: F64) -> Size? {
+  if is_short(run) { return none }
+  slow_opening(run.iterations[..run.iterations.size / 2], factor * median(later_half(run)))
+}
+
 // Returns how many of a run's opening iterations are warm-up.
 fn Rule.length(self, run: Run) -> Size {
   match self {
     :fixed(count) => count
-    :slower_than(_) if run.iterations.size < shortest_detectable => 0
-    :slower_than(factor) =>
-      slow_opening(run.iterations[..run.iterations.size / 2], factor * median(later_half(run)))
+    :slower_than(factor, usual) => detected_length(run, factor) else usual
   }
 }
 
@@ -74,8 +103,9 @@ spec fn is_tail(kept: Run, run: Run) -> Bool {
 fn trim_run(run: Run, rule: Rule) -> Run {
   claim if succeeds { is_tail(result, run) }
   claim match rule {
-    :slower_than(_) => succeeds and 2 * result.iterations.size >= run.iterations.size
-    :fixed(count) => if count < run.iterations.size {
+    :slower_than(_, _) if run.iterations.size >= 5 =>
+      succeeds and 2 * result.iterations.size >= run.iterations.size
+    :slower_than(_, count) | :fixed(count) => if count < run.iterations.size {
       succeeds and result.iterations.size == run.iterations.size - count
     } else {
       fails
@@ -83,7 +113,10 @@ fn trim_run(run: Run, rule: Rule) -> Run {
   }
 
   length = rule.length(run)
-  if length >= run.iterations.size { fail RunTooShort { iterations: run.iterations.size } }
+  if length >= run.iterations.size {
+    fail RunTooShort { iterations: run.iterations.size, warmup: length }
+  }
+
   Run { iterations: copy run.iterations[length..] }
 }
 
@@ -108,20 +141,18 @@ fn trim_build(build: Build, rule: Rule) -> Build {
   Build { boots: build.boots.map(boot => trim_boot(boot, rule)) }
 }
 
-pub fn trim(side: Side, policy: Policy) -> Side {
+pub fn trim(side: Side, rule: Rule) -> Side {
   // Every build, boot and run stays, and a run loses only an unbroken opening stretch.
   claim if succeeds {
     result.builds.size == side.builds.size
       and every i, build in side.builds { is_trimmed_build(result.builds[i], build) }
   }
 
-  rule = policy.rule(side)
   Side { builds: side.builds.map(build => trim_build(build, rule)) }
 }
 
 // Returns the most iterations that any run loses.
-pub fn longest(side: Side, policy: Policy) -> Size {
-  rule = policy.rule(side)
+pub fn longest(side: Side, rule: Rule) -> Size {
   side.map_runs(run => rule.length(run)).max() else panic("a side has runs")
 }
 
@@ -131,11 +162,11 @@ pub fn Policy.least_steady(self, length: Size) -> Int {
   if self is :fixed(_) or length == 0 { 1 } else { length + 4 }
 }
 
-// Counts the runs whose whole first half is slow, so that they may have been warming up throughout.
-pub fn unsettled_runs(side: Side, policy: Policy) -> Int {
-  rule = policy.rule(side)
-  if rule is :fixed(_) { return 0 }
+// Counts the long runs whose whole first half is slow, so that they may have been warming up
+// throughout.
+pub fn unsettled_runs(side: Side, rule: Rule) -> Int {
+  :slower_than(factor, _) = rule else return 0
   side
-    .map_runs(run => (rule.length(run), run.iterations.size))
-    .count(((length, size)) => length > 0 and length == size / 2)
+    .map_runs(run => (detected_length(run, factor), run.iterations.size))
+    .count(((length, size)) => length == size / 2)
 }

@@ -1,8 +1,12 @@
 import random
 import ./fixtures { side_of_boots, simulated }
 
+// Returns the rule for a side that's compared with itself.
+fn rule_for(side: Side, policy: Policy = :detect) -> Rule { policy.rules(side, side).0 }
+
 fn kept(iterations: [F64], policy: Policy = :detect) -> List<F64> {
-  trim(side_of_boots([iterations]), policy).builds[0].boots[0].runs[0].iterations
+  side = side_of_boots([iterations])
+  trim(side, rule_for(side, policy)).builds[0].boots[0].runs[0].iterations
     .map(seconds => F64(seconds))
 }
 
@@ -35,27 +39,27 @@ test "a run with no warm-up to find is left whole" {
 test "ordinary jitter in short runs is seldom taken for warm-up" {
   var rng = random.new(6)
   side = simulated(edit rng, 1.0, (1, 100, 10, each(5, 6, 8, 20)), (0.0, 0.05, 0.02, 0.02))
-  expect side.count(:iteration) - trim(side, :detect).count(:iteration) <= 20
+  expect side.count(:iteration) - trim(side, rule_for(side)).count(:iteration) <= 20
 }
 
 test "a run that never settles keeps its later half, and is counted" {
   falling: List<F64> = [64.0, 32.0, 16.0, 4.0, 3.0, 2.0]
   expect kept(falling) == [4.0, 3.0, 2.0]
   side = side_of_boots([falling, [9.0, 1.0, 1.0, 1.0, 1.0, 1.0], [1.0]])
-  expect unsettled_runs(side, :detect) == 1
+  expect unsettled_runs(side, rule_for(side)) == 1
   expect unsettled_runs(side, :fixed(3)) == 0
 }
 
 test "a fixed warm-up takes just that many, and never a whole run" {
   expect kept([1.0, 2.0, 3.0], :fixed(0)) == [1.0, 2.0, 3.0]
   expect kept([1.0, 2.0, 3.0], :fixed(2)) == [3.0]
-  expect kept([1.0, 2.0, 3.0], :fixed(3)) fails RunTooShort { iterations: 3 }
+  expect kept([1.0, 2.0, 3.0], :fixed(3)) fails RunTooShort { iterations: 3, warmup: 3 }
 }
 
 test "the shortest run that's planned for a warm-up lets it be found" {
   length = each(0..12)
   steady = Policy.detect.least_steady(length)
   side = side_of_boots([List.filled(length, 9.0) + List.filled(steady, 1.0), [1.0]])
-  expect longest(side, :detect) == length
-  expect unsettled_runs(side, :detect) == 0
+  expect longest(side, rule_for(side)) == length
+  expect unsettled_runs(side, rule_for(side)) == 0
 }
