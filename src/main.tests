@@ -223,3 +223,89 @@ test "a useless patch is equivalent when long runs are added to short ones" with
     ]
   })
 }
+
+test "a real change is found when short and long runs are mixed" with scenarios {
+  before = runs("mmap", [
+    [1.5, 1.0, 1.0],
+    [1.515, 1.01, 1.01],
+    [1.485] + List.filled(7, 0.99),
+    [1.5] + List.filled(7, 1.0),
+  ])
+  after = runs("mmap", [
+    [1.56, 1.04, 1.04],
+    [1.545, 1.03, 1.03],
+    [1.575] + List.filled(7, 1.05),
+    [1.56] + List.filled(7, 1.04),
+  ])
+  with_tool(() => {
+    expect findings(run_on(before, after))
+      == ["mmap slower 0.9615 0.9443 to 0.9791", "Warm-up iterations trimmed: 4 before, 4 after."]
+  })
+}
+
+test "the usual warm-up is the lower of two middle values" with scenarios {
+  before = runs("exec", List.filled_by(4, slow => cold_run(slow, 8)) + [cold_run(1, 4)])
+  after = runs("exec", [cold_run(0, 8), cold_run(0, 8), cold_run(0, 3)])
+  with_tool(() => {
+    expect findings(run_on(before, after)) == [
+      "exec equivalent 1.0000 1.0000 to 1.0000",
+      "Warm-up iterations trimmed: 7 before, 1 after.",
+    ]
+  })
+}
+
+test "a short run loses the larger side's warm-up, even half of it, with no warning"
+    with scenarios {
+  before = runs("exec", List.filled(3, cold_run(0, 8)) + [cold_run(0, 4)])
+  after = runs("exec", [cold_run(2, 8), cold_run(2, 3), cold_run(2, 4)])
+  with_tool(() => {
+    expect findings(run_on(before, after)) == [
+      "exec equivalent 1.0000 1.0000 to 1.0000",
+      "Warm-up iterations trimmed: 2 before, 6 after.",
+    ]
+  })
+}
+
+test "a run that the usual warm-up would use up is refused" with scenarios {
+  with_tool(() => {
+    expect run_on(boots("pipe", [1.5, 1.5]), runs("pipe", List.filled(2, cold_run(1, 6))))
+      == refusal(
+        "the usual warm-up of 1 iteration leaves nothing of a run of pipe, "
+          + "which has 1 iteration: remove such runs, or give --warmup"
+      )
+    expect run_on(runs("pipe", [cold_run(3, 8)]), runs("pipe", [cold_run(2, 2)])) == refusal(
+      "the usual warm-up of 3 iterations leaves nothing of a run of pipe, "
+        + "which has 2 iterations: remove such runs, or give --warmup"
+    )
+  })
+}
+
+test "--warmup takes the place of the usual warm-up" with scenarios {
+  after = runs("pipe", [cold_run(1, 6), [1.65] + List.filled(5, 1.1)])
+  with_tool(() => {
+    expect findings(run_on(boots("pipe", [1.5, 1.65]), after, "--warmup 0")) == [
+      "pipe undecided 1.3846 0.5884 to 3.2580",
+      "Warm-up iterations trimmed: 0 before, 0 after.",
+    ]
+  })
+}
+
+test "a benchmark with only short runs isn't trimmed, whatever the others lose" with scenarios {
+  rows =
+    runs("exec", List.filled(2, cold_run(2, 8))) + runs("fork", [[1.5, 1.0, 1.0], [1.65, 1.1, 1.1]])
+  with_tool(() => {
+    expect findings(run_on(rows, rows)) == [
+      "exec equivalent 1.0000 1.0000 to 1.0000",
+      "fork undecided 1.0000 0.4249 to 2.3530",
+      "Warm-up iterations trimmed: 4 before, 4 after.",
+      "Warm-up iterations trimmed: 0 before, 0 after.",
+    ]
+  })
+}
+
+test "a benchmark that only one file has isn't refused for a short run" with scenarios {
+  with_tool(() => {
+    expect findings(run_on(runs("gone", [cold_run(1, 6), [1.5]]), boots("new", steady)))
+      == ["gone undecided - -", "new undecided - -"]
+  })
+}

@@ -16,6 +16,15 @@ test "a run is priced from both sides' timings, with room for the longest warm-u
     == Work { benchmark: "f", runs: 1, warmup: 2, steady: 6, price }
 }
 
+// A run's warm-up takes 4s extra before, and on average 5s extra after.
+test "what short runs lose is priced as warm-up" {
+  before = side_of_boots([[5.0, 1.0, 1.0, 1.0, 1.0, 1.0], [5.0, 1.0]])
+  after = side_of_boots([[6.0, 2.0], [8.0, 2.0, 2.0]])
+  price = Price { iteration: 3_000_000_000, cold_start: 9_000_000_000 }
+  expect outlook_of(before, after).least
+    == Work { benchmark: "f", runs: 1, warmup: 1, steady: 5, price }
+}
+
 test "a warm-up that happened to be quick isn't priced below a steady iteration" {
   side = side_of_boots([[1.0, 2.0], [1.0, 2.0]])
   least = outlook_of(side, side, :fixed(1)).least
