@@ -63,3 +63,46 @@ test "the shortest run that's planned for a warm-up lets it be found" {
   expect longest(side, rule_for(side)) == length
   expect unsettled_runs(side, rule_for(side)) == 0
 }
+
+type Length = Int where 1 <= it <= 9
+type Slow = Int where 0 <= it <= 4
+
+// A run that opens with `slow` slow iterations, as far as a run of its length can show them.
+data Sketch { length: Length, slow: Slow }
+type Sketches = List<Sketch> where 1 <= it.size <= 8
+
+fn Sketch.opening(self) -> Int {
+  min(@slow, if @length < 5 { @length } else { @length / 2 })
+}
+
+fn sketched(runs: [Sketch]) -> Side {
+  side_of_boots(runs.map(run => List.filled_by(run.length, i => {
+    if i < run.opening() { 9.0 } else { 1.0 }
+  })))
+}
+
+// The median is the least number that at least half of the long runs don't exceed.
+fn model_median(runs: [Sketch]) -> Int {
+  long = runs.filter(run => run.length >= 5)
+  var least = 0
+  while 2 * long.count(run => run.opening() <= least) < long.size { least += 1 }
+  least
+}
+
+test "trimming agrees with a plain model of the usual warm-up" (before: Sketches, after: Sketches) {
+  usual = max(model_median(before), model_median(after))
+  rules = Policy.detect.rules(sketched(before), sketched(after))
+  for (runs, rule) in [(before, rules.0), (after, rules.1)] {
+    side = sketched(runs)
+    if runs.first_where(run => run.length < 5 and run.length <= usual) is some(run) {
+      expect trim(side, rule) fails RunTooShort { iterations, warmup }
+        and (iterations, warmup) == (run.length, usual)
+      continue
+    }
+
+    expect trim(side, rule).map_runs(run => run.iterations.size)
+      == runs.map(run => run.length - if run.length < 5 { usual } else { run.opening() })
+    expect unsettled_runs(side, rule)
+      == runs.count(run => run.length >= 5 and run.opening() == run.length / 2)
+  }
+}
