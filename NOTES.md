@@ -1,6 +1,13 @@
 # Notes
 
 ## Open questions
+- **What if a warm-up is so faint that only some long runs show it?** The usual warm-up is followed
+  as the owner gave it, and then rule 5 below can fail: short runs keep what many long ones lose, or
+  the reverse. With a first iteration 3% slow, 1% of jitter, twenty boots a side that vary by 0.2%,
+  and runs of two before and eight after, 95 of 400 useless patches were called a change. With
+  `--warmup 1`, none was. Mending it takes another rule for trimming, or a wider interval.
+- **Should a plan always ask for runs of five or more?** It doesn't. With only short runs and costly
+  iterations it can ask for more short ones, so the benchmark stays untrimmed.
 - **Is a small but certain change "faster"?** SPEC.md defines only "equivalent". Here an interval
   that's wholly within the tolerance is equivalent, even if it leaves out 1. Any other that leaves
   out 1 is faster or slower, even if part of it is within the tolerance, so that a known regression

@@ -67,12 +67,14 @@ the run. A shorter run can't show its own warm-up, so it loses the benchmark's *
   or give `--warmup`.
 
 **A benchmark with only short runs isn't trimmed unless you give `--warmup`.** If it does warm up,
-and its runs differ in length, a patch that does nothing can then look faster or slower.
+and its runs differ in length, a patch that does nothing can then look faster or slower. That can
+also happen when short and long runs are mixed, if the warm-up is so close to the jitter that only
+some long runs show it. Give `--warmup` in both cases.
 
 ## What's proved
 - A side with one boot leaves its benchmark undecided, however many iterations it has.
 - Trimming keeps every build, boot and run. It takes only an unbroken opening stretch of a run, and
-  never all of it. Finding where the warm-up ends is only tested.
+  never all of it. Finding where the warm-up ends, and working out the usual warm-up, are only tested.
 - A benchmark is called equivalent exactly when its entire interval lies within the tolerance.
 - A plan's builds, boots, runs and iterations, on both sides, add up to no more than the budget, at
   the costs that you give and the prices of its iterations. Working out those prices from your
@@ -81,6 +83,8 @@ and its runs differ in length, a patch that does nothing can then look faster or
 ## What's only tested
 - Reading the files and printing the report, and that the order of the rows makes no difference.
 - The interval, by worked examples, and by counting false alarms on simulated patches that do nothing.
+- The usual warm-up, against a plain model, and by counting false alarms where short and long runs
+  share a clear warm-up, also after following a plan.
 - The variation at each level and the advice, by worked examples and simulated noise.
 - That the plan is a good one: against an exhaustive search of small plans, and by following it on a
   simulated machine.
