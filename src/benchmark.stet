@@ -36,6 +36,27 @@ pub fn assess(before: Side, after: Side, settings: Settings) -> Assessment {
     result.verdict == verdict.decide(result.interval, settings.tolerance)
   }
 
+  // Each side is trimmed by its own rule, and the interval is for just what's left of the two.
+  claim if settings.warmup.rules(before, after) returns (for_before, for_after) {
+    if warmup.uses_up_a_run(before, for_before) or warmup.uses_up_a_run(after, for_after) {
+      fails
+    } else {
+      succeeds
+        and warmup.is_trimmed(result.before.steady, before, for_before)
+        and warmup.is_trimmed(result.after.steady, after, for_after)
+    }
+  }
+
+  claim if succeeds {
+    identical(
+      result.interval,
+      interval.bound(result.before.steady, result.after.steady, settings.method),
+    )
+  }
+
+  // Nothing but a single boot goes without an interval.
+  claim if succeeds and result.interval is none { has_one_boot(before) or has_one_boot(after) }
+
   (before_rule, after_rule) = settings.warmup.rules(before, after)
   trimmed_before = trimmed(before, before_rule)
   trimmed_after = trimmed(after, after_rule)

@@ -16,9 +16,30 @@ fn is_short(run: Run) -> Bool { run.iterations.size < shortest_detectable }
 // median of its run's later half. A short run loses the `usual` number, whatever its times.
 pub type Rule = slower_than(factor: F64, usual: Size) | fixed(Size)
 
+spec fn Rule.factor(self) -> F64? {
+  if self is :slower_than(factor, _) { factor } else { none }
+}
+
+spec fn Rule.usual(self) -> Int {
+  match self {
+    :slower_than(_, count) | :fixed(count) => count
+  }
+}
+
 // Returns the rule for each side of a benchmark. A short run can't show its own warm-up, so it goes
 // by the long runs of both sides. If it kept what they lose, its side would look slower.
 pub fn Policy.rules(self, before: Side, after: Side) -> (Rule, Rule) {
+  claim if self is :fixed(count) { result.0 == :fixed(count) and result.1 == :fixed(count) }
+
+  // Each side goes by its own jitter, and both by the same usual warm-up.
+  claim if self is :detect {
+    identical(result.0.factor(), slow_factor(before))
+      and identical(result.1.factor(), slow_factor(after))
+      and result.0.usual() == result.1.usual()
+      and result.0.usual()
+        == max(median_warmup(before, slow_factor(before)), median_warmup(after, slow_factor(after)))
+  }
+
   if self is :fixed(count) { return (:fixed(count), :fixed(count)) }
 
   before_factor = slow_factor(before)
@@ -100,8 +121,30 @@ spec fn is_tail(kept: Run, run: Run) -> Bool {
   0 <= dropped < run.iterations.size and identical(kept.iterations[..], run.iterations[dropped..])
 }
 
+// Whether `kept` is what the rule leaves of `run`. Where warm-up is detected, the run loses only
+// slow iterations, and stops at the first that isn't, or else halfway.
+spec fn is_trimmed_run(kept: Run, run: Run, rule: Rule) -> Bool {
+  dropped = run.iterations.size - kept.iterations.size
+  half = run.iterations.size / 2
+  is_tail(kept, run) and match rule {
+    :slower_than(factor, _) if run.iterations.size >= 5 => {
+      limit = factor * median(later_half(run))
+      dropped <= half
+        and (every i in 0..dropped { run.iterations[i] > limit })
+        and (dropped == half or not (run.iterations[dropped] > limit))
+    }
+    else => dropped == rule.usual()
+  }
+}
+
+// Whether the rule would leave nothing of a run. Detection never does that to a long one.
+spec fn is_used_up(run: Run, rule: Rule) -> Bool {
+  run.iterations.size <= rule.usual() and (rule is :fixed(_) or run.iterations.size < 5)
+}
+
 fn trim_run(run: Run, rule: Rule) -> Run {
-  claim if succeeds { is_tail(result, run) }
+  claim if succeeds { is_trimmed_run(result, run, rule) }
+  claim fails == is_used_up(run, rule)
   claim match rule {
     :slower_than(_, _) if run.iterations.size >= 5 =>
       succeeds and 2 * result.iterations.size >= run.iterations.size
@@ -120,33 +163,49 @@ fn trim_run(run: Run, rule: Rule) -> Run {
   Run { iterations: copy run.iterations[length..] }
 }
 
-spec fn is_trimmed_boot(kept: Boot, boot: Boot) -> Bool {
-  kept.runs.size == boot.runs.size and every i, run in boot.runs { is_tail(kept.runs[i], run) }
+spec fn is_trimmed_boot(kept: Boot, boot: Boot, rule: Rule) -> Bool {
+  kept.runs.size == boot.runs.size
+    and every i, run in boot.runs { is_trimmed_run(kept.runs[i], run, rule) }
 }
 
 fn trim_boot(boot: Boot, rule: Rule) -> Boot {
-  claim if succeeds { is_trimmed_boot(result, boot) }
+  claim if succeeds { is_trimmed_boot(result, boot, rule) }
+  claim fails == any run in boot.runs { is_used_up(run, rule) }
 
   Boot { runs: boot.runs.map(run => trim_run(run, rule)) }
 }
 
-spec fn is_trimmed_build(kept: Build, build: Build) -> Bool {
+spec fn is_trimmed_build(kept: Build, build: Build, rule: Rule) -> Bool {
   kept.boots.size == build.boots.size
-    and every i, boot in build.boots { is_trimmed_boot(kept.boots[i], boot) }
+    and every i, boot in build.boots { is_trimmed_boot(kept.boots[i], boot, rule) }
 }
 
 fn trim_build(build: Build, rule: Rule) -> Build {
-  claim if succeeds { is_trimmed_build(result, build) }
+  claim if succeeds { is_trimmed_build(result, build, rule) }
+  claim fails == any boot in build.boots {
+    any run in boot.runs { is_used_up(run, rule) }
+  }
 
   Build { boots: build.boots.map(boot => trim_boot(boot, rule)) }
 }
 
-pub fn trim(side: Side, rule: Rule) -> Side {
-  // Every build, boot and run stays, and a run loses only an unbroken opening stretch.
-  claim if succeeds {
-    result.builds.size == side.builds.size
-      and every i, build in side.builds { is_trimmed_build(result.builds[i], build) }
+// Every build, boot and run stays, and a run loses only the opening stretch that the rule names.
+pub spec fn is_trimmed(kept: Side, side: Side, rule: Rule) -> Bool {
+  kept.builds.size == side.builds.size
+    and every i, build in side.builds { is_trimmed_build(kept.builds[i], build, rule) }
+}
+
+pub spec fn uses_up_a_run(side: Side, rule: Rule) -> Bool {
+  any build in side.builds {
+    any boot in build.boots {
+      any run in boot.runs { is_used_up(run, rule) }
+    }
   }
+}
+
+pub fn trim(side: Side, rule: Rule) -> Side {
+  claim if succeeds { is_trimmed(result, side, rule) }
+  claim fails == uses_up_a_run(side, rule)
 
   Side { builds: side.builds.map(build => trim_build(build, rule)) }
 }
