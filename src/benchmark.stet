@@ -89,12 +89,51 @@ pub data Benchmark { name: Text, outcome: Outcome }
 // A fixed or a usual warm-up would leave nothing of one of this benchmark's runs.
 pub data WarmupTooLong { benchmark: Text, iterations: Int, warmup: Int }
 
+// Whether the outcome comes from the timings that each file has under the benchmark's own name.
+pub spec fn Benchmark.is_from(
+  self,
+  before: Map<Text, Side>,
+  after: Map<Text, Side>,
+  settings: Settings,
+) -> Bool {
+  match (before.get(@name), after.get(@name)) {
+    (some(old_side), some(new_side)) => @outcome is :assessed(assessment)
+      and assess(old_side, new_side, settings) returns expected
+      and identical(assessment, expected)
+    (some(_), none) => @outcome is :only_before
+    (none, some(_)) => @outcome is :only_after
+    (none, none) => false
+  }
+}
+
 // Returns every benchmark that either side has, in the order of their names.
 pub fn assess_all(
   before: Map<Text, Side>,
   after: Map<Text, Side>,
   settings: Settings,
 ) -> List<Benchmark> {
+  claim if succeeds {
+    every benchmark in result { benchmark.is_from(before, after, settings) }
+  }
+
+  // None is left out, and none is listed twice.
+  claim if succeeds {
+    (every name, _ in before {
+      any benchmark in result { benchmark.name == name }
+    })
+      and (every name, _ in after {
+        any benchmark in result { benchmark.name == name }
+      })
+      and every i in 1..result.size { result[i - 1].name < result[i].name }
+  }
+
+  // The benchmark that a refusal names is one that can't be assessed.
+  claim if fails problem {
+    before.get(problem.benchmark) is some(old_side)
+      and after.get(problem.benchmark) is some(new_side)
+      and assess(old_side, new_side, settings) fails _
+  }
+
   Set.of(before.keys() + after.keys()).keys().sorted().map(name => {
     old_side = before.get(name) else return Benchmark { name, outcome: :only_after }
     new_side = after.get(name) else return Benchmark { name, outcome: :only_before }
