@@ -23,12 +23,8 @@ pub type Assessment {
   pub readonly verdict: Verdict,
 }
 
-spec fn has_one_boot(side: Side) -> Bool {
-  side.builds.size == 1 and side.builds[0].boots.size == 1
-}
-
 pub fn assess(before: Side, after: Side, settings: Settings) -> Assessment {
-  claim if succeeds and (has_one_boot(before) or has_one_boot(after)) {
+  claim if succeeds and (before.has_one_boot() or after.has_one_boot()) {
     result.verdict == :undecided and result.interval is none
   }
 
@@ -55,7 +51,18 @@ pub fn assess(before: Side, after: Side, settings: Settings) -> Assessment {
   }
 
   // Nothing but a single boot goes without an interval.
-  claim if succeeds and result.interval is none { has_one_boot(before) or has_one_boot(after) }
+  claim if succeeds and result.interval is none { before.has_one_boot() or after.has_one_boot() }
+
+  // The verdict never contradicts the ratio that's printed beside it.
+  claim if succeeds {
+    allowed = verdict.band(settings.tolerance)
+    match result.verdict {
+      :faster => result.ratio() > 1.0
+      :slower => result.ratio() < 1.0
+      :equivalent => allowed.low <= result.ratio() <= allowed.high
+      :undecided => true
+    }
+  }
 
   (before_rule, after_rule) = settings.warmup.rules(before, after)
   trimmed_before = trimmed(before, before_rule)

@@ -6,7 +6,10 @@ import sorted
 import ./confidence { Confidence }
 import ./timings { Boot, Build, Run, Side }
 
-pub data Interval { low: F64, high: F64 }
+// Every timing is positive, so only a bug could make a ratio negative, or not a number.
+pub type Ratio = F64 where it >= 0.0
+
+pub data Interval { low: Ratio, high: Ratio }
 
 pub type Resamples = Int where 100 <= it <= 1_000_000
 
@@ -15,11 +18,19 @@ pub data Method { confidence: Confidence, resamples: Resamples, seed: Int }
 // Ratios have four places.
 pub const ratio_scale = 10_000.0
 
-pub fn speed_ratio(before: Side, after: Side) -> F64 { before.mean() / after.mean() }
+pub fn speed_ratio(before: Side, after: Side) -> Ratio { before.mean() / after.mean() }
 
 // Returns none if a side has just one boot. Nothing then shows how much another boot would differ.
 pub fn bound(before: Side, after: Side, method: Method) -> Interval? {
-  claim (result is none) == (before.boot_count() < 2 or after.boot_count() < 2)
+  claim (result is none) == (before.has_one_boot() or after.has_one_boot())
+  claim if result is some(bounds) { bounds.low <= bounds.high }
+  claim if result is some(bounds) { bounds.low <= speed_ratio(before, after) <= bounds.high }
+
+  // Neither way of bounding the ratio is ever cut short.
+  claim if result is some(bounds) {
+    bounds.covers(resampled_interval(before, after, method))
+      and bounds.covers(student_interval(before, after, method.confidence))
+  }
 
   if before.boot_count() < 2 or after.boot_count() < 2 { return none }
 
@@ -27,12 +38,26 @@ pub fn bound(before: Side, after: Side, method: Method) -> Interval? {
   // sure.
   resampled = resampled_interval(before, after, method)
   student = student_interval(before, after, method.confidence)
+  ratio = speed_ratio(before, after)
 
   // It's rounded outward here, so that the verdict is on the very numbers that are printed.
   Interval {
-    low: (min(resampled.low, student.low) * ratio_scale).floor() / ratio_scale,
-    high: (max(resampled.high, student.high) * ratio_scale).ceil() / ratio_scale,
+    low: round_down(min(ratio, min(resampled.low, student.low))),
+    high: -round_down(-max(ratio, max(resampled.high, student.high))),
   }
+}
+
+spec fn Interval.covers(self, other: Interval) -> Bool { @low <= other.low and other.high <= @high }
+
+// Rounds down to four places. The product can itself round up to a whole number, which takes a step
+// back. From about 1e12 a float is too coarse for such a step.
+fn round_down(number: F64) -> F64 {
+  claim number.is_nan() or result <= number
+  claim if number.abs() <= 1e6 { number - result <= 0.000_100_01 }
+
+  steps = (number * ratio_scale).floor()
+  nearest = steps / ratio_scale
+  if nearest <= number { nearest } else { min((steps - 1.0) / ratio_scale, number) }
 }
 
 // The percentile interval of a hierarchical bootstrap.

@@ -101,3 +101,23 @@ test "resampling alone would be fooled by two boots" {
   expect misses(shape, shape, (0.0, 0.03, 0.0, 0.002), (a, b) => resampled_interval(a, b, quick))
     > 80
 }
+
+// Multiplying such a ratio by 10,000 and dividing again doesn't give it back.
+test "the interval holds a ratio that's too large for four places" {
+  before = side_of_boots(List.filled(2, [each(5e6, 9e6)]))
+  after = side_of_boots(List.filled(2, [each(5e-6, 1e-9, 2e-9)]))
+  bounds = bound(before, after, method()) else panic("both sides have two boots")
+  expect bounds.low <= speed_ratio(before, after) <= bounds.high
+}
+
+// 0.09 / 0.1 is the float just under 0.9, but times 10,000 it comes to 9,000.
+test "an end that's a hair past four places is still rounded outward" {
+  expect bound(side_of_boots([[0.09], [0.09]]), side_of_boots([[0.1], [0.1]]), method())
+    == Interval { low: 0.8999, high: 0.9 }
+}
+
+test "timings as far apart as they can be give an interval without an end" {
+  side = side_of_boots([[1e-15], [1e9]])
+  expect bound(side, side, Method { ..method(), confidence: Confidence(99.9) })
+    == Interval { low: 0.0, high: F64.infinity() }
+}

@@ -14,7 +14,13 @@ pub data Boot { runs: List<Run> } where runs.size > 0
 pub data Build { boots: List<Boot> } where boots.size > 0
 pub data Side { builds: List<Build> } where builds.size > 0
 
-pub fn Side.boot_count(self) -> Int { @builds.sum(build => build.boots.size) }
+pub spec fn Side.has_one_boot(self) -> Bool { @builds.size == 1 and @builds[0].boots.size == 1 }
+
+pub fn Side.boot_count(self) -> Int {
+  claim result >= 1 and (result == 1) == @has_one_boot()
+
+  @builds.sum(build => build.boots.size)
+}
 
 // Returns `f` of every run.
 pub fn Side.map_runs<T>(self, f: fn(Run) -> T) -> List<T> {
