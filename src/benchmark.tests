@@ -1,5 +1,5 @@
-import random
-import ./fixtures { boot_of, cold_side, settings, side_of_boots, simulated }
+import random { Rng }
+import ./fixtures { Noise, Shape, boot_of, cold_side, settings, side_of_boots, simulated }
 import ./timings { Build }
 
 fn verdict_on(after_mean: F64, boots: Int, boot_noise: F64) -> Verdict {
@@ -95,4 +95,73 @@ test "mixing short and long runs brings no more false alarms than the confidence
 
   expect reports >= 380
   expect 100 * false_alarms <= 5 * reports
+}
+
+// Counts how many of 2,000 simulated experiments are called equivalent at a tolerance of 2%.
+fn equivalents(experiment: fn(edit Rng) -> (Side, Side)) -> Int {
+  var rng = random.new(11), count = 0
+  chosen = settings()
+  for _ in 0..2000 {
+    (before, after) = experiment(edit rng)
+    if assess(before, after, chosen).verdict == :equivalent { count += 1 }
+  }
+
+  count
+}
+
+// These are the hardest changes to tell from a harmless one.
+const just_beyond_tolerance: List<F64> = [1.0201, 1.0 / 1.0201]
+
+// Only one end of the interval can be at fault, so 95% confidence allows 2.5%, which is 50. The
+// noise is small enough that most useless patches have to be called equivalent, so a program that
+// never said so would fail.
+test "a change beyond the tolerance is seldom called equivalent" {
+  set_time_limit(120s)
+  designs: List<(Shape, Shape, Noise)> = [
+    ((1, 2, 1, 20), (1, 2, 1, 20), (0.0, 0.001, 0.0, 0.0002)),
+    ((1, 3, 2, 3), (1, 3, 2, 3), (0.0, 0.003, 0.001, 0.001)),
+    ((1, 2, 1, 2), (1, 12, 1, 2), (0.0, 0.001, 0.0, 0.0005)),
+    ((1, 12, 1, 6), (1, 12, 1, 6), (0.0, 0.01, 0.0, 0.002)),
+    ((3, 3, 1, 2), (3, 3, 1, 2), (0.003, 0.0005, 0.0, 0.001)),
+    ((1, 4, 2, 3), (1, 4, 2, 3), (0.0, 0.0, 0.0, 0.01)),
+  ]
+  (before_shape, after_shape, noise) = each(designs)
+  for slowdown in just_beyond_tolerance + [1.0] {
+    count = equivalents((edit rng) => {
+      before = simulated(edit rng, 1.0, before_shape, noise)
+      (before, simulated(edit rng, slowdown, after_shape, noise))
+    })
+
+    expect if slowdown == 1.0 { count > 1000 } else { count <= 50 }
+  }
+}
+
+fn slowed(side: Side, slowdown: F64) -> Side {
+  var slower = side
+  for edit build in slower.builds {
+    for edit boot in build.boots {
+      for edit run in boot.runs {
+        for edit seconds in run.iterations { seconds *= slowdown }
+      }
+    }
+  }
+
+  slower
+}
+
+// If its short runs kept their warm-up, one side would look 2.1% slower, and that would hide the
+// change.
+test "warm-up in short runs doesn't pass off a change beyond the tolerance as equivalent" {
+  set_time_limit(120s)
+  mixed = List.filled(2, 4) + List.filled(10, 8)
+  long = List.filled(12, 8)
+  (before_lengths, after_lengths) = each((mixed, long), (long, mixed))
+  for slowdown in just_beyond_tolerance + [1.0] {
+    count = equivalents((edit rng) => {
+      before = cold_side(edit rng, 1, before_lengths)
+      (before, slowed(cold_side(edit rng, 1, after_lengths), slowdown))
+    })
+
+    expect if slowdown == 1.0 { count > 1000 } else { count <= 50 }
+  }
 }
