@@ -11,6 +11,7 @@ pub data Trimmed {
   steady: Side,
   warmup_iterations: Int,
   warmup_seconds: F64,
+  cold_start: F64,  // the extra seconds that a run's opening takes, trimmed or not
   longest_warmup: Size,
   unsettled_runs: Int,
 }
@@ -82,6 +83,7 @@ fn trimmed(side: Side, rule: Rule) -> Trimmed {
     steady,
     warmup_iterations: side.count(:iteration) - steady.count(:iteration),
     warmup_seconds: side.seconds() - steady.seconds(),
+    cold_start: warmup.cold_start(side, rule),
     longest_warmup: warmup.longest(side, rule),
     unsettled_runs: warmup.unsettled_runs(side, rule),
   }

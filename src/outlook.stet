@@ -25,7 +25,7 @@ pub fn of(name: Str, assessment: Assessment, top: Level, settings: Settings) -> 
   Assessment { before, after, .. } = assessment
   warmup = max(before.longest_warmup, after.longest_warmup)
   iteration = try nanoseconds(before.steady.mean() + after.steady.mean())
-  cold_start = try nanoseconds(extra_warmup(before) + extra_warmup(after))
+  cold_start = try nanoseconds(before.cold_start + after.cold_start)
   least = Work {
     benchmark: name,
     runs: 1,
@@ -57,13 +57,6 @@ fn sample(side: Trimmed, top: Level, pooled: Variation, unseen: F64) -> Sample {
 
 // Rounds up, so that a price is never too low.
 fn nanoseconds(seconds: F64) -> Int? { (seconds * 1e9).ceil().to_int() }
-
-// Returns how much longer the average run's warm-up took than as many steady iterations. A fixed
-// warm-up may have been quicker by chance, but the plan doesn't count on that happening again.
-fn extra_warmup(side: Trimmed) -> F64 {
-  extra = side.warmup_seconds - F64(side.warmup_iterations) * side.steady.mean()
-  max(extra, 0.0) / F64(side.steady.count(:run))
-}
 
 fn Outlook.variance(self, level: Level) -> F64 { @variances[Int(level)] }
 

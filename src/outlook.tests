@@ -46,3 +46,16 @@ test "a run has the length that the costs and the variation call for" {
   side = Side { builds: [Build { boots }] }
   expect outlook_of(side, side).work_at(1e4, usual_costs)?.steady == 5
 }
+
+// The run's mean is 3s, which its first two iterations are 3s and 1s over.
+test "a slow opening is priced even if it isn't trimmed, and a later stall isn't priced twice" {
+  side = side_of_boots([[6.0, 4.0, 1.0, 5.0, 1.0, 1.0]])
+  expect outlook_of(side, side, :fixed(0)).least.price
+    == Price { iteration: 6_000_000_000, cold_start: 8_000_000_000 }
+}
+
+test "a boot with many runs counts once in the price of a cold start" {
+  boots = [boot_of(List.filled(3, [2.0, 1.0])), boot_of([[6.0, 1.0]])]
+  side = Side { builds: [Build { boots }] }
+  expect outlook_of(side, side, :fixed(1)).least.price.cold_start == 6_000_000_000
+}

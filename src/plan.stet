@@ -6,7 +6,7 @@ pub type Count = Int where it >= 1
 // What one benchmark takes, on the two sides together.
 pub data Price {
   iteration: Count,
-  // how much longer a run's warm-up is than as many steady iterations
+  // how much longer a run's opening is than as many steady iterations
   cold_start: Int where it >= 0,
 }
 

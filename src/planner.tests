@@ -1,8 +1,9 @@
 import random
 import ./fixtures {
-  Noise, Shape, cold_boot, cold_side, settings, side_of_boots, simulated, usual_costs,
+  Noise, Shape, boot_of, cold_boot, cold_side, settings, side_of_boots, simulated, usual_costs,
 }
-import ./timings { Side }
+import ./timings { Build, Side }
+import ./warmup { Policy }
 
 // With no tolerance, a patch that does nothing is left undecided.
 fn strict() -> Settings { Settings { ..settings(:fixed(0)), tolerance: 0 } }
@@ -129,4 +130,65 @@ test "following a plan from short runs doesn't make a useless patch look like a 
   }
 
   expect false_alarms <= 5
+}
+
+// A machine on which every run takes the same course: its iterations take these times, and any
+// further ones take as long as the last.
+data Machine { course: List<F64> }
+
+fn Machine.run(self, length: Int) -> List<F64> {
+  List.filled_by(length, i => @course[min(i, @course.size - 1)])
+}
+
+// Returns the seconds that following the plan takes on the two sides, at the usual costs.
+fn seconds_to_follow(round: Plan, machines: [Machine]) -> F64 {
+  (builds, boots) = match round.design.unit {
+    :boot => (0, round.units)
+    :build(per_build) => (round.units, round.units * per_build)
+  }
+
+  work = round.design.work[0]
+  math.sum_of(machines, machine => {
+    run = 1.0 + math.sum(machine.run(work.warmup + work.steady))
+    600.0 * F64(builds) + F64(boots) * (60.0 + F64(work.runs) * run)
+  })
+}
+
+// Priced at the runs' mean, 22 boots with one iteration each took 2h24m.
+test "a plan pays for a slow opening that wasn't trimmed" {
+  side = side_of_boots([1.0, 1.5, 2.0].map(pace => [90.0, 60.0, 60.0, 60.0].map(s => pace * s)))
+  round = plan_for([compared("f", side, side)], 2h)
+  expect seconds_to_follow(round, List.filled(2, Machine { course: [135.0, 90.0] })) <= 7200.0
+  expect round.units == 18
+}
+
+type Time = Int where 1 <= it <= 100
+type Length = Int where 1 <= it <= 12
+type Several<T> = List<T> where 1 <= it.size <= 4
+
+// For each build and boot, the lengths of its runs.
+data Experiment { times: Several<Time>, lengths: Several<Several<Several<Length>>> }
+
+fn Experiment.machine(self) -> Machine {
+  Machine { course: @times.sorted().reversed().map(seconds => F64(seconds)) }
+}
+
+fn Experiment.side(self) -> Side {
+  machine = @machine()
+  builds = @lengths.map(boots => Build {
+    boots: boots.map(runs => boot_of(runs.map(length => machine.run(length)))),
+  })
+
+  Side { builds }
+}
+
+test "where runs never slow down, a plan fits the budget whatever was trimmed" (
+  before: Experiment,
+  after: Experiment,
+) {
+  chosen = Settings { ..strict(), warmup: each(Policy.detect, :fixed(0), :fixed(1)) }
+  assessment = benchmark.assess(before.side(), after.side(), chosen) catch _ { return }
+  benchmarks = [Benchmark { name: "f", outcome: :assessed(assessment) }]
+  :planned(round) = next_round(benchmarks, chosen, usual_costs, 100h) else return
+  expect seconds_to_follow(round, [before.machine(), after.machine()]) <= round.cost.float_seconds()
 }

@@ -54,6 +54,11 @@ pub fn Boot.mean(self) -> F64 { mean_of(@runs, run => run.mean()) }
 pub fn Build.mean(self) -> F64 { mean_of(@boots, boot => boot.mean()) }
 pub fn Side.mean(self) -> F64 { mean_of(@builds, build => build.mean()) }
 
+// Returns the mean of `f` of every run, with the weights that the side's own mean has.
+pub fn Side.mean_of_runs(self, f: fn(Run) -> F64) -> F64 {
+  mean_of(@builds, build => mean_of(build.boots, boot => mean_of(boot.runs, run => f(run))))
+}
+
 pub fn mean_of<T>(items: [T], value: fn(T) -> F64) -> F64 {
   require items.size > 0
 
