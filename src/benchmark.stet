@@ -16,6 +16,13 @@ pub data Trimmed {
   unsettled_runs: Int,
 }
 
+// Whether the steady timings, and what a plan needs to know of the warm-up, are this side's own.
+spec fn Trimmed.is_from(self, side: Side, rule: Rule) -> Bool {
+  warmup.is_trimmed(@steady, side, rule)
+    and identical(@cold_start, warmup.cold_start(side, rule))
+    and @longest_warmup == warmup.longest(side, rule)
+}
+
 // Only `assess` can make one, so a report can't show a verdict that came from anywhere else.
 pub type Assessment {
   pub readonly before: Trimmed,
@@ -39,8 +46,8 @@ pub fn assess(before: Side, after: Side, settings: Settings) -> Assessment {
       fails
     } else {
       succeeds
-        and warmup.is_trimmed(result.before.steady, before, for_before)
-        and warmup.is_trimmed(result.after.steady, after, for_after)
+        and result.before.is_from(before, for_before)
+        and result.after.is_from(after, for_after)
     }
   }
 

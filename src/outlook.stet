@@ -20,8 +20,26 @@ pub type Outlook {
 // that it doesn't spend the budget on iterations.
 const unseen_boot_variance = 0.01 * 0.01
 
+// Whether a price is these seconds, rounded up to a nanosecond.
+spec fn is_price_of(price: Int, seconds: F64) -> Bool {
+  exact = seconds * 1e9
+  exact <= F64(price) and F64(price) <= exact + 2.0 + exact.abs() * 1e-12
+}
+
+// Whether the work is for this benchmark, at what the timings of its two sides show it to cost, and
+// with room for the longest warm-up of either.
+pub spec fn is_work_for(work: Work, name: Str, assessment: Assessment) -> Bool {
+  Assessment { before, after, .. } = assessment
+  work.benchmark == name
+    and is_price_of(work.price.iteration, before.steady.mean() + after.steady.mean())
+    and is_price_of(work.price.cold_start, before.cold_start + after.cold_start)
+    and work.warmup == max(before.longest_warmup, after.longest_warmup)
+}
+
 // The round repeats the level `top`. Returns none if a single run's cost is too much for an Int.
 pub fn of(name: Str, assessment: Assessment, top: Level, settings: Settings) -> Outlook? {
+  claim if result is some(found) { is_work_for(found.least, name, assessment) }
+
   Assessment { before, after, .. } = assessment
   warmup = max(before.longest_warmup, after.longest_warmup)
   iteration = try nanoseconds(before.steady.mean() + after.steady.mean())
@@ -56,7 +74,11 @@ fn sample(side: Trimmed, top: Level, pooled: Variation, unseen: F64) -> Sample {
 }
 
 // Rounds up, so that a price is never too low.
-fn nanoseconds(seconds: F64) -> Int? { (seconds * 1e9).ceil().to_int() }
+fn nanoseconds(seconds: F64) -> Int? {
+  claim if result is some(price) { is_price_of(price, seconds) }
+
+  (seconds * 1e9).ceil().to_int()
+}
 
 fn Outlook.variance(self, level: Level) -> F64 { @variances[Int(level)] }
 
@@ -83,8 +105,15 @@ pub fn Outlook.rates(self, costs: Costs) -> Rates {
   Rates { runs: run_worth.sqrt(), iterations: (@variance(:iteration) / iteration_cost).sqrt() }
 }
 
+// Whether the work is the least work, but for more runs or longer ones.
+pub spec fn Outlook.allows(self, work: Work) -> Bool {
+  work == Work { ..@least, runs: work.runs, steady: work.steady } and work.steady >= @least.steady
+}
+
 // Returns what a boot should do at this effort, or none if that's too much for an Int.
 pub fn Outlook.work_at(self, effort: F64, costs: Costs) -> Work? {
+  claim if result is some(work) { @allows(work) }
+
   rates = @rates(costs)
   runs = max(1, try (effort * rates.runs).round().to_int())
   steady = max(@least.steady, try (effort * rates.iterations / F64(runs)).round().to_int())

@@ -16,6 +16,23 @@ pub type NextRound =
 // Each try spends this much more on a boot's work than the last.
 const effort_step = 1.05
 
+spec fn is_open(benchmark: Benchmark) -> Bool {
+  benchmark.outcome is :assessed(assessment) and assessment.verdict == :undecided
+}
+
+spec fn is_work_for(work: Work, benchmark: Benchmark) -> Bool {
+  benchmark.outcome is :assessed(assessment)
+    and outlook.is_work_for(work, benchmark.name, assessment)
+}
+
+// Whether the plan has work for just the undecided benchmarks that both sides have, in their order,
+// and each at its own prices.
+pub spec fn covers(chosen: Plan, benchmarks: [Benchmark]) -> Bool {
+  open = benchmarks.filter(benchmark => is_open(benchmark))
+  chosen.design.work.size == open.size
+    and every i, benchmark in open { is_work_for(chosen.design.work[i], benchmark) }
+}
+
 pub fn next_round(
   benchmarks: [Benchmark],
   settings: Settings,
@@ -23,10 +40,14 @@ pub fn next_round(
   budget: Cost,
 ) -> NextRound {
   claim if result is :planned(chosen) { chosen.is_within(costs, budget) }
+  claim if result is :planned(chosen) { covers(chosen, benchmarks) }
+  claim (result is :not_needed) == not benchmarks.any(benchmark => is_open(benchmark))
 
   top = repeated_level(benchmarks)
   var outlooks = List<Outlook>()
-  for benchmark in benchmarks {
+  for at, benchmark in benchmarks {
+    invariant are_outlooks_for(outlooks, benchmarks[..at].filter(each => is_open(each)))
+
     assessment = still_open(benchmark) else continue
     found = outlook.of(benchmark.name, assessment, top, settings) else return :unaffordable(none)
     outlooks.push(found)
@@ -45,6 +66,15 @@ pub fn next_round(
   best = search(first, outlooks, confidence, costs, budget)
   doubt_now = math.sum_of(outlooks, each => each.squared_margin_now(confidence))
   if doubt(best, outlooks, confidence) < doubt_now { :planned(best) } else { :no_gain }
+}
+
+spec fn are_outlooks_for(outlooks: [Outlook], open: [Benchmark]) -> Bool {
+  outlooks.size == open.size
+    and every i, benchmark in open { is_work_for(outlooks[i].least, benchmark) }
+}
+
+spec fn is_allowed(work: [Work], outlooks: [Outlook]) -> Bool {
+  work.size == outlooks.size and every i, each in outlooks { each.allows(work[i]) }
 }
 
 // Returns the assessment of a benchmark that both sides have, if it's undecided.
@@ -73,14 +103,15 @@ fn search(
   costs: Costs,
   budget: Cost,
 ) -> Plan {
-  proved require first.is_within(costs, budget)
-  claim result.is_within(costs, budget)
+  proved require first.is_within(costs, budget) and is_allowed(first.design.work, outlooks)
+  claim result.is_within(costs, budget) and is_allowed(result.design.work, outlooks)
 
   var best = first, lowest = doubt(first, outlooks, confidence)
   for work in work_ladder(first.design.unit, outlooks, costs, budget) {
     var design = Design { unit: first.design.unit, work }
     while plan.fit(design, costs, budget) is some(candidate) {
-      invariant best.is_within(costs, budget)
+      invariant best.is_within(costs, budget) and is_allowed(best.design.work, outlooks)
+      invariant design.work == work
 
       candidate_doubt = doubt(candidate, outlooks, confidence)
       if candidate_doubt < lowest {
@@ -98,6 +129,8 @@ fn search(
 
 // Returns what a boot might do, from the least up to the most that one unit could afford.
 fn work_ladder(unit: Unit, outlooks: [Outlook], costs: Costs, budget: Cost) -> List<List<Work>> {
+  claim every work in result { is_allowed(work, outlooks) }
+
   var ladder: List<List<Work>> = [outlooks.map(each => each.least)]
   var fastest = 0.0
   for each in outlooks {
