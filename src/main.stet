@@ -4,7 +4,7 @@
 import cli
 import io
 import system
-import ./benchmark { Settings, WarmupTooLong }
+import ./benchmark { Benchmark, Settings, WarmupTooLong }
 import ./confidence { Confidence, ConfidencePercent }
 import ./costs { Cost, Costs }
 import ./interval { Method, Resamples }
@@ -65,11 +65,33 @@ fn nothing_left(problem: WarmupTooLong, policy: Policy) -> Text {
 }
 
 fn make_report(options: Options) -> Text {
+  claim if succeeds {
+    any benchmark.assess_all(_, _, chosen) returned assessed {
+      chosen.tolerance == options.tolerance and result == report_on(assessed, chosen, options)
+    }
+  }
+
   before = read_results(options.before.path(), options.before.text())
   after = read_results(options.after.path(), options.after.text())
   settings = options.settings()
   benchmarks = benchmark.assess_all(before, after, settings) catch e {
     fail BadInput { message: nothing_left(e, settings.warmup) }
+  }
+
+  report_on(benchmarks, settings, options)
+}
+
+fn report_on(benchmarks: [Benchmark], settings: Settings, options: Options) -> Text {
+  // The report ends with the round that was planned for the budget and the costs that were given.
+  claim if options.budget is some(given) {
+    given_costs = Costs {
+      build: options.build_cost,
+      boot: options.boot_cost,
+      run: options.run_cost,
+    }
+
+    round = planner.next_round(benchmarks, settings, given_costs, given)
+    result.ends_with(report.next_round(round, given))
   }
 
   costs = Costs { build: options.build_cost, boot: options.boot_cost, run: options.run_cost }
@@ -79,6 +101,11 @@ fn make_report(options: Options) -> Text {
 }
 
 fn main() -> u8 {
+  // Just the report is printed, and exit code 0 means that all of it was.
+  claim every make_report(_) returned made {
+    if result == 0 { io.printed() == made }
+  }
+
   options = cli.read<Options>("verdicts") catch e { return cli.report(e) }
   text = make_report(options) catch e {
     return io.report(2, "verdicts: {system.unquoted_line(e.message)}")

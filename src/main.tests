@@ -1,4 +1,5 @@
 // These tests run the real main on a simulated machine.
+import time
 import server/scenarios { CommandResult, run_command, write_file }
 
 const header = "benchmark,build,boot,run,iteration,seconds\n"
@@ -307,5 +308,89 @@ test "a benchmark that only one file has isn't refused for a short run" with sce
   with_tool(() => {
     expect findings(run_on(runs("gone", [cold_run(1, 6), [1.5]]), boots("new", steady)))
       == ["gone undecided - -", "new undecided - -"]
+  })
+}
+
+type Several<T> = List<T> where 1 <= it.size <= 3
+type Pace = Int where 1 <= it <= 40
+type Spare = Int where 0 <= it <= 100_000
+
+// A boot has two runs of six iterations. Each takes `pace` times 10ms, apart from a cold first one
+// that takes three times as long.
+fn paced_rows(name: Str, paces: [Pace], is_rebuilt: Bool) -> Text {
+  var rows = ""
+  for boot, pace in paces {
+    build = if is_rebuilt { boot } else { 0 }
+    for run in 0..2 {
+      for iteration in 0..6 {
+        hundredths = if iteration == 0 { 3 * pace } else { Int(pace) }
+        rows += "{name},{build},{boot},{run},{iteration},{hundredths}e-2\n"
+      }
+    }
+  }
+
+  rows
+}
+
+fn numbers_in(line: Str) -> List<Int> {
+  line.words().filter_map(word => word.replace(",", "").to_int())
+}
+
+fn duration_after(line: Str, word: Str) -> Duration {
+  words = line.words().list()
+  at = words.find(word) else panic("expected {word}")
+  time.parse_duration(words[at + 1]) else panic("expected a duration")
+}
+
+// This reads only what a maintainer would, and adds the round up without the planner's help.
+test "the printed plan takes what it says, within the budget" (
+  suite: Several<(Several<Pace>, Several<Pace>)>,
+  is_rebuilt: Bool,
+  spare: Spare,
+) with scenarios {
+  var before = "", after = ""
+  for index, (old_paces, new_paces) in suite {
+    before += paced_rows("b{index}", old_paces, is_rebuilt)
+    after += paced_rows("b{index}", new_paces, is_rebuilt)
+  }
+
+  // The smallest round takes under five minutes.
+  budget = 5m + spare * 1.5s
+  options = "--budget {budget} --build-cost 70s --boot-cost 11s --run-cost 300ms --resamples 100"
+  with_tool(() => {
+    result = run_on(before, after, options)
+    expect (result.exit_code, result.stderr) == (0, "")
+    lines = result.stdout.lines()
+    open = lines[1..=suite.size].filter(line => line.contains("undecided"))
+    round = lines[1 + (lines.find("Next round") else panic("expected a last section"))..]
+    if open.is_empty() {
+      expect round[0].contains("None is needed")
+      return
+    }
+
+    expect round.size == 3 + open.size
+    (builds, boot_count) = match numbers_in(round[0])[..] {
+      [count] => (0, count)
+      [count, each_build] => (count, count * each_build)
+      else => panic("expected builds or boots")
+    }
+
+    var seconds = F64(2 * (70 * builds + 11 * boot_count))
+    for i, line in open {
+      name = line.words().first() else panic("expected a name")
+      expect round[2 + i].words().first() == name
+      [run_count, iterations, 1] = numbers_in(round[2 + i])[..] else panic("expected one warm-up")
+      sides = suite[name[1..].to_int() else panic("expected its number")]
+      for paces in [sides.0, sides.1] {
+        pace = F64(paces.sum(each => Int(each))) / F64(100 * paces.size)
+        seconds += F64(boot_count * run_count) * (0.3 + F64(iterations + 2) * pace)
+      }
+    }
+
+    // The quote is rounded up to a second, and each price to a nanosecond.
+    quoted = duration_after(round[round.size - 1], "takes")
+    expect duration_after(round[round.size - 1], "the") == budget
+    expect quoted <= budget
+    expect -1e-6 <= quoted.float_seconds() - seconds <= 1.01
   })
 }

@@ -32,6 +32,15 @@ fn summary(benchmarks: [Benchmark], settings: Settings) -> Text {
 }
 
 fn summary_row(benchmark: Benchmark) -> List<Text> {
+  // A row has its own benchmark's verdict, beside the ratio and the interval that it rests on.
+  claim result.size == 4 and result[0] == benchmark.name
+  claim match benchmark.outcome {
+    :assessed(found) => result[1] == found.verdict.name
+      and result[2] == found.ratio().to_fixed(4)
+      and if found.interval is some(ends) { result[3] == range(ends) } else { result[3] == "-" }
+    :only_before | :only_after => result[1] == "undecided"
+  }
+
   :assessed(assessment) = benchmark.outcome else return [benchmark.name, "undecided", "-", "-"]
   bounds = assessment.interval.map(bounds => range(bounds)) else "-"
   [benchmark.name, assessment.verdict.name, assessment.ratio().to_fixed(4), bounds]
@@ -125,6 +134,8 @@ fn sides_where(assessment: Assessment, applies: fn(Trimmed) -> Bool) -> Text? {
 }
 
 pub fn next_round(round: NextRound, budget: Duration) -> Text {
+  claim if round is :planned(plan) { result.ends_with(indented(steps(plan, budget))) }
+
   body = match round {
     :planned(plan) => steps(plan, budget)
     :not_needed => "None is needed: no benchmark that both sides have is undecided.\n"
@@ -138,10 +149,41 @@ pub fn next_round(round: NextRound, budget: Duration) -> Text {
 }
 
 fn steps(plan: Plan, budget: Duration) -> Text {
-  action = match plan.design.unit {
+  claim result.contains(action(plan))
+  claim result.contains(unicode.format_table(work_rows(plan), work_columns))
+  claim result.contains("takes {duration(quoted_cost(plan, budget))} of the {duration(budget)}")
+
+  "On each side, {action(plan)}. In every boot, do:\n"
+    + unicode.format_table(work_rows(plan), work_columns)
+    + "That takes {duration(quoted_cost(plan, budget))} of the {duration(budget)} budget. "
+    + "Add the new rows to the same files.\n"
+}
+
+fn action(plan: Plan) -> Text {
+  claim match plan.design.unit {
+    :boot => result.starts_with("boot the same build {plan.units.with_commas()} more")
+    :build(boots) => result.starts_with("make {plan.units.with_commas()} new build")
+      and result.contains("with {boots.with_commas()} boot")
+  }
+
+  match plan.design.unit {
     :boot => "boot the same build {plan.units.with_noun("more time", "more times")}"
     :build(boots) => "make {plan.units.with_noun("new build", "new builds")}, "
       + "with {boots.with_noun("boot", "boots")} of each"
+  }
+}
+
+const work_columns: List<unicode.Align> = [:left, :right, :right, :right]
+
+fn work_rows(plan: Plan) -> List<List<Text>> {
+  // Below the header, each row reads back as the very work that was priced.
+  claim result.size == 1 + plan.design.work.size
+  claim every i, work in plan.design.work {
+    result[i + 1][..] is [name, runs, iterations, warmup]
+      and name == work.benchmark
+      and runs.to_int() == work.runs
+      and iterations.to_int() == work.warmup + work.steady
+      and warmup.to_int() == work.warmup
   }
 
   var rows: List<List<Text>> = [["benchmark", "runs", "iterations per run", "of which warm-up"]]
@@ -149,12 +191,15 @@ fn steps(plan: Plan, budget: Duration) -> Text {
     rows.push([work.benchmark, "{work.runs}", "{work.warmup + work.steady}", "{work.warmup}"])
   }
 
-  // The cost is shown in whole seconds, unless that would take it past the budget.
-  cost = if plan.cost.round_up(1s) <= budget { plan.cost.round_up(1s) } else { plan.cost }
-  "On each side, {action}. In every boot, do:\n"
-    + unicode.format_table(rows, [:left, :right, :right, :right])
-    + "That takes {duration(cost)} of the {duration(budget)} budget. "
-    + "Add the new rows to the same files.\n"
+  rows
+}
+
+// The cost is shown in whole seconds, unless that would take it past the budget.
+fn quoted_cost(plan: Plan, budget: Duration) -> Duration {
+  claim plan.cost <= result < plan.cost + 1s
+  claim if plan.cost <= budget { result <= budget }
+
+  if plan.cost.round_up(1s) <= budget { plan.cost.round_up(1s) } else { plan.cost }
 }
 
 fn percentage(fraction: F64, places: Int) -> Text { "{(100.0 * fraction).to_fixed(places)}%" }
