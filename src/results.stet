@@ -57,6 +57,16 @@ fn to_build(boots: Boots) -> Build { Build { boots: by_label(boots, runs => to_b
 fn to_boot(runs: Runs) -> Boot { Boot { runs: by_label(runs, timings => to_run(timings)) } }
 
 fn to_run(timings: [Timing]) -> Run {
+  // A run has each of its rows once, in the order of their numbers, and a repeated number is
+  // refused.
+  claim succeeds == timings.all_distinct(timing => timing.iteration)
+  claim if succeeds {
+    identical(
+      result.iterations,
+      timings.sorted_by(timing => timing.iteration).map(timing => timing.seconds),
+    )
+  }
+
   ordered = timings.sorted_by(timing => timing.iteration)
   for i in 1..ordered.size {
     if ordered[i].iteration == ordered[i - 1].iteration {

@@ -1,3 +1,4 @@
+import random
 import ./fixtures { boot_of, side_of_boots }
 
 const header = "benchmark,build,boot,run,iteration,seconds\n"
@@ -66,4 +67,54 @@ test "damaged input is read or refused, without a panic" (position: u16, new_byt
   index = Int(position) % input.size
   if new_byte is some(byte) { input[index] = byte } else { input.truncate(index) }
   _ = complaint(input.utf8_lossy())
+}
+
+// A row's benchmark, build, boot, run and iteration.
+type Labels = [Few; 5]
+
+// No two rows have the same time, unless they have the same labels.
+fn seconds_of(labels: Labels) -> Text { "1" + labels.map(label => "{label}").join("") }
+
+fn file_of(rows: [Labels]) -> Text {
+  header + rows.map(row => row.map(label => "{label},").join("") + "{seconds_of(row)}\n").join("")
+}
+
+// Splits rows by their label in one column, in the order of those labels.
+fn units(rows: [Labels], column: Int) -> List<List<Labels>> {
+  [0, 1, 2].map(label => rows.filter(row => row[column] == label)).filter(unit => unit.size > 0)
+}
+
+fn model_side(rows: [Labels]) -> Side {
+  builds = units(rows, 1).map(build => Build {
+    boots: units(build, 2).map(boot => boot_of(units(boot, 3).map(run => {
+      units(run, 4).map(unit => seconds_of(unit[0]).to_float() else panic("it's a number"))
+    }))),
+  })
+
+  Side { builds }
+}
+
+test "rows in any order go to the units that their labels name" (labels: List<Labels>, seed: Int) {
+  var rows = Set.of(labels + [[0; 5]]).keys(), rng = random.new(seed)
+  rng.shuffle(edit rows)
+  expect parse(file_of(rows))
+    == Map.of(units(rows, 0), benchmark => ("{benchmark[0][0]}", model_side(benchmark)))
+}
+
+test "a repeated row is refused wherever it is, with both lines" (labels: List<Labels>, seed: Int) {
+  var rows = Set.of(labels + [[0; 5]]).keys(), rng = random.new(seed)
+  twice = rows[rng.below(rows.size)]
+  rows.push(twice)
+  rng.shuffle(edit rows)
+  first = rows.find(twice) else panic("it was added")
+  second = rows.find_last_where(row => row == twice) else panic("it was added")
+  expect complaint(file_of(rows)) == "line {second + 2}: the same labels as line {first + 2}"
+}
+
+test "a row that might be lost among its neighbors, or read two ways, is refused" {
+  expect complaint(header + "f,a,1,1,1,2\n,,,,,\n") == "benchmark: can't be blank, on line 3"
+  expect complaint(header + "\"f,a,1,1,1,2\nf,a,1,1,2,2\n") == "a quote isn't closed, on line 2"
+  expect complaint(header + "f,a,1,1,1,2\n\nf,a, 1 ,1,01,3\n")
+    == "line 4: the same labels as line 2"
+  expect complaint("Seconds,{header}1,f,a,1,1,1,2\n") == "two columns have the same name, on line 1"
 }
