@@ -121,3 +121,12 @@ test "timings as far apart as they can be give an interval without an end" {
   expect bound(side, side, Method { ..method(), confidence: Confidence(99.9) })
     == Interval { low: 0.0, high: F64.infinity() }
 }
+
+type Time = Int where 1 <= it <= 1000
+type Boots = List<Time> where 4 <= it.size <= 8
+
+test "an interval's ends are just the numbers that are printed" (before: Boots, after: Boots) {
+  sides = [before, after].map(boots => side_of_boots(boots.map(time => [F64(time) / 100.0])))
+  bounds = bound(sides[0], sides[1], method(resamples: 100)) else panic("there are several boots")
+  for end in [bounds.low, bounds.high] { expect end.to_fixed(4).to_float() == F64(end) }
+}

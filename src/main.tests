@@ -267,6 +267,18 @@ test "a short run loses the larger side's warm-up, even half of it, with no warn
   })
 }
 
+test "runs that are slow for all of their first half bring a warning" with scenarios {
+  before = runs("exec", [cold_run(3, 6), cold_run(2, 6)])
+  after = runs("exec", [cold_run(4, 8), cold_run(0, 8)])
+  with_tool(() => {
+    expect findings(run_on(before, after)) == [
+      "exec equivalent 1.0000 1.0000 to 1.0000",
+      "Warm-up iterations trimmed: 5 before, 4 after.",
+      "2 runs still looked slow halfway, and may need longer to warm up.",
+    ]
+  })
+}
+
 test "a run that the usual warm-up would use up is refused" with scenarios {
   with_tool(() => {
     expect run_on(boots("pipe", [1.5, 1.5]), runs("pipe", List.filled(2, cold_run(1, 6))))

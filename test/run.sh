@@ -27,3 +27,9 @@ expect_text err 'no such file or folder'
 
 expect_exit 0 "$PROGRAM" --help
 expect_text out usage
+
+# A report that can't be written isn't passed off as a success.
+if [ -c /dev/full ]; then
+  expect_exit 3 sh -c '"$PROGRAM" in.csv in.csv > /dev/full'
+  expect_text err 'the output is incomplete'
+fi
