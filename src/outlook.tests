@@ -59,3 +59,9 @@ test "a boot with many runs counts once in the price of a cold start" {
   side = Side { builds: [Build { boots }] }
   expect outlook_of(side, side, :fixed(1)).least.price.cold_start == 6_000_000_000
 }
+
+test "an iteration is priced by the runs' later halves, on a side where those are slower" {
+  before = side_of_boots([[1.0, 1.0, 3.0, 3.0], [1.0, 5.0]])
+  after = side_of_boots([[2.0, 2.0], [2.0, 2.0]])
+  expect outlook_of(before, after).least.price == Price { iteration: 6_000_000_000, cold_start: 0 }
+}

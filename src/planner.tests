@@ -192,3 +192,11 @@ test "where runs never slow down, a plan fits the budget whatever was trimmed" (
   :planned(round) = next_round(benchmarks, chosen, usual_costs, 100h) else return
   expect seconds_to_follow(round, [before.machine(), after.machine()]) <= round.cost.float_seconds()
 }
+
+// Priced at the run's mean, 25 boots with 55 iterations each took 2h20m.
+test "a plan for longer runs pays for the pace that they slow down to" {
+  throttling = Machine { course: [1.0, 1.0, 1.0, 2.0] }
+  side = side_of_boots([throttling.run(each(6, 7, 12))])
+  expect seconds_to_follow(plan_for([compared("f", side, side)], 2h), [throttling, throttling])
+    <= 7200.0
+}
