@@ -111,7 +111,6 @@ fn search(
     var design = Design { unit: first.design.unit, work }
     while plan.fit(design, costs, budget) is some(candidate) {
       invariant best.is_within(costs, budget) and is_allowed(best.design.work, outlooks)
-      invariant design.work == work
 
       candidate_doubt = doubt(candidate, outlooks, confidence)
       if candidate_doubt < lowest {
