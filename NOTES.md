@@ -6,6 +6,9 @@
   the reverse. With a first iteration 3% slow, 1% of jitter, twenty boots a side that vary by 0.2%,
   and runs of two before and eight after, 95 of 400 useless patches were called a change. With
   `--warmup 1`, none was. Mending it takes another rule for trimming, or a wider interval.
+- **Should a plan leave some of the budget spare?** It doesn't. Rule 4 below holds at the times that
+  were measured, so a round can still run over by chance, or if runs go on slowing down past the
+  length that was timed.
 - **Should a plan always ask for runs of five or more?** It doesn't. With only short runs and costly
   iterations it can ask for more short ones, so the benchmark stays untrimmed.
 - **Is a small but certain change "faster"?** SPEC.md defines only "equivalent". Here an interval
@@ -23,7 +26,8 @@
 ## Rules that must always hold
 1. One boot on a side never gets me a verdict, however many iterations it holds.
 2. Warm-up removal takes only an unbroken opening stretch of a run, and never all of it.
-3. "Equivalent" means that the entire interval lies within my tolerance.
+3. "Equivalent" means that the entire interval lies within my tolerance, and a change beyond my
+   tolerance is called equivalent no more often than my confidence allows.
 4. The plan never costs more than my budget.
 5. A patch that does nothing is called faster or slower no more often than my confidence allows,
    even with few boots, and also when short and long runs with the same warm-up are mixed.
@@ -43,7 +47,8 @@
 - A `--warmup` that would leave nothing of some run is refused.
 - Where a warm-up would leave nothing of several runs, the refusal names just one of them.
 - The tolerance works both ways alike: 2% allows ratios from 1 / 1.02 to 1.02.
-- An interval is rounded outward to four places, and the verdict is on those printed numbers.
+- An interval always holds its ratio. It's rounded outward to four places, and the verdict is on
+  those printed numbers.
 - A level that's never repeated has no variation or gain of its own, and counts in the level above.
 - A gain is an estimate for that benchmark alone, as if no other shared its builds and boots.
 - The plan covers every undecided benchmark that both files have, and they share its builds and

@@ -72,22 +72,46 @@ also happen when short and long runs are mixed, if the warm-up is so close to th
 some long runs show it. Give `--warmup` in both cases.
 
 ## What's proved
-- A side with one boot leaves its benchmark undecided, however many iterations it has.
-- Trimming keeps every build, boot and run. It takes only an unbroken opening stretch of a run, and
-  never all of it. Finding where the warm-up ends, and working out the usual warm-up, are only tested.
-- A benchmark is called equivalent exactly when its entire interval lies within the tolerance.
-- A plan's builds, boots, runs and iterations, on both sides, add up to no more than the budget, at
-  the costs that you give and the prices of its iterations. Working out those prices from your
-  timings is only tested, and a machine that's slower next time will take longer.
+The proofs start from the timings as they were read, and cover the calls that don't panic.
+
+- **One boot.** A side with one boot leaves its benchmark undecided, however many iterations it has.
+  A benchmark with two or more boots on each side gets an interval, unless its warm-up is refused.
+- **Trimming** keeps every build, boot and run. It takes only an unbroken opening stretch of a run,
+  and never all of it. A run loses exactly `--warmup`, the usual warm-up, or its opening iterations
+  that are over its limit, up to half. A warm-up is refused exactly when it would leave nothing of a
+  run. Each side goes by its own jitter, and the interval is for just the two trimmed sides. Working
+  out the jitter, the medians and so the usual warm-up is only tested.
+- **Pairing.** Every benchmark of either file is assessed or marked as one-sided, once, from the
+  timings under its own name, with before and after the right way round.
+- **The interval's** low end is at most its high end, and it holds the speed ratio, the resampled
+  interval and Student's. Working out those three is only tested. That none of them is negative or
+  not a number is checked on every call.
+- **The verdict** is equivalent exactly when the entire interval lies within the tolerance. Faster
+  has a ratio above 1, and slower a ratio below 1. A benchmark's summary row has its own verdict.
+- **A plan** has work for just the undecided benchmarks that both files have. Its builds, boots, runs
+  and iterations, on both sides, add up to no more than the budget, at the costs that you give and
+  each benchmark's own prices. An iteration's price is at least the two sides' steady means together,
+  and a run's includes their cold starts. Measuring the means, the cold starts and the longest
+  warm-up is only tested, and a machine that's slower next time will take longer.
+- **The printed plan** is that plan: it has the same counts, and quotes a time between its cost and
+  the budget. Lining up the columns, indenting the lines and spelling a duration are only tested. If
+  there's a report and the exit code is 0, all of it was printed.
 
 ## What's only tested
-- Reading the files and printing the report, and that the order of the rows makes no difference.
-- The interval, by worked examples, and by counting false alarms on simulated patches that do nothing.
-- The usual warm-up, against a plain model, and by counting false alarms where short and long runs
+- Reading the files, against a plain model, with the rows in any order and with a row repeated. Of
+  that, just the last step is proved: a run keeps each of its rows once, in order, or is refused.
+- Reading the options, and the rest of the report's wording and layout.
+- The interval's confidence, by worked examples and by simulated experiments. Those count how often
+  a useless patch is called a change, and how often a change just beyond the tolerance, either way,
+  is called equivalent. At 95% confidence, that has to be at most 2.5% of the time. Their noise is
+  normal: a patch that slows only a rare boot can look equivalent until you've timed such a boot.
+- The usual warm-up, against a plain model, and by counting wrong verdicts where short and long runs
   share a clear warm-up, also after following a plan.
 - The variation at each level and the advice, by worked examples and simulated noise.
-- That the plan is a good one: against an exhaustive search of small plans, and by following it on a
-  simulated machine.
+- That the prices are enough: by following plans on machines whose runs start slowly or throttle, and
+  by adding up the printed plan from the timings.
+- That there's a plan when one would help, and that it's a good one: against an exhaustive search of
+  small plans, and by following it on a simulated machine.
 
 A million timings on each side took 3 seconds and 71 MB on four cores. Fifteen million took 56
 seconds and 900 MB.
