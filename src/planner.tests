@@ -200,3 +200,11 @@ test "a plan for longer runs pays for the pace that they slow down to" {
   expect seconds_to_follow(plan_for([compared("f", side, side)], 2h), [throttling, throttling])
     <= 7200.0
 }
+
+// Priced at the later half's mean, 25 boots with 55 iterations each took 2h17m.
+test "a plan for longer runs pays for throttling that set in near the end" {
+  throttling = Machine { course: List.filled(6, 1.0) + [2.0] }
+  side = side_of_boots([throttling.run(8)])
+  expect seconds_to_follow(plan_for([compared("f", side, side)], 2h), [throttling, throttling])
+    <= 7200.0
+}
