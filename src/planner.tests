@@ -167,16 +167,19 @@ type Length = Int where 1 <= it <= 12
 type Several<T> = List<T> where 1 <= it.size <= 4
 
 // For each build and boot, the lengths of its runs.
-data Experiment { times: Several<Time>, lengths: Several<Several<Several<Length>>> }
+type Layout = Several<Several<Several<Length>>>
+
+data Experiment { times: Several<Time>, lengths: Layout }
 
 fn Experiment.machine(self) -> Machine {
   Machine { course: @times.sorted().reversed().map(seconds => F64(seconds)) }
 }
 
-fn Experiment.side(self) -> Side {
-  machine = @machine()
-  builds = @lengths.map(boots => Build {
-    boots: boots.map(runs => boot_of(runs.map(length => machine.run(length)))),
+fn Experiment.side(self) -> Side { @machine().side(@lengths) }
+
+fn Machine.side(self, lengths: Layout) -> Side {
+  builds = lengths.map(boots => Build {
+    boots: boots.map(runs => boot_of(runs.map(length => @run(length)))),
   })
 
   Side { builds }
@@ -207,4 +210,31 @@ test "a plan for longer runs pays for throttling that set in near the end" {
   side = side_of_boots([throttling.run(8)])
   expect seconds_to_follow(plan_for([compared("f", side, side)], 2h), [throttling, throttling])
     <= 7200.0
+}
+
+type Times = List<Time> where 1 <= it.size <= 12
+
+// The times may rise and fall in any order, and the longest run has shown all of them.
+data Survey { times: Times, lengths: Layout }
+
+fn Survey.machine(self) -> Machine {
+  lengths = @lengths.flat_map(boots => boots.flat_map(runs => runs))
+  longest = lengths.max() else panic("there are runs")
+  Machine { course: @times.first_items(longest).map(seconds => F64(seconds)) }
+}
+
+test "a run of any length costs no more than its price, whatever course the timed ones took" (
+  before: Survey,
+  after: Survey,
+) {
+  chosen = Settings { ..strict(), warmup: each(Policy.detect, :fixed(0), :fixed(1)) }
+  sides = [before, after].map(survey => survey.machine().side(survey.lengths))
+  assessment = benchmark.assess(sides[0], sides[1], chosen) catch _ { return }
+  priced = outlook.of("f", assessment, :boot, chosen) else panic("the timings are short")
+  for steady in 1..=30 {
+    design = Design { unit: :boot, work: [Work { ..priced.least, steady }] }
+    round = plan.fit(design, usual_costs, 100h) else panic("a boot takes under 3h")
+    expect seconds_to_follow(round, [before.machine(), after.machine()])
+      <= round.cost.float_seconds()
+  }
 }
