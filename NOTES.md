@@ -56,10 +56,10 @@
 - The plan makes new builds if one of those benchmarks has several on either side. Otherwise it
   boots the builds that are there. It never adds runs to a boot that's over.
 - A planned run has room for the longest warm-up that its benchmark has shown.
-- A planned iteration is priced at the steady mean, or at the mean of the runs' later halves if
-  that's more. A planned run also pays what the average run's opening took beyond its steady mean.
-  The opening is the warm-up and then any unbroken stretch of iterations that are slower than that
-  mean, so it's paid for even if it wasn't trimmed.
+- A planned run is taken to follow the course of the timed ones, and then to go on as they ended. So
+  an iteration is priced at the steady mean, at the mean of the runs' later halves or at the longest
+  runs' last iteration, whichever is most. A run also pays the most that the average run ever fell
+  behind that pace, which covers its warm-up, trimmed or not.
 - With one boot on each side, the plan takes boots to vary by 1%.
 - There's no plan if the budget can't cover one boot on each side with a run of each benchmark, or if
   what it covers wouldn't narrow the intervals. The report says which.

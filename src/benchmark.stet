@@ -1,5 +1,6 @@
 // Takes one benchmark from its raw timings to its verdict.
 import ./interval { Interval, Method }
+import ./pace { Pace }
 import ./timings { Side }
 import ./verdict { Tolerance, Verdict }
 import ./warmup { Policy, Rule }
@@ -11,15 +12,15 @@ pub data Trimmed {
   steady: Side,
   warmup_iterations: Int,
   warmup_seconds: F64,
-  cold_start: F64,  // the extra seconds that a run's opening takes, trimmed or not
+  pace: Pace,
   longest_warmup: Size,
   unsettled_runs: Int,
 }
 
-// Whether the steady timings, and what a plan needs to know of the warm-up, are this side's own.
+// Whether the steady timings, and what a plan needs to know of the runs, are this side's own.
 spec fn Trimmed.is_from(self, side: Side, rule: Rule) -> Bool {
   warmup.is_trimmed(@steady, side, rule)
-    and identical(@cold_start, warmup.cold_start(side, rule))
+    and identical(@pace, pace.of(side, @steady))
     and @longest_warmup == warmup.longest(side, rule)
 }
 
@@ -90,7 +91,7 @@ fn trimmed(side: Side, rule: Rule) -> Trimmed {
     steady,
     warmup_iterations: side.count(:iteration) - steady.count(:iteration),
     warmup_seconds: side.seconds() - steady.seconds(),
-    cold_start: warmup.cold_start(side, rule),
+    pace: pace.of(side, steady),
     longest_warmup: warmup.longest(side, rule),
     unsettled_runs: warmup.unsettled_runs(side, rule),
   }

@@ -4,7 +4,7 @@ import ./benchmark { Assessment, Settings, Trimmed }
 import ./confidence { Confidence }
 import ./costs { Costs }
 import ./plan { Count, Price, Unit, Work }
-import ./timings { Level, Side, mean_of }
+import ./timings { Level }
 import ./variation { Variation }
 
 // What a side already has: its units of the level that the round repeats, and its mean's variance.
@@ -31,8 +31,8 @@ spec fn is_price_of(price: Int, seconds: F64) -> Bool {
 pub spec fn is_work_for(work: Work, name: Str, assessment: Assessment) -> Bool {
   Assessment { before, after, .. } = assessment
   work.benchmark == name
-    and is_price_of(work.price.iteration, pace(before.steady) + pace(after.steady))
-    and is_price_of(work.price.cold_start, before.cold_start + after.cold_start)
+    and is_price_of(work.price.iteration, before.pace.iteration + after.pace.iteration)
+    and is_price_of(work.price.cold_start, before.pace.cold_start + after.pace.cold_start)
     and work.warmup == max(before.longest_warmup, after.longest_warmup)
 }
 
@@ -42,8 +42,8 @@ pub fn of(name: Str, assessment: Assessment, top: Level, settings: Settings) -> 
 
   Assessment { before, after, .. } = assessment
   warmup = max(before.longest_warmup, after.longest_warmup)
-  iteration = try nanoseconds(pace(before.steady) + pace(after.steady))
-  cold_start = try nanoseconds(before.cold_start + after.cold_start)
+  iteration = try nanoseconds(before.pace.iteration + after.pace.iteration)
+  cold_start = try nanoseconds(before.pace.cold_start + after.pace.cold_start)
   least = Work {
     benchmark: name,
     runs: 1,
@@ -71,18 +71,6 @@ fn sample(side: Trimmed, top: Level, pooled: Variation, unseen: F64) -> Sample {
     units: side.steady.count(top),
     variance: math.sum(pooled.in_mean_of(side.steady)) + unseen,
   }
-}
-
-// Returns the seconds to allow for an iteration. A planned run may be longer than the ones that
-// were timed, so if those slow down, as on a machine that throttles, it goes by their later halves.
-fn pace(steady: Side) -> F64 {
-  claim not (result < steady.mean())
-
-  later = steady.mean_of_runs(run => {
-    mean_of(run.iterations[run.iterations.size / 2..], seconds => seconds)
-  })
-
-  max(steady.mean(), later)
 }
 
 // Rounds up, so that a price is never too low.

@@ -1,7 +1,6 @@
 // Finds and removes the warm-up iterations at the start of each run.
-import math
 import sorted
-import ./timings { Boot, Build, Run, Seconds, Side, mean_of }
+import ./timings { Boot, Build, Run, Seconds, Side }
 
 pub type Policy = detect | fixed(Size)
 
@@ -214,22 +213,6 @@ pub fn trim(side: Side, rule: Rule) -> Side {
 // Returns the most iterations that any run loses.
 pub fn longest(side: Side, rule: Rule) -> Size {
   side.map_runs(run => rule.length(run)).max() else panic("a side has runs")
-}
-
-// Returns how much longer the average run's opening took than as many steady iterations. The rule
-// has to leave something of every run.
-pub fn cold_start(side: Side, rule: Rule) -> F64 {
-  side.mean_of_runs(run => extra_opening(run, rule.length(run)))
-}
-
-// The opening goes on past the warm-up for as long as the run is slower than its steady mean. A
-// planned run may be shorter than this one, with too few quick iterations to make up for those. A
-// fixed warm-up may have been quicker by chance, but a plan doesn't count on that happening again.
-fn extra_opening(run: Run, warmup: Size) -> F64 {
-  steady = run.iterations[warmup..]
-  pace = mean_of(steady, seconds => seconds)
-  opening = run.iterations[..warmup + slow_opening(steady, pace)]
-  max(math.sum_of(opening, seconds => seconds - pace), 0.0)
 }
 
 // Returns the fewest steady iterations that a new run needs after a warm-up of this length. Two of
