@@ -60,6 +60,16 @@ test "a round that would only dilute better boots isn't planned" {
   expect next_round(benchmarks, strict(), usual_costs, 1h) is :planned(_)
 }
 
+// The interval would then rest on two builds before, where it now rests on twelve boots.
+test "a second build isn't planned if it would widen the interval" {
+  var rng = random.new(4)
+  noise = (0.0, 0.04, 0.0, 0.01)
+  before = simulated(edit rng, 1.0, (1, 12, 1, 6), noise)
+  benchmarks = [compared("f", before, simulated(edit rng, 1.0, (6, 3, 1, 6), noise))]
+  expect next_round(benchmarks, strict(), usual_costs, 30m) is :no_gain
+  expect next_round(benchmarks, strict(), usual_costs, 4h) is :planned(_)
+}
+
 test "a benchmark that takes centuries fits no budget" {
   side = side_of_boots([List.filled(each(1, 20), 1e9) + List.filled(21, 1e8)])
   benchmarks = [
