@@ -1,4 +1,4 @@
-import random
+import random { Rng }
 import ./fixtures {
   Noise, Shape, boot_of, cold_boot, cold_side, settings, side_of_boots, simulated, usual_costs,
 }
@@ -247,4 +247,47 @@ test "a run of any length costs no more than its price, whatever course the time
     expect seconds_to_follow(round, [before.machine(), after.machine()])
       <= round.cost.float_seconds()
   }
+}
+
+fn width(assessment: Assessment) -> F64 {
+  bounds = assessment.interval else panic("both sides have several boots")
+  (bounds.high / bounds.low).ln()
+}
+
+fn with_round(edit rng: Rng, take side: Side, round: Plan, noise: Noise) -> Side {
+  Work { runs, steady, .. } = round.design.work[0]
+  match round.design.unit {
+    :boot => {
+      more = simulated(edit rng, 1.0, (1, round.units, runs, steady), noise)
+      side.builds[0].boots += more.builds[0].boots
+    }
+    :build(boots) => {
+      side.builds += simulated(edit rng, 1.0, (round.units, boots, runs, steady), noise).builds
+    }
+  }
+
+  side
+}
+
+// This goes by the intervals that come out, and not by the planner's forecast of them.
+test "following a plan narrows the interval on average, however many builds each side has" {
+  set_time_limit(120s)
+  shapes: List<Shape> = [(1, 3, 1, 4), (1, 12, 1, 4), (2, 3, 1, 4), (6, 3, 1, 4)]
+  (before_shape, after_shape, budget) = (each(shapes), each(shapes), each(30m, 2h))
+  noise = (0.0, 0.04, 0.0, 0.01)
+  chosen = strict()
+  var rng = random.new(8), rounds = 0, narrowing = 0.0
+  for _ in 0..30 {
+    before = simulated(edit rng, 1.0, before_shape, noise)
+    after = simulated(edit rng, 1.0, after_shape, noise)
+    first = benchmark.assess(before, after, chosen)
+    benchmarks = [Benchmark { name: "f", outcome: :assessed(first) }]
+    :planned(round) = next_round(benchmarks, chosen, usual_costs, budget) else continue
+    sides = [before, after].map(side => with_round(edit rng, side, round, noise))
+    narrowing += width(first) - width(benchmark.assess(sides[0], sides[1], chosen))
+    rounds += 1
+  }
+
+  expect narrowing >= 0.0
+  if budget == 2h { expect rounds >= 25 }
 }
