@@ -62,5 +62,6 @@
   behind that pace, which covers its warm-up, trimmed or not.
 - With one boot on each side, the plan takes boots to vary by 1%.
 - There's no plan if the budget can't cover one boot on each side with a run of each benchmark, or if
-  what it covers wouldn't narrow the intervals. The report says which.
+  what it covers wouldn't narrow the intervals. The report says which. A side's second build often
+  widens them, since it's then bounded by two builds and not by its many boots.
 - A budget or a cost is from 0s to a year.

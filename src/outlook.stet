@@ -4,7 +4,7 @@ import ./benchmark { Assessment, Settings, Trimmed }
 import ./confidence { Confidence }
 import ./costs { Costs }
 import ./plan { Count, Price, Unit, Work }
-import ./timings { Level }
+import ./timings { Level, Side }
 import ./variation { Variation }
 
 // What a side already has: its units of the level that the round repeats, and its mean's variance.
@@ -12,6 +12,7 @@ data Sample { units: Int, variance: F64 }
 
 pub type Outlook {
   pub readonly least: Work,  // one run, as short as it can be
+  pub readonly squared_margin_now: F64,
   variances: [F64; 4],
   sides: [Sample; 2],
 }
@@ -63,7 +64,16 @@ pub fn of(name: Str, assessment: Assessment, top: Level, settings: Settings) -> 
 
   variances[Int(Level.boot)] += unseen
   sides = [sample(before, top, pooled, unseen), sample(after, top, pooled, unseen)]
-  Outlook { least, variances, sides }
+  squared_margin_now = squared_margin_of(before.steady, pooled, settings.method.confidence)
+    + squared_margin_of(after.steady, pooled, settings.method.confidence)
+  Outlook { least, squared_margin_now, variances, sides }
+}
+
+// A side with one build is bounded by its boots for now, even if the round would add builds.
+fn squared_margin_of(side: Side, pooled: Variation, confidence: Confidence) -> F64 {
+  top = side.top_level()
+  if side.count(top) < 2 { return F64.infinity() }
+  confidence.critical(side.count(top)).powi(2) * math.sum(pooled.in_mean_of(side)[Int(top)..])
 }
 
 fn sample(side: Trimmed, top: Level, pooled: Variation, unseen: F64) -> Sample {
@@ -118,12 +128,6 @@ pub fn Outlook.work_at(self, effort: F64, costs: Costs) -> Work? {
   runs = max(1, try (effort * rates.runs).round().to_int())
   steady = max(@least.steady, try (effort * rates.iterations / F64(runs)).round().to_int())
   Work { ..@least, runs, steady }
-}
-
-// Returns the square of the interval's margin as it is, which one unit leaves without a bound.
-pub fn Outlook.squared_margin_now(self, confidence: Confidence) -> F64 {
-  if @sides.any(side => side.units < 2) { return F64.infinity() }
-  math.sum_of(@sides, side => confidence.critical(side.units).powi(2) * side.variance)
 }
 
 // Returns the square of the interval's margin once these units have been added to each side.

@@ -11,7 +11,7 @@ pub type NextRound =
   | planned(Plan)
   | not_needed
   | unaffordable(least: Cost?)  // what the smallest round costs, if any budget covers it
-  | no_gain  // all that the budget buys is noisier than what's there, and would weigh as much
+  | no_gain  // all that the budget buys is too noisy, or too few builds to bound a side by
 
 // Each try spends this much more on a boot's work than the last.
 const effort_step = 1.05
@@ -64,7 +64,7 @@ pub fn next_round(
     plan.fit(smallest, costs, budget) else return :unaffordable(plan.least_budget(smallest, costs))
   confidence = settings.method.confidence
   best = search(first, outlooks, confidence, costs, budget)
-  doubt_now = math.sum_of(outlooks, each => each.squared_margin_now(confidence))
+  doubt_now = math.sum_of(outlooks, each => each.squared_margin_now)
   if doubt(best, outlooks, confidence) < doubt_now { :planned(best) } else { :no_gain }
 }
 

@@ -269,25 +269,28 @@ fn with_round(edit rng: Rng, take side: Side, round: Plan, noise: Noise) -> Side
   side
 }
 
-// This goes by the intervals that come out, and not by the planner's forecast of them.
+// This goes by the intervals that come out, and not by the planner's forecast of them. The width
+// from two builds is mostly chance, so it takes hundreds of tries to see a gain of a fifth.
 test "following a plan narrows the interval on average, however many builds each side has" {
   set_time_limit(120s)
   shapes: List<Shape> = [(1, 3, 1, 4), (1, 12, 1, 4), (2, 3, 1, 4), (6, 3, 1, 4)]
-  (before_shape, after_shape, budget) = (each(shapes), each(shapes), each(30m, 2h))
+  (before_shape, after_shape, budget) = (each(shapes), each(shapes), each(30m, 2h, 8h))
   noise = (0.0, 0.04, 0.0, 0.01)
   chosen = strict()
-  var rng = random.new(8), rounds = 0, narrowing = 0.0
-  for _ in 0..30 {
+  var rng = random.new(8), narrowing = 0.0
+  for _ in 0..300 {
     before = simulated(edit rng, 1.0, before_shape, noise)
     after = simulated(edit rng, 1.0, after_shape, noise)
     first = benchmark.assess(before, after, chosen)
     benchmarks = [Benchmark { name: "f", outcome: :assessed(first) }]
-    :planned(round) = next_round(benchmarks, chosen, usual_costs, budget) else continue
+    :planned(round) = next_round(benchmarks, chosen, usual_costs, budget) else {
+      expect budget < 8h or first.verdict != :undecided
+      continue
+    }
+
     sides = [before, after].map(side => with_round(edit rng, side, round, noise))
     narrowing += width(first) - width(benchmark.assess(sides[0], sides[1], chosen))
-    rounds += 1
   }
 
   expect narrowing >= 0.0
-  if budget == 2h { expect rounds >= 25 }
 }
