@@ -2,7 +2,8 @@ import random { Rng }
 import ./fixtures {
   Noise, Shape, boot_of, cold_boot, cold_side, settings, side_of_boots, simulated, usual_costs,
 }
-import ./timings { Build, Side }
+import ./timings { Boot, Build, Side }
+import ./verdict { Verdict }
 import ./warmup { Policy }
 
 // With no tolerance, a patch that does nothing is left undecided.
@@ -293,4 +294,52 @@ test "following a plan narrows the interval on average, however many builds each
   }
 
   expect narrowing >= 0.0
+}
+
+// Simulates boots of one build on the machine. They vary by `boot_noise`, and iterations by 1%.
+fn Machine.boots(self, edit rng: Rng, shape: (Int, Int, Int), boot_noise: F64) -> List<Boot> {
+  (boots, runs, length) = shape
+  List.filled_by(boots, _ => {
+    boot = 1.0 + boot_noise * rng.normal()
+    boot_of(List.filled_by(runs, _ => {
+      @run(length).map(seconds => seconds * (boot + 0.01 * rng.normal()))
+    }))
+  })
+}
+
+// A first round has this many boots on each side's machine, with one run of `length` in each.
+data Trial { machines: [Machine; 2], boots: [Int; 2], length: Int, boot_noise: F64, budget: Cost }
+
+// Follows the first round's plan in 40 tries, and returns the verdicts that come of it.
+fn Trial.verdicts(self) -> List<Verdict> {
+  var rng = random.new(5)
+  chosen = settings()
+  List.filled_by(40, _ => {
+    var sides = List.filled_by(2, i => {
+      boots = @machines[i].boots(edit rng, (@boots[i], 1, @length), @boot_noise)
+      Side { builds: [Build { boots }] }
+    })
+
+    first = Benchmark {
+      name: "f",
+      outcome: :assessed(benchmark.assess(sides[0], sides[1], chosen)),
+    }
+
+    if next_round([first], chosen, usual_costs, @budget) is :planned(round) {
+      Work { runs, warmup, steady, .. } = round.design.work[0]
+      for i, machine in @machines {
+        more = machine.boots(edit rng, (round.units, runs, warmup + steady), @boot_noise)
+        sides[i].builds[0].boots += more
+      }
+    }
+
+    benchmark.assess(sides[0], sides[1], chosen).verdict
+  })
+}
+
+// A run of one iteration would time nothing but the warm-up, which the patch leaves alone.
+test "a plan from short runs doesn't bury a regression under their warm-up" {
+  machines = [Machine { course: [66.0, 60.0] }, Machine { course: [66.0, 63.0] }]
+  trial = Trial { machines, boots: [4, 4], length: 4, boot_noise: 0.05, budget: 24h }
+  expect trial.verdicts().count(found => found == :equivalent) <= 1
 }
