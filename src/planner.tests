@@ -343,3 +343,22 @@ test "a plan from short runs doesn't bury a regression under their warm-up" {
   trial = Trial { machines, boots: [4, 4], length: 4, boot_noise: 0.05, budget: 24h }
   expect trial.verdicts().count(found => found == :equivalent) <= 1
 }
+
+type Short = Int where 2 <= it <= 4
+
+// Each boot goes at its own pace, and its run opens with iterations that take 10% longer.
+test "following a plan gets the warm-up of short runs trimmed" (
+  paces: Several<Time>,
+  length: Short,
+) {
+  slow = each(1..length)
+  machines = paces.map(pace => Machine { course: List.filled(slow, 1.1 * F64(pace)) + [F64(pace)] })
+  timed = machines.map(machine => machine.run(length))
+  chosen = Settings { ..strict(), warmup: :detect }
+  first = benchmark.assess(side_of_boots(timed), side_of_boots(timed), chosen)
+  benchmarks = [Benchmark { name: "f", outcome: :assessed(first) }]
+  :planned(round) = next_round(benchmarks, chosen, usual_costs, 24h) else panic("expected a plan")
+  work = round.design.work[0]
+  side = side_of_boots(timed + [machines[0].run(work.warmup + work.steady)])
+  expect benchmark.assess(side, side, chosen).before.warmup_iterations == slow * side.count(:run)
+}
