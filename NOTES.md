@@ -9,8 +9,6 @@
 - **Should a plan leave some of the budget spare?** It doesn't. Rule 4 below holds at the times that
   were measured, so a round can still run over by chance, or if runs go on slowing down past the
   length that was timed.
-- **Should a plan always ask for runs of five or more?** It doesn't. With only short runs and costly
-  iterations it can ask for more short ones, so the benchmark stays untrimmed.
 - **Is a small but certain change "faster"?** SPEC.md defines only "equivalent". Here an interval
   that's wholly within the tolerance is equivalent, even if it leaves out 1. Any other that leaves
   out 1 is faster or slower, even if part of it is within the tolerance, so that a known regression
@@ -55,7 +53,9 @@
   boots. It does the same on both sides, and aims at the least sum of their squared margins.
 - The plan makes new builds if one of those benchmarks has several on either side. Otherwise it
   boots the builds that are there. It never adds runs to a boot that's over.
-- A planned run has room for the longest warm-up that its benchmark has shown.
+- A planned run has room for the longest warm-up that its benchmark has shown. If all its runs are
+  too short to trim, and they open more slowly than chance would explain, it has at least six
+  iterations, unless `--warmup` is given.
 - A planned run is taken to follow the course of the timed ones, and then to go on as they ended. So
   an iteration is priced at the steady mean, at the mean of the runs' later halves or at the longest
   runs' last iteration, whichever is most. A run also pays the most that the average run ever fell

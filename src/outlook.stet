@@ -3,9 +3,11 @@ import math
 import ./benchmark { Assessment, Settings, Trimmed }
 import ./confidence { Confidence }
 import ./costs { Costs }
+import ./drift
 import ./plan { Count, Price, Unit, Work }
 import ./timings { Level, Side }
 import ./variation { Variation }
+import ./warmup { Policy, has_only_short_runs, revealing_length }
 
 // What a side already has: its units of the level that the round repeats, and its mean's variance.
 data Sample { units: Int, variance: F64 }
@@ -49,7 +51,11 @@ pub fn of(name: Str, assessment: Assessment, top: Level, settings: Settings) -> 
     benchmark: name,
     runs: 1,
     warmup,
-    steady: settings.warmup.least_steady(warmup),
+    steady: if hides_warmup(assessment, settings.warmup) {
+      revealing_length
+    } else {
+      settings.warmup.least_steady(warmup)
+    },
     price: Price { iteration, cold_start },
   }
 
@@ -67,6 +73,16 @@ pub fn of(name: Str, assessment: Assessment, top: Level, settings: Settings) -> 
   squared_margin_now = squared_margin_of(before.steady, pooled, settings.method.confidence)
     + squared_margin_of(after.steady, pooled, settings.method.confidence)
   Outlook { least, squared_margin_now, variances, sides }
+}
+
+// Whether the runs warm up, but are all too short to be trimmed.
+fn hides_warmup(assessment: Assessment, policy: Policy) -> Bool {
+  Assessment { before, after, .. } = assessment
+  policy is :detect
+    and before.longest_warmup + after.longest_warmup == 0
+    and has_only_short_runs(before.steady)
+    and has_only_short_runs(after.steady)
+    and drift.opens_slowly(before.steady, after.steady)
 }
 
 // A side with one build is bounded by its boots for now, even if the round would add builds.

@@ -10,7 +10,12 @@ pub data RunTooShort { iterations: Int, warmup: Int }
 // In a shorter run, the later half is too small to say what a steady iteration looks like.
 const shortest_detectable = 5
 
+// A run of this length can lose any warm-up that leaves something of a short run.
+pub const revealing_length = 2 * (shortest_detectable - 2)
+
 fn is_short(run: Run) -> Bool { run.iterations.size < shortest_detectable }
+
+pub fn has_only_short_runs(side: Side) -> Bool { not side.map_runs(is_short).has(false) }
 
 // A policy as it applies to one side. An iteration is slow if it takes over `factor` times the
 // median of its run's later half. A short run loses the `usual` number, whatever its times.
