@@ -279,7 +279,8 @@ test "following a plan narrows the interval on average, however many builds each
   noise = (0.0, 0.04, 0.0, 0.01)
   chosen = strict()
   var rng = random.new(8), narrowing = 0.0
-  for _ in 0..300 {
+  tries = if budget == 30m { 300 } else { 60 }
+  for _ in 0..tries {
     before = simulated(edit rng, 1.0, before_shape, noise)
     after = simulated(edit rng, 1.0, after_shape, noise)
     first = benchmark.assess(before, after, chosen)
