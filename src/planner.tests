@@ -363,3 +363,17 @@ test "following a plan gets the warm-up of short runs trimmed" (
   side = side_of_boots(timed + [machines[0].run(work.warmup + work.steady)])
   expect benchmark.assess(side, side, chosen).before.warmup_iterations == slow * side.count(:run)
 }
+
+// Longer runs are slower on average here, and they'd be most of the runs after but not before.
+test "a plan for runs that throttle doesn't make a useless patch look slower" {
+  machine = Machine { course: [1.0, 1.0, 1.0, 1.2] }
+  trial = Trial {
+    machines: [machine, machine],
+    boots: [20, 2],
+    length: 8,
+    boot_noise: 0.01,
+    budget: 1h,
+  }
+
+  expect trial.verdicts().count(found => found is :faster | :slower) <= 2
+}
