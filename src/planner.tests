@@ -377,3 +377,38 @@ test "a plan for runs that throttle doesn't make a useless patch look slower" {
 
   expect trial.verdicts().count(found => found is :faster | :slower) <= 2
 }
+
+type Units = Int where 1 <= it <= 6
+
+// Adds units to a side's builds. Each of their boots is like `boot`.
+fn add_units(edit builds: List<Build>, unit: Unit, count: Int, boot: Boot) {
+  match unit {
+    :boot => builds[0].boots += List.filled(count, boot)
+    :build(boots) => builds += List.filled(count, Build { boots: List.filled(boots, boot) })
+  }
+}
+
+// Both sides have the same machine, with no noise, so nothing but the plan can move the ratio.
+test "following a plan leaves a useless patch's ratio at 1, whatever course its runs take" (
+  times: Times,
+  units: [Units; 2],
+) {
+  chosen = Settings { ..strict(), warmup: each(Policy.detect, :fixed(0), :fixed(1)) }
+  unit = each(Unit.boot, :build(1))
+  machine = Machine { course: times.map(seconds => F64(seconds)) }
+  timed = boot_of([machine.course])
+  var sides = List.filled(2, Side { builds: [Build { boots: [timed] }] })
+  for i, count in units { add_units(edit sides[i].builds, unit, count - 1, timed) }
+
+  first = benchmark.assess(sides[0], sides[1], chosen) catch _ { return }
+  benchmarks = [Benchmark { name: "f", outcome: :assessed(first) }]
+  :planned(round) = next_round(benchmarks, chosen, usual_costs, 2h) else return
+  work = round.design.work[0]
+  planned = boot_of(List.filled(work.runs, machine.run(work.warmup + work.steady)))
+  for edit side in sides {
+    add_units(edit side.builds, round.design.unit, round.units, planned)
+  }
+
+  second = benchmark.assess(sides[0], sides[1], chosen)
+  expect (second.ratio() - 1.0).abs() < 1e-9
+}
