@@ -56,6 +56,10 @@
 - A planned run has room for the longest warm-up that its benchmark has shown. If all its runs are
   too short to trim, and they open more slowly than chance would explain, it has at least six
   iterations, unless `--warmup` is given.
+- If the sides have different numbers of the boots or builds that a plan adds, and the trimmed runs
+  change pace by more than chance would explain, a planned run has the median length of the side
+  with more, or else the least that has room for the warm-up. Short runs with a plain warm-up still
+  get longer ones.
 - A planned run is taken to follow the course of the timed ones, and then to go on as they ended. So
   an iteration is priced at the steady mean, at the mean of the runs' later halves or at the longest
   runs' last iteration, whichever is most. A run also pays the most that the average run ever fell

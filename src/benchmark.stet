@@ -13,6 +13,7 @@ pub data Trimmed {
   warmup_iterations: Int,
   warmup_seconds: F64,
   pace: Pace,
+  usual_length: Size,  // of a run before it was trimmed
   longest_warmup: Size,
   unsettled_runs: Int,
 }
@@ -21,6 +22,7 @@ pub data Trimmed {
 spec fn Trimmed.is_from(self, side: Side, rule: Rule) -> Bool {
   warmup.is_trimmed(@steady, side, rule)
     and identical(@pace, pace.of(side, @steady))
+    and @usual_length == side.usual_length()
     and @longest_warmup == warmup.longest(side, rule)
 }
 
@@ -92,6 +94,7 @@ fn trimmed(side: Side, rule: Rule) -> Trimmed {
     warmup_iterations: side.count(:iteration) - steady.count(:iteration),
     warmup_seconds: side.seconds() - steady.seconds(),
     pace: pace.of(side, steady),
+    usual_length: side.usual_length(),
     longest_warmup: warmup.longest(side, rule),
     unsettled_runs: warmup.unsettled_runs(side, rule),
   }

@@ -2,6 +2,7 @@
 import math
 import ./confidence { Confidence }
 import ./timings { Run, Side, mean_of }
+import ./warmup { shortest_detectable }
 
 const sure = Confidence(99)
 
@@ -38,4 +39,43 @@ pub fn opens_slowly(before: Side, after: Side) -> Bool {
   [of_before, of_after, of_before + of_after].any(measures => {
     effect_of(measures) is some(effect) and effect.mean > 0.0 and effect.is_real()
   })
+}
+
+fn shared_effect(before: Side, after: Side, measure: fn(Run) -> F64?) -> Effect? {
+  effect_of(before.map_runs(run => measure(run)) + after.map_runs(run => measure(run)))
+}
+
+// Whether trimming would leave these short runs steady. Their opening has to be far enough beyond
+// the jitter for every long run to show it, and they mustn't slow down again after it.
+pub fn is_plain_warmup(before: Side, after: Side) -> Bool {
+  for at in 1..shortest_detectable {
+    step = shared_effect(before, after, run => {
+      ((try run.iterations.get(at)) / run.iterations[at - 1]).ln()
+    })
+
+    if step is some(effect) and effect.mean > 0.0 and effect.is_real() { return false }
+  }
+
+  shared_effect(before, after, first_over_last) is some(opening)
+    and opening.mean > 4.0 * opening.deviation
+}
+
+// A run is cut after its first iteration, before its last, and at even steps in between.
+const cut_steps = 12
+
+// Whether the runs' means would have been different if they had stopped sooner.
+pub fn depends_on_length(before: Side, after: Side) -> Bool {
+  for step in 0..=cut_steps {
+    effect = shared_effect(before, after, run => cut_short(run, step)) else return false
+    if effect.is_real() { return true }
+  }
+
+  false
+}
+
+// Returns how much slower the run was up to the cut than as a whole, as a fraction.
+fn cut_short(run: Run, step: Size) -> F64? {
+  if run.iterations.size < 2 { return none }
+  opening = run.iterations[..1 + (run.iterations.size - 2) * step / cut_steps]
+  mean_of(opening, seconds => seconds) / run.mean() - 1.0
 }

@@ -25,3 +25,20 @@ fn by_chance(length: Int, passes: fn(Side, Side) -> Bool) -> Int {
 
 // Three tries at 0.5% each come to 6.
 test "jitter is seldom taken for a slow opening" { expect by_chance(3, opens_slowly) <= 12 }
+
+// That only costs a plan its choice of length.
+test "jitter is seldom taken for a change of pace" {
+  expect by_chance(each(2, 8, 50), depends_on_length) <= 50
+}
+
+test "a warm-up isn't plain if it's faint, or if the runs slow down again" {
+  rows: List<(List<List<F64>>, Bool)> = [
+    ([[1.5, 1.2, 1.0], [1.6, 1.2, 1.0]], true),
+    ([[1.01, 1.0], [1.04, 1.0]], false),
+    ([[3.0, 1.0, 2.0], [3.0, 1.0, 2.0]], false),
+    ([[2.0, 1.0, 2.0, 1.0], [2.0, 1.0, 2.0, 1.0]], false),
+  ]
+  for (runs, is_plain) in rows {
+    expect is_plain_warmup(side_of_boots(runs), side_of_boots(runs)) == is_plain
+  }
+}

@@ -15,6 +15,7 @@ data Sample { units: Int, variance: F64 }
 pub type Outlook {
   pub readonly least: Work,  // one run, as short as it can be
   pub readonly squared_margin_now: F64,
+  may_lengthen: Bool,
   variances: [F64; 4],
   sides: [Sample; 2],
 }
@@ -47,15 +48,12 @@ pub fn of(name: Str, assessment: Assessment, top: Level, settings: Settings) -> 
   warmup = max(before.longest_warmup, after.longest_warmup)
   iteration = try nanoseconds(before.pace.iteration + after.pace.iteration)
   cold_start = try nanoseconds(before.pace.cold_start + after.pace.cold_start)
+  length = run_length(assessment, top, settings.warmup)
   least = Work {
     benchmark: name,
     runs: 1,
     warmup,
-    steady: if hides_warmup(assessment, settings.warmup) {
-      revealing_length
-    } else {
-      settings.warmup.least_steady(warmup)
-    },
+    steady: length.steady,
     price: Price { iteration, cold_start },
   }
 
@@ -72,7 +70,31 @@ pub fn of(name: Str, assessment: Assessment, top: Level, settings: Settings) -> 
   sides = [sample(before, top, pooled, unseen), sample(after, top, pooled, unseen)]
   squared_margin_now = squared_margin_of(before.steady, pooled, settings.method.confidence)
     + squared_margin_of(after.steady, pooled, settings.method.confidence)
-  Outlook { least, squared_margin_now, variances, sides }
+  Outlook { least, squared_margin_now, may_lengthen: length.may_lengthen, variances, sides }
+}
+
+// The fewest steady iterations that a planned run can have, and whether it can have more.
+data RunLength { steady: Count, may_lengthen: Bool }
+
+fn run_length(assessment: Assessment, top: Level, policy: Policy) -> RunLength {
+  Assessment { before, after, .. } = assessment
+  warmup = max(before.longest_warmup, after.longest_warmup)
+
+  // The new runs weigh more on the side with fewer units. So if another length would give them
+  // another mean, they'd move the ratio by themselves.
+  surplus = before.steady.count(top) - after.steady.count(top)
+  would_skew = surplus != 0 and drift.depends_on_length(before.steady, after.steady)
+  if hides_warmup(assessment, policy)
+      and (not would_skew or drift.is_plain_warmup(before.steady, after.steady)) {
+    return RunLength { steady: revealing_length, may_lengthen: true }
+  }
+
+  timed = if surplus > 0 { before.usual_length } else { after.usual_length }
+  if would_skew and policy.has_room(timed, warmup) {
+    RunLength { steady: timed - warmup, may_lengthen: false }
+  } else {
+    RunLength { steady: policy.least_steady(warmup), may_lengthen: not would_skew }
+  }
 }
 
 // Whether the runs warm up, but are all too short to be trimmed.
@@ -119,16 +141,19 @@ pub fn Outlook.rates(self, costs: Costs) -> Rates {
   run_cost =
     2.0 * costs.run.float_seconds() + F64(price.cold_start) / 1e9 + F64(warmup) * iteration_cost
 
-  // Where the best run would be shorter than a run can be, its iterations come along with it.
+  // Where a run can't be longer, or the best one would be shorter than a run can be, its iterations
+  // come along with it.
   shortest_variance = @variance(:iteration) / F64(steady)
   shortest_cost = iteration_cost * F64(steady)
-  run_worth = if shortest_variance * run_cost <= @variance(:run) * shortest_cost {
+  is_shortest = not @may_lengthen or shortest_variance * run_cost <= @variance(:run) * shortest_cost
+  run_worth = if is_shortest {
     (@variance(:run) + shortest_variance) / (run_cost + shortest_cost)
   } else {
     @variance(:run) / run_cost
   }
 
-  Rates { runs: run_worth.sqrt(), iterations: (@variance(:iteration) / iteration_cost).sqrt() }
+  iteration_worth = if @may_lengthen { @variance(:iteration) / iteration_cost } else { 0.0 }
+  Rates { runs: run_worth.sqrt(), iterations: iteration_worth.sqrt() }
 }
 
 // Whether the work is the least work, but for more runs or longer ones.

@@ -65,3 +65,20 @@ test "an iteration is priced by the runs' later halves, on a side where those ar
   after = side_of_boots([[2.0, 2.0], [2.0, 2.0]])
   expect outlook_of(before, after).least.price == Price { iteration: 6_000_000_000, cold_start: 0 }
 }
+
+// Returns the length of the run that's planned when there's plenty of time.
+fn planned_length(run: List<F64>, before_boots: Int, after_boots: Int) -> Int {
+  sides = [before_boots, after_boots].map(boots => side_of_boots(List.filled(boots, run)))
+  work = outlook_of(sides[0], sides[1]).work_at(1e3, usual_costs) else panic("the counts are small")
+  work.warmup + work.steady
+}
+
+test "runs that change pace keep their length, but only where the sides are unequal" {
+  throttling: List<F64> = [9.0, 1.0, 1.0, 2.0, 2.0, 2.0, 2.0]
+  expect planned_length(throttling, 3, each(2, 4)) == 7
+  expect planned_length(throttling, 3, 3) > 7
+}
+
+test "short runs with a plain warm-up get longer ones, even where the sides are unequal" {
+  expect planned_length([1.5, 1.0, 1.0], 20, 3) >= 6
+}

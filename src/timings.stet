@@ -43,6 +43,12 @@ pub fn Side.top_level(self) -> Level {
   if @builds.size == 1 { :boot } else { :build }
 }
 
+// Returns the median number of iterations in a run.
+pub fn Side.usual_length(self) -> Size {
+  lengths = @map_runs(run => run.iterations.size).sorted()
+  lengths[lengths.size / 2]
+}
+
 // Returns the time that all the iterations took.
 pub fn Side.seconds(self) -> F64 {
   math.sum(@map_runs(run => run.mean() * F64(run.iterations.size)))

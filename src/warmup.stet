@@ -8,7 +8,7 @@ pub type Policy = detect | fixed(Size)
 pub data RunTooShort { iterations: Int, warmup: Int }
 
 // In a shorter run, the later half is too small to say what a steady iteration looks like.
-const shortest_detectable = 5
+pub const shortest_detectable = 5
 
 // A run of this length can lose any warm-up that leaves something of a short run.
 pub const revealing_length = 2 * (shortest_detectable - 2)
@@ -224,6 +224,12 @@ pub fn longest(side: Side, rule: Rule) -> Size {
 // them then fall in its first half, so one that's slow by chance doesn't make it look unsettled.
 pub fn Policy.least_steady(self, length: Size) -> Int {
   if self is :fixed(_) or length == 0 { 1 } else { length + 4 }
+}
+
+// Whether a run of this length could lose such a warm-up by itself.
+pub fn Policy.has_room(self, length: Size, warmup: Size) -> Bool {
+  if self is :fixed(_) or warmup == 0 { return warmup < length }
+  length >= shortest_detectable and warmup <= length / 2
 }
 
 // Counts the long runs whose whole first half is slow, so that they may have been warming up
