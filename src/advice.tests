@@ -48,3 +48,9 @@ test "timings that never vary need nothing" {
   side = side_of_boots([[2.0, 2.0], [2.0, 2.0]])
   expect advice_on(side, side).best() is none
 }
+
+// As a float, the mean of equal timings can be off in its last place.
+test "rounding isn't taken for variation" {
+  side = side_of_boots([[0.1], [0.1], List.filled(5, 0.1)])
+  expect advice_on(side, side).best() is none
+}
