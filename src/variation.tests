@@ -47,3 +47,15 @@ test "simulated noise is found at the level where it was added, in units of uneq
     expect (found.sqrt() - added).abs() < 0.002
   }
 }
+
+type Several<T> = List<T> where 1 <= it.size <= 4
+type Length = Int where 1 <= it <= 200
+type Micros = Int where 1 <= it <= 1_000_000_000
+
+test "equal timings vary at no level" (micros: Micros, lengths: Several<Several<Several<Length>>>) {
+  builds = lengths.map(boots => Build {
+    boots: boots.map(runs => boot_of(runs.map(length => List.filled(length, F64(micros) / 1e6)))),
+  })
+
+  expect of_side(Side { builds }).known(each(Level.all)) == 0.0
+}
