@@ -81,6 +81,9 @@ fn Tally.add_siblings(edit self, level: Level, units: [Unit]) -> Unit {
   parent
 }
 
+// Any less is what rounding leaves in the means of equal timings.
+const least_variance = 1e-12 * 1e-12
+
 // Works from the bottom up, giving each level the scatter that the levels below don't explain.
 fn Tally.solve(self) -> Variation {
   var variances: [F64?; 4] = [none; 4]
@@ -93,7 +96,8 @@ fn Tally.solve(self) -> Variation {
     }
 
     // By chance, units can agree more closely than their own parts would lead one to expect.
-    variances[level] = max(unexplained, 0.0) / scatter.expected[level]
+    own = unexplained / scatter.expected[level]
+    variances[level] = if own < least_variance { 0.0 } else { own }
   }
 
   Variation { variances }
