@@ -15,6 +15,8 @@ pub type Confidence {
 const max_exact_degrees = 100
 
 pub fn Confidence.new(percent: ConfidencePercent) -> Confidence {
+  claim result.percent == percent
+
   probability = F64(percent) / 100.0
   Confidence {
     percent,

@@ -46,12 +46,23 @@ fn Options.settings(self) -> Settings {
   }
 }
 
+spec fn Options.asks_for(self, settings: Settings) -> Bool {
+  settings.tolerance == @tolerance
+    and settings.method.confidence.percent == @confidence
+    and settings.method.resamples == @resamples
+    and settings.method.seed == @seed
+    and match settings.warmup {
+      :detect => @warmup is none
+      :fixed(count) => @warmup == count
+    }
+}
+
 // Holds the message for the user.
 type BadInput { message: Text }
 
-fn read_results(path: Path, name: Str) -> Map<Text, Side> {
-  text = io.read_text(path) catch e { fail BadInput { message: "{e.unquoted()}" } }
-  results.parse(text) catch e { fail BadInput { message: "{name}: {e}" } }
+fn read_results(file: cli.File) -> Map<Text, Side> {
+  text = io.read_text(file.path()) catch e { fail BadInput { message: "{e.unquoted()}" } }
+  results.parse(text) catch e { fail BadInput { message: "{file.text()}: {e}" } }
 }
 
 fn nothing_left(problem: WarmupTooLong, policy: Policy) -> Text {
@@ -67,12 +78,22 @@ fn nothing_left(problem: WarmupTooLong, policy: Policy) -> Text {
 fn make_report(options: Options) -> Text {
   claim if succeeds {
     any benchmark.assess_all(_, _, chosen) returned assessed {
-      chosen.tolerance == options.tolerance and result == report_on(assessed, chosen, options)
+      options.asks_for(chosen) and result == report_on(assessed, chosen, options)
     }
   }
 
-  before = read_results(options.before.path(), options.before.text())
-  after = read_results(options.after.path(), options.after.text())
+  // The first file is the side before the patch, and the second the side after it.
+  claim before benchmark.assess_all(old_sides, new_sides, _) {
+    (any read_results(file) returned sides {
+      identical(file, options.before) and identical(sides, old_sides)
+    })
+      and any read_results(file) returned sides {
+        identical(file, options.after) and identical(sides, new_sides)
+      }
+  }
+
+  before = read_results(options.before)
+  after = read_results(options.after)
   settings = options.settings()
   benchmarks = benchmark.assess_all(before, after, settings) catch e {
     fail BadInput { message: nothing_left(e, settings.warmup) }

@@ -41,6 +41,7 @@ pub fn next_round(
 ) -> NextRound {
   claim if result is :planned(chosen) { chosen.is_within(costs, budget) }
   claim if result is :planned(chosen) { covers(chosen, benchmarks) }
+  claim if result is :unaffordable(some(least)) { least > budget }
   claim (result is :not_needed) == not benchmarks.any(benchmark => is_open(benchmark))
 
   top = repeated_level(benchmarks)
