@@ -406,3 +406,21 @@ test "the printed plan takes what it says, within the budget" (
     expect -1e-6 <= quoted.float_seconds() - seconds <= 1.01
   })
 }
+
+const example_before: [u8] = embed "../examples/before.csv"
+const example_after: [u8] = embed "../examples/after.csv"
+
+test "the example prints what README.md shows" with scenarios {
+  with_tool(() => {
+    write_file("before.csv", example_before)
+    write_file("after.csv", example_after)
+    result = run_command("before.csv after.csv --budget 2h")
+    expect findings(result)[..3] == [
+      "exec equivalent 0.9963 0.9831 to 1.0097",
+      "fork faster 1.0792 1.0664 to 1.0922",
+      "mmap undecided 0.9892 0.9330 to 1.0488",
+    ]
+    expect result.stdout.contains("boot the same build 54 more times")
+    expect result.stdout.contains("That takes 1h59m19s of the 2h budget.")
+  })
+}
