@@ -6,16 +6,32 @@
   the reverse. With a first iteration 3% slow, 1% of jitter, twenty boots a side that vary by 0.2%,
   and runs of two before and eight after, 95 of 400 useless patches were called a change. With
   `--warmup 1`, none was. Mending it takes another rule for trimming, or a wider interval.
+- **Should sides whose runs differ in length be refused, or warned of?** They aren't, since the owner
+  asked that runs of five or more and the report's form stay as they are. Rule 5 can then fail. With
+  three iterations of 1.5s and the rest 1s, runs of five before and twelve after give "faster, 1.3000"
+  and no warning. Where one iteration in ten stalls, opening stalls are trimmed as warm-up, and runs
+  of six against forty made 30 of 100 useless patches slower. The right `--warmup` mends both.
+- **Should the confidence cover several rounds together?** It's for one report. Following plans for
+  up to ten rounds, and stopping at the first verdict, called 72 of 400 useless patches a change.
+  Allowing for that would widen every interval.
+- **Should a plan ever lengthen runs when one side has more boots?** It does, if the timed runs keep
+  an even pace. On a machine that throttles just past the timed length, with twenty boots against
+  two, that called 89 of 100 useless patches a change. Otherwise it could add only runs and boots.
+- **Should a verdict need more than two boots?** The interval takes noise to be normal. With skewed
+  boots, four against forty, 83 of 1,000 useless patches were called a change. A patch that made one
+  boot in ten 50% slower was called equivalent in 159 of 400 tries with eight boots a side.
 - **Should a plan leave some of the budget spare?** It doesn't. Rule 4 below holds at the times that
   were measured, so a round can still run over by chance, or if runs go on slowing down past the
-  length that was timed.
+  length that was timed. From three boots that vary by 5%, 63 of 298 rounds ran over, by up to 3%.
+  With rare stalls it was up to 10%.
 - **Is a small but certain change "faster"?** SPEC.md defines only "equivalent". Here an interval
   that's wholly within the tolerance is equivalent, even if it leaves out 1. Any other that leaves
   out 1 is faster or slower, even if part of it is within the tolerance, so that a known regression
   is never called undecided.
 - **What if only one side has a single boot?** It's undecided too, since nothing bounds that side.
 - **What if a side has a single build?** It can get a verdict, which then holds for that build
-  alone, and the report says so. SPEC.md asks only for a second boot.
+  alone, and the report says so. SPEC.md asks only for a second boot. Where rebuilds vary by 2% and
+  boots by 1%, 277 of 400 useless patches were called a change.
 - **Is plain resampling enough?** No: from two or three boots it gives intervals that are far too
   narrow. So the resampled interval is widened where Student's t on the top level is wider.
 - **Does the next round replace the results or add to them?** It adds to them. The budget covers the
@@ -33,7 +49,8 @@
 7. A row that can't be used stops the command and is named. It's never skipped or counted twice.
 
 ## Other rules
-- Columns are found by name, in any order or case, and other columns are ignored.
+- Columns are found by name, in any order or case, and other columns are ignored. No two may have the
+  same name.
 - A label names a unit only within its parent: boot 1 of two builds is two boots.
 - Two rows with the same five labels are refused, and so is a time outside 1e-15 to 1e9 seconds.
 - A benchmark that only one file has is undecided, and is left out of the plan. It isn't trimmed, so
@@ -48,6 +65,7 @@
 - An interval always holds its ratio. It's rounded outward to four places, and the verdict is on
   those printed numbers.
 - A level that's never repeated has no variation or gain of its own, and counts in the level above.
+- A variation of under a trillionth of the mean counts as none.
 - A gain is an estimate for that benchmark alone, as if no other shared its builds and boots.
 - The plan covers every undecided benchmark that both files have, and they share its builds and
   boots. It does the same on both sides, and aims at the least sum of their squared margins.
@@ -63,7 +81,8 @@
 - A planned run is taken to follow the course of the timed ones, and then to go on as they ended. So
   an iteration is priced at the steady mean, at the mean of the runs' later halves or at the longest
   runs' last iteration, whichever is most. A run also pays the most that the average run ever fell
-  behind that pace, which covers its warm-up, trimmed or not.
+  behind that pace, which covers its warm-up, trimmed or not. A stall at the very end of the longest
+  runs looks like throttling, and makes for a smaller plan.
 - With one boot on each side, the plan takes boots to vary by 1%.
 - There's no plan if the budget can't cover one boot on each side with a run of each benchmark, or if
   what it covers wouldn't narrow the intervals. The report says which. A side's second build often

@@ -52,6 +52,8 @@ run's timings, and `seconds` is wall-clock time. The other labels can be any tex
 | `--resamples N`, `--seed N` | 2000, 1 | How to resample |
 
 Two boots or two builds on a side give a very wide interval, since two say little about a third.
+The confidence is for one report. If you add round after round until there's a verdict, a useless
+patch gets more chances to look like a change.
 
 ## Warm-up
 Unless you give `--warmup`, a run of five or more iterations loses its slow opening, up to half of
@@ -69,7 +71,10 @@ the run. A shorter run can't show its own warm-up, so it loses the benchmark's *
 **A benchmark with only short runs isn't trimmed unless you give `--warmup`.** If it does warm up,
 and its runs differ in length, a patch that does nothing can then look faster or slower. That can
 also happen when short and long runs are mixed, if the warm-up is so close to the jitter that only
-some long runs show it. Give `--warmup` in both cases.
+some long runs show it. Give `--warmup` in both cases, and also if the warm-up takes over half of a
+run, which may then lose none of it, with no warning.
+
+If your runs slow down or stall as they go, give both sides runs of the same length.
 
 ## What's proved
 The proofs start from the timings as they were read, and cover the calls that don't panic.
@@ -82,17 +87,20 @@ The proofs start from the timings as they were read, and cover the calls that do
   run. Each side goes by its own jitter, and the interval is for just the two trimmed sides. Working
   out the jitter, the medians and so the usual warm-up is only tested.
 - **Pairing.** Every benchmark of either file is assessed or marked as one-sided, once, from the
-  timings under its own name, with before and after the right way round.
+  timings under its own name, with before and after the right way round, and with the tolerance,
+  confidence, warm-up, resamples and seed that you gave.
 - **The interval's** low end is at most its high end, and it holds the speed ratio, the resampled
   interval and Student's. Working out those three is only tested. That none of them is negative or
   not a number is checked on every call.
 - **The verdict** is equivalent exactly when the entire interval lies within the tolerance. Faster
   has a ratio above 1, and slower a ratio below 1. A benchmark's summary row has its own verdict.
+  Putting those rows into the report is only tested.
 - **A plan** has work for just the undecided benchmarks that both files have. Its builds, boots, runs
   and iterations, on both sides, add up to no more than the budget, at the costs that you give and
   each benchmark's own prices. An iteration's price is at least the two sides' steady means together,
   and a run's includes their cold starts. Measuring the means, the cold starts and the longest
-  warm-up is only tested, and a machine that's slower next time will take longer.
+  warm-up is only tested, and a machine that's slower next time will take longer. If your budget is
+  called too small, the least that would do is worked out to be more than it.
 - **The printed plan** is that plan: it has the same counts, and quotes a time between its cost and
   the budget. Lining up the columns, indenting the lines and spelling a duration are only tested. If
   there's a report and the exit code is 0, all of it was printed.
@@ -108,8 +116,12 @@ The proofs start from the timings as they were read, and cover the calls that do
 - The usual warm-up, against a plain model, and by counting wrong verdicts where short and long runs
   share a clear warm-up, also after following a plan.
 - The variation at each level and the advice, by worked examples and simulated noise.
-- That the prices are enough: by following plans on machines whose runs start slowly or throttle, and
-  by adding up the printed plan from the timings.
+- That the prices are enough: by following plans on machines whose runs start slowly or throttle, by
+  pricing runs of many lengths whose times rise and fall in any order, and by adding up the printed
+  plan from the timings.
+- That following a plan narrows the interval on average, gets a clear warm-up in short runs trimmed,
+  and doesn't move a useless patch's ratio, where the timed runs have one length and have shown how
+  their pace changes.
 - That there's a plan when one would help, and that it's a good one: against an exhaustive search of
   small plans, and by following it on a simulated machine.
 
