@@ -16,7 +16,7 @@
   Allowing for that would widen every interval.
 - **Should a plan ever lengthen runs when one side has more boots?** It does, if the timed runs keep
   an even pace. On a machine that throttles just past the timed length, with twenty boots against
-  two, that called 89 of 100 useless patches a change. Otherwise it could add only runs and boots.
+  two, that called 89 of 100 useless patches a change. The alternative is to add only runs and boots.
 - **Should a verdict need more than two boots?** The interval takes noise to be normal. With skewed
   boots, four against forty, 83 of 1,000 useless patches were called a change. A patch that made one
   boot in ten 50% slower was called equivalent in 159 of 400 tries with eight boots a side.

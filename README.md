@@ -99,8 +99,9 @@ The proofs start from the timings as they were read, and cover the calls that do
   and iterations, on both sides, add up to no more than the budget, at the costs that you give and
   each benchmark's own prices. An iteration's price is at least the two sides' steady means together,
   and a run's includes their cold starts. Measuring the means, the cold starts and the longest
-  warm-up is only tested, and a machine that's slower next time will take longer. If your budget is
-  called too small, the least that would do is worked out to be more than it.
+  warm-up is only tested, and a machine that's slower next time will take longer. If the planner names
+  a least budget in place of a plan, that's more than yours. Its other refusals for cost or for lack
+  of gain are only tested.
 - **The printed plan** is that plan: it has the same counts, and quotes a time between its cost and
   the budget. Lining up the columns, indenting the lines and spelling a duration are only tested. If
   there's a report and the exit code is 0, all of it was printed.
