@@ -323,6 +323,29 @@ test "a benchmark that only one file has isn't refused for a short run" with sce
   })
 }
 
+test "a useless patch isn't faster because one side's runs are too short to lose their warm-up"
+    with scenarios {
+  before = runs("fork", List.filled(6, cold_run(3, 5)))
+  after = runs("fork", List.filled(6, cold_run(3, 12)))
+  with_tool(() => {
+    expect findings(run_on(before, after))[0] == "fork undecided 1.3000 1.0000 to 1.3834"
+  })
+}
+
+// Returns a run for each pair of times. Its `opening` iterations take the first, and the rest the
+// second.
+fn stepped(times: [(F64, F64)], opening: Size, length: Size) -> List<List<F64>> {
+  times.map(((early, late)) => List.filled_by(length, i => if i < opening { early } else { late }))
+}
+
+test "a useless patch isn't slower because one side's runs throttle for longer" with scenarios {
+  times = [(0.8, 1.0), (0.816, 1.02), (0.784, 0.98)]
+  with_tool(() => {
+    result = run_on(runs("exec", stepped(times, 10, 20)), runs("exec", stepped(times, 10, 60)))
+    expect findings(result)[0] == "exec undecided 0.9310 0.8678 to 1.0728"
+  })
+}
+
 type Several<T> = List<T> where 1 <= it.size <= 3
 type Pace = Int where 1 <= it <= 40
 type Spare = Int where 0 <= it <= 100_000
