@@ -165,3 +165,69 @@ test "warm-up in short runs doesn't pass off a change beyond the tolerance as eq
     expect if slowdown == 1.0 { count > 1000 } else { count <= 50 }
   }
 }
+
+type Time = Int where 1 <= it <= 100
+type Course = List<Time> where 1 <= it.size <= 12
+type Length = Int where 1 <= it <= 30
+
+// Returns twelve boots with runs of these lengths. A run's iterations take the course's times, and
+// any further ones as long as the last. The boots are alike, so their spread can't hide a bias.
+fn on_course(course: Course, lengths: [Length]) -> Side {
+  runs = lengths.map(length => List.filled_by(length, at => F64(course[min(at, course.size - 1)])))
+  Side { builds: [Build { boots: List.filled(12, boot_of(runs)) }] }
+}
+
+test "a useless patch is never a change, whatever the course and the lengths of its runs" (
+  course: Course,
+  before: Several<Length>,
+  after: Several<Length>,
+) {
+  chosen = Settings { ..settings(each(Policy.detect, :fixed(0), :fixed(1))), tolerance: 0 }
+  found = assess(on_course(course, before), on_course(course, after), chosen) catch _ { return }
+  expect found.verdict is :equivalent | :undecided
+}
+
+type Habit = faint_warmup | long_warmup | stalls | throttles | speeds_up
+
+// Returns how long the iteration at this place in a run takes, apart from noise.
+fn Habit.seconds(self, at: Int) -> F64 {
+  match self {
+    :faint_warmup => if at == 0 { 1.03 } else { 1.0 }
+    :long_warmup => if at < 4 { 1.5 } else { 1.0 }
+    :stalls => if at % 10 == 9 { 3.0 } else { 1.0 }
+    :throttles => if at < 10 { 0.8 } else { 1.0 }
+    :speeds_up => 1.0 - 0.001 * F64(at)
+  }
+}
+
+// Simulates twenty boots with one run each. Boots vary by 0.2%, and iterations by 1%.
+fn Habit.side(self, length: Int, edit rng: Rng) -> Side {
+  side_of_boots(List.filled_by(20, _ => {
+    boot = 1.0 + 0.002 * rng.normal()
+    List.filled_by(length, at => @seconds(at) * (boot + 0.01 * rng.normal()))
+  }))
+}
+
+// 5% of 200 is 10. With no tolerance, an interval that leaves out 1 always counts.
+test "runs of unequal length bring no more false alarms than the confidence allows" {
+  set_time_limit(120s)
+  trials: List<(Habit, Int, Int)> = [
+    (:faint_warmup, 2, 8),
+    (:long_warmup, 6, 12),
+    (:stalls, 6, 40),
+    (:throttles, 30, 12),
+    (:speeds_up, 20, 5),
+  ]
+  chosen = Settings { ..settings(), tolerance: 0 }
+  var rng = random.new(7)
+  false_alarms = trials.map(((habit, before_length, after_length)) => {
+    verdicts = List.filled_by(200, _ => {
+      before = habit.side(before_length, edit rng)
+      assess(before, habit.side(after_length, edit rng), chosen).verdict
+    })
+
+    verdicts.count(found => found is :faster | :slower)
+  })
+
+  expect false_alarms.filter(count => count > 10) == []
+}
