@@ -18,6 +18,21 @@ pub fn side_of_boots(boots: [List<F64>]) -> Side {
   Side { builds: [Build { boots: boots.map(run => boot_of([run])) }] }
 }
 
+type Length = Int where 1 <= it <= 14
+type Several<T> = List<T> where 1 <= it.size <= 4
+
+// For each build and boot, the lengths of its runs.
+pub type Lengths = Several<Several<Several<Length>>>
+
+// Returns a side on which an iteration's time depends only on its place in the run, from 0.
+pub fn side_of_lengths(lengths: Lengths, seconds_at: fn(Int) -> F64) -> Side {
+  builds = lengths.map(boots => Build {
+    boots: boots.map(runs => boot_of(runs.map(length => List.filled_by(length, at => seconds_at(at))))),
+  })
+
+  Side { builds }
+}
+
 // A number for each level: build, boot, run and iteration.
 pub type Shape = (Int, Int, Int, Int)
 pub type Noise = (F64, F64, F64, F64)
