@@ -27,7 +27,9 @@ pub type Lengths = Several<Several<Several<Length>>>
 // Returns a side on which an iteration's time depends only on its place in the run, from 0.
 pub fn side_of_lengths(lengths: Lengths, seconds_at: fn(Int) -> F64) -> Side {
   builds = lengths.map(boots => Build {
-    boots: boots.map(runs => boot_of(runs.map(length => List.filled_by(length, at => seconds_at(at))))),
+    boots: boots.map(
+      runs => boot_of(runs.map(length => List.filled_by(length, at => seconds_at(at))))
+    ),
   })
 
   Side { builds }

@@ -49,6 +49,21 @@ pub fn Side.usual_length(self) -> Size {
   lengths[lengths.size / 2]
 }
 
+// Whether every run has at least this many iterations.
+pub spec fn Side.reaches(self, length: Int) -> Bool {
+  every build in @builds {
+    every boot in build.boots {
+      every run in boot.runs { run.iterations.size >= length }
+    }
+  }
+}
+
+pub fn Side.shortest_length(self) -> Size {
+  claim result >= 1 and @reaches(result) and not @reaches(result + 1)
+
+  @map_runs(run => run.iterations.size).min() else panic("a side has runs")
+}
+
 // Returns the time that all the iterations took.
 pub fn Side.seconds(self) -> F64 {
   math.sum(@map_runs(run => run.mean() * F64(run.iterations.size)))
