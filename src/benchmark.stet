@@ -1,6 +1,8 @@
 // Takes one benchmark from its raw timings to its verdict.
-import ./interval { Interval, Method }
+import ./interval { Interval, Method, Ratio }
 import ./pace { Pace }
+import ./shares
+import ./stretch { Stretch }
 import ./timings { Side }
 import ./verdict { Tolerance, Verdict }
 import ./warmup { Policy, Rule }
@@ -26,10 +28,23 @@ spec fn Trimmed.is_from(self, side: Side, rule: Rule) -> Bool {
     and @longest_warmup == warmup.longest(side, rule)
 }
 
+// What a stretch of every run shows by itself, with no more trimming.
+pub data Comparison { stretch: Stretch, ratio: Ratio, interval: Interval }
+
+spec fn Comparison.is_from(self, before: Side, after: Side, settings: Settings) -> Bool {
+  (rule, _) = settings.warmup.rules(before, after)
+  if not @stretch.is_shared(before, after, rule.usual()) { return false }
+
+  (old_part, new_part) = (@stretch.cut(before), @stretch.cut(after))
+  identical(@ratio, interval.speed_ratio(old_part, new_part))
+    and identical(interval.bound(old_part, new_part, settings.method), some(@interval))
+}
+
 // Only `assess` can make one, so a report can't show a verdict that came from anywhere else.
 pub type Assessment {
   pub readonly before: Trimmed,
   pub readonly after: Trimmed,
+  pub readonly shared: Comparison?,  // of the shared stretch, where uneven sides get an interval
   pub readonly interval: Interval?,
   pub readonly verdict: Verdict,
 }
@@ -43,7 +58,7 @@ pub fn assess(before: Side, after: Side, settings: Settings) -> Assessment {
     result.verdict == verdict.decide(result.interval, settings.tolerance)
   }
 
-  // Each side is trimmed by its own rule, and the interval is for just what's left of the two.
+  // Each side is trimmed by its own rule.
   claim if settings.warmup.rules(before, after) returns (for_before, for_after) {
     if warmup.uses_up_a_run(before, for_before) or warmup.uses_up_a_run(after, for_after) {
       fails
@@ -54,11 +69,33 @@ pub fn assess(before: Side, after: Side, settings: Settings) -> Assessment {
     }
   }
 
+  // The interval is for what's left of the two sides. The shared stretch can only widen it.
   claim if succeeds {
-    identical(
-      result.interval,
-      interval.bound(result.before.steady, result.after.steady, settings.method),
-    )
+    first = interval.bound(result.before.steady, result.after.steady, settings.method)
+    if result.shared is some(second) {
+      first is some(narrow)
+        and result.interval is some(wide)
+        and identical(wide, narrow.widened_by(second.interval))
+    } else {
+      identical(result.interval, first)
+    }
+  }
+
+  claim if succeeds {
+    (result.shared is not none)
+      == (shares.are_uneven(before, after) and result.interval is not none)
+  }
+
+  claim if succeeds and result.shared is some(second) { second.is_from(before, after, settings) }
+
+  // Uneven sides are never called a change unless the positions that all their runs have show it.
+  claim if succeeds and result.shared is some(second) {
+    match result.verdict {
+      :faster => second.interval.low > 1.0
+      :slower => second.interval.high < 1.0
+      :equivalent => verdict.band(settings.tolerance).covers(second.interval)
+      :undecided => true
+    }
   }
 
   // Nothing but a single boot goes without an interval.
@@ -78,13 +115,30 @@ pub fn assess(before: Side, after: Side, settings: Settings) -> Assessment {
   (before_rule, after_rule) = settings.warmup.rules(before, after)
   trimmed_before = trimmed(before, before_rule)
   trimmed_after = trimmed(after, after_rule)
+  shared = if shares.are_uneven(before, after) {
+    compare_shared(before, after, before_rule.usual(), settings.method)
+  } else {
+    none
+  }
+
   bounds = interval.bound(trimmed_before.steady, trimmed_after.steady, settings.method)
+    .map(first => if shared is some(second) { first.widened_by(second.interval) } else { first })
   Assessment {
     before: trimmed_before,
     after: trimmed_after,
+    shared,
     interval: bounds,
     verdict: verdict.decide(bounds, settings.tolerance),
   }
+}
+
+// Returns none if a side has just one boot.
+fn compare_shared(before: Side, after: Side, usual_warmup: Size, method: Method) -> Comparison? {
+  shared = stretch.shared(before, after, usual_warmup)
+  old_part = shared.cut(before)
+  new_part = shared.cut(after)
+  bounds = try interval.bound(old_part, new_part, method)
+  Comparison { stretch: shared, ratio: interval.speed_ratio(old_part, new_part), interval: bounds }
 }
 
 fn trimmed(side: Side, rule: Rule) -> Trimmed {

@@ -47,7 +47,18 @@ pub fn bound(before: Side, after: Side, method: Method) -> Interval? {
   }
 }
 
-spec fn Interval.covers(self, other: Interval) -> Bool { @low <= other.low and other.high <= @high }
+pub spec fn Interval.covers(self, other: Interval) -> Bool {
+  @low <= other.low and other.high <= @high
+}
+
+// Returns the smallest interval that holds both.
+pub fn Interval.widened_by(self, other: Interval) -> Interval {
+  claim result.covers(self) and result.covers(other)
+  claim result.low == @low or result.low == other.low
+  claim result.high == @high or result.high == other.high
+
+  Interval { low: min(@low, other.low), high: max(@high, other.high) }
+}
 
 // Rounds down to four places. The product can itself round up to a whole number, which takes a step
 // back. From about 1e12 a float is too coarse for such a step.

@@ -249,7 +249,7 @@ test "the usual warm-up is the lower of two middle values" with scenarios {
   after = runs("exec", [cold_run(0, 8), cold_run(0, 8), cold_run(0, 3)])
   with_tool(() => {
     expect findings(run_on(before, after)) == [
-      "exec equivalent 1.0000 1.0000 to 1.0000",
+      "exec undecided 1.0000 0.9033 to 1.4641",
       "Warm-up iterations trimmed: 7 before, 1 after.",
     ]
   })
@@ -272,7 +272,7 @@ test "runs that are slow for all of their first half bring a warning" with scena
   after = runs("exec", [cold_run(4, 8), cold_run(0, 8)])
   with_tool(() => {
     expect findings(run_on(before, after)) == [
-      "exec equivalent 1.0000 1.0000 to 1.0000",
+      "exec undecided 1.0000 0.1911 to 4.6660",
       "Warm-up iterations trimmed: 5 before, 4 after.",
       "2 runs still looked slow halfway, and may need longer to warm up.",
     ]
@@ -297,7 +297,7 @@ test "--warmup takes the place of the usual warm-up" with scenarios {
   after = runs("pipe", [cold_run(1, 6), [1.65] + List.filled(5, 1.1)])
   with_tool(() => {
     expect findings(run_on(boots("pipe", [1.5, 1.65]), after, "--warmup 0")) == [
-      "pipe undecided 1.3846 0.5884 to 3.2580",
+      "pipe undecided 1.3846 0.4249 to 3.2580",
       "Warm-up iterations trimmed: 0 before, 0 after.",
     ]
   })

@@ -25,7 +25,8 @@ spec fn Rule.factor(self) -> F64? {
   if self is :slower_than(factor, _) { factor } else { none }
 }
 
-spec fn Rule.usual(self) -> Int {
+// Returns the fixed warm-up, or else the usual one.
+pub fn Rule.usual(self) -> Size {
   match self {
     :slower_than(_, count) | :fixed(count) => count
   }
