@@ -68,13 +68,30 @@ the run. A shorter run can't show its own warm-up, so it loses the benchmark's *
 - If that would leave nothing of a run, there's no report, and the exit code is 2. Remove such runs,
   or give `--warmup`.
 
-**A benchmark with only short runs isn't trimmed unless you give `--warmup`.** If it does warm up,
-and its runs differ in length, a patch that does nothing can then look faster or slower. That can
-also happen when short and long runs are mixed, if the warm-up is so close to the jitter that only
-some long runs show it. Give `--warmup` in both cases, and also if the warm-up takes over half of a
-run, which may then lose none of it, with no warning.
+**A benchmark with only short runs isn't trimmed unless you give `--warmup`.** Give it too if the
+warm-up is so close to the jitter that only some runs show it, or if it takes over half of a run,
+which may then lose none of it. Warm-up that's left in counts toward the means and the ratio.
 
-If your runs slow down or stall as they go, give both sides runs of the same length.
+## Runs of unequal length
+If runs speed up or slow down as they go, a side with longer runs has another mean, whatever the
+patch does. So unequal lengths aren't allowed to decide a verdict:
+
+- A benchmark's sides are *uneven* if some length of run, before trimming, makes up a different share
+  of one side than of the other. Each run counts with the weight that it has in its side's mean.
+  Equal shares, such as one boot in three and two in six, are never uneven.
+- The *shared stretch* is the same positions in every run of both sides, counted from 1 before
+  trimming. It begins just after `--warmup`, or else the usual warm-up, and ends at the length of the
+  shortest run. If that leaves nothing, it's the last of those positions alone.
+- Where uneven sides get an interval, a second is worked out from the shared stretch, with no more
+  trimming. The printed interval is the smallest that holds both, and the verdict is on that. The
+  summary's ratio, the means, counts, variation, gains and advice still come from the trimmed runs.
+
+The benchmark then gets a line with the stretch's positions and its own speed ratio:
+
+    Run lengths differ: the interval also covers iterations 4 to 5 alone, with ratio 1.0000.
+
+**The price is that one run that was cut short widens the interval,** since it shortens the stretch
+for every run. Remove it, or time both sides alike.
 
 ## What's proved
 The proofs start from the timings as they were read, and cover the calls that don't panic.

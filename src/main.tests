@@ -67,6 +67,7 @@ test "each level is shown with its variation and its gain" with scenarios {
         run             3          -      2          -     -
         iteration       3          -      4      1.38%    4%
         Only one build before: the interval leaves out how much a rebuild would differ.
+        Run lengths differ: the interval also covers iterations 1 to 1 alone, with ratio 0.0099.
         More machine time is best spent on builds.
       """)
   })
@@ -194,6 +195,7 @@ test "a useless patch is equivalent when one side's runs are short" with scenari
           run             6          -      6          -     -
           iteration      18      0.00%     24      0.00%     -
           Only one build on each side: the interval leaves out how much a rebuild would differ.
+          Run lengths differ: the interval also covers iterations 2 to 4 alone, with ratio 1.0000.
           The timings don't vary, so no level needs more machine time.
 
         Variation is the standard deviation that a level adds by itself, or - if it wasn't repeated.
@@ -205,12 +207,17 @@ test "a useless patch is equivalent when one side's runs are short" with scenari
   })
 }
 
-// Returns a report's calls and what it says about warm-up, with single spaces between the words.
+// Returns a report's calls and what it says about warm-up and lengths, with single spaces.
 fn findings(result: CommandResult) -> List<Text> {
   expect (result.exit_code, result.stderr) == (0, "")
   lines = result.stdout.lines().map(line => line.words().list().join(" "))
   summary_end = lines.find("") else panic("a blank line follows the summary")
-  lines[1..summary_end] + lines.filter(line => line.contains("trimmed") or line.contains("halfway"))
+  topics = ["trimmed", "halfway", "lengths"]
+  lines[1..summary_end] + lines.filter(line => topics.any(topic => line.contains(topic)))
+}
+
+fn also_covers(positions: Str, ratio: Str = "1.0000") -> Text {
+  "Run lengths differ: the interval also covers iterations {positions} alone, with ratio {ratio}."
 }
 
 test "a useless patch is equivalent when long runs are added to short ones" with scenarios {
@@ -221,6 +228,7 @@ test "a useless patch is equivalent when long runs are added to short ones" with
     expect findings(run_on(before, after)) == [
       "fork equivalent 1.0000 1.0000 to 1.0000",
       "Warm-up iterations trimmed: 39 before, 22 after.",
+      also_covers("2 to 3"),
     ]
   })
 }
@@ -251,6 +259,7 @@ test "the usual warm-up is the lower of two middle values" with scenarios {
     expect findings(run_on(before, after)) == [
       "exec undecided 1.0000 0.9033 to 1.4641",
       "Warm-up iterations trimmed: 7 before, 1 after.",
+      also_covers("2 to 3", "1.1500"),
     ]
   })
 }
@@ -263,6 +272,7 @@ test "a short run loses the larger side's warm-up, even half of it, with no warn
     expect findings(run_on(before, after)) == [
       "exec equivalent 1.0000 1.0000 to 1.0000",
       "Warm-up iterations trimmed: 2 before, 6 after.",
+      also_covers("3 to 3"),
     ]
   })
 }
@@ -275,6 +285,7 @@ test "runs that are slow for all of their first half bring a warning" with scena
       "exec undecided 1.0000 0.1911 to 4.6660",
       "Warm-up iterations trimmed: 5 before, 4 after.",
       "2 runs still looked slow halfway, and may need longer to warm up.",
+      also_covers("3 to 6", "0.9444"),
     ]
   })
 }
@@ -299,6 +310,7 @@ test "--warmup takes the place of the usual warm-up" with scenarios {
     expect findings(run_on(boots("pipe", [1.5, 1.65]), after, "--warmup 0")) == [
       "pipe undecided 1.3846 0.4249 to 3.2580",
       "Warm-up iterations trimmed: 0 before, 0 after.",
+      also_covers("1 to 1"),
     ]
   })
 }
@@ -328,7 +340,16 @@ test "a useless patch isn't faster because one side's runs are too short to lose
   before = runs("fork", List.filled(6, cold_run(3, 5)))
   after = runs("fork", List.filled(6, cold_run(3, 12)))
   with_tool(() => {
-    expect findings(run_on(before, after))[0] == "fork undecided 1.3000 1.0000 to 1.3834"
+    expect findings(run_on(before, after)) == [
+      "fork undecided 1.3000 1.0000 to 1.3834",
+      "Warm-up iterations trimmed: 0 before, 18 after.",
+      also_covers("4 to 5"),
+    ]
+    expect findings(run_on(before, after, "--warmup 3")) == [
+      "fork equivalent 1.0000 1.0000 to 1.0000",
+      "Warm-up iterations trimmed: 18 before, 18 after.",
+      also_covers("4 to 5"),
+    ]
   })
 }
 
@@ -342,7 +363,73 @@ test "a useless patch isn't slower because one side's runs throttle for longer" 
   times = [(0.8, 1.0), (0.816, 1.02), (0.784, 0.98)]
   with_tool(() => {
     result = run_on(runs("exec", stepped(times, 10, 20)), runs("exec", stepped(times, 10, 60)))
-    expect findings(result)[0] == "exec undecided 0.9310 0.8678 to 1.0728"
+    expect findings(result) == [
+      "exec undecided 0.9310 0.8678 to 1.0728",
+      "Warm-up iterations trimmed: 0 before, 0 after.",
+      also_covers("1 to 20"),
+    ]
+  })
+}
+
+test "a real change is still found when the sides are uneven" with scenarios {
+  before = runs("mmap", stepped([(1.5, 1.0), (1.53, 1.02), (1.47, 0.98)], 1, 8))
+  after = runs("mmap", stepped([(1.8, 1.2), (1.845, 1.23), (1.755, 1.17)], 1, 16))
+  with_tool(() => {
+    expect findings(run_on(before, after)) == [
+      "mmap slower 0.8333 0.7696 to 0.9024",
+      "Warm-up iterations trimmed: 3 before, 3 after.",
+      also_covers("2 to 8", "0.8333"),
+    ]
+  })
+}
+
+test "a run that ends within the usual warm-up shares just its last position" with scenarios {
+  times = [(1.5, 1.0), (1.53, 1.02), (1.47, 0.98)]
+  with_tool(() => {
+    result = run_on(runs("pipe", stepped(times, 6, 5)), runs("pipe", stepped(times, 6, 14)))
+    expect findings(result) == [
+      "pipe undecided 1.5000 0.9321 to 1.6092",
+      "Warm-up iterations trimmed: 0 before, 18 after.",
+      also_covers("5 to 5"),
+    ]
+  })
+}
+
+test "sides with equal shares of each length get no second interval" with scenarios {
+  before = runs("stat", [6, 6, 10].map(length => List.filled(length, 0.9999999)))
+  after = runs("stat", [6, 6, 6, 6, 10, 10].map(length => List.filled(length, 0.9999999)))
+  with_tool(() => {
+    expect findings(run_on(before, after)) == [
+      "stat equivalent 1.0000 1.0000 to 1.0000",
+      "Warm-up iterations trimmed: 0 before, 0 after.",
+    ]
+  })
+}
+
+// Each side has three runs of six and one of ten, but before the patch the three share a boot.
+test "the same runs are uneven if they have different weights" with scenarios {
+  var before = runs("open", [cold_run(1, 6), cold_run(1, 10)])
+  for run in 2..=3 {
+    for at, seconds in cold_run(1, 6) { before += "open,1,1,{run},{at + 1},{seconds}\n" }
+  }
+
+  after = runs("open", [6, 6, 6, 10].map(length => cold_run(1, length)))
+  with_tool(() => {
+    expect findings(run_on(before, after)) == [
+      "open equivalent 1.0000 1.0000 to 1.0000",
+      "Warm-up iterations trimmed: 4 before, 4 after.",
+      also_covers("2 to 6"),
+    ]
+  })
+}
+
+test "uneven sides get no interval of either kind from one boot" with scenarios {
+  sides = [runs("fork", [cold_run(1, 6)]), runs("fork", List.filled(3, cold_run(1, 9)))]
+  first = each(0, 1)
+  with_tool(() => {
+    result = run_on(sides[first], sides[1 - first])
+    expect findings(result)[0] == "fork undecided 1.0000 -"
+    expect not result.stdout.contains("Run lengths differ")
   })
 }
 

@@ -2,7 +2,7 @@
 import printf
 import unicode
 import ./advice { Advice }
-import ./benchmark { Assessment, Benchmark, Settings, Trimmed }
+import ./benchmark { Assessment, Benchmark, Comparison, Settings, Trimmed }
 import ./confidence { Confidence }
 import ./costs { Costs }
 import ./interval { Interval }
@@ -121,7 +121,13 @@ fn cautions(assessment: Assessment) -> Text {
     text += "{unsettled.with_noun("run", "runs")} still looked slow halfway, and may need longer to warm up.\n"
   }
 
+  if assessment.shared is some(shared) { text += lengths_differ(shared) }
   text
+}
+
+fn lengths_differ(shared: Comparison) -> Text {
+  "Run lengths differ: the interval also covers iterations {shared.stretch.first} to "
+    + "{shared.stretch.last} alone, with ratio {shared.ratio.to_fixed(4)}.\n"
 }
 
 fn sides_where(assessment: Assessment, applies: fn(Trimmed) -> Bool) -> Text? {
