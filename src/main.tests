@@ -433,6 +433,24 @@ test "uneven sides get no interval of either kind from one boot" with scenarios 
   })
 }
 
+test "a plan doesn't lengthen the runs when one side has more boots" with scenarios {
+  timed: List<List<F64>> = [
+    [9.0, 11.0, 10.0, 9.0, 11.0, 10.0],
+    [11.0, 9.0, 10.0, 11.0, 9.0, 10.0],
+    [10.0, 10.0, 9.0, 11.0, 10.0, 10.0],
+  ]
+  options = "--budget 7m --run-cost 1m"
+  with_tool(() => {
+    expect next_round(runs("read", timed), runs("read", timed[..2]), options) == """
+        On each side, boot the same build 1 more time. In every boot, do:
+        benchmark  runs  iterations per run  of which warm-up
+        read          1                   6                 0
+        That takes 6m1s of the 7m budget. Add the new rows to the same files.
+
+      """
+  })
+}
+
 type Several<T> = List<T> where 1 <= it.size <= 3
 type Pace = Int where 1 <= it <= 40
 type Spare = Int where 0 <= it <= 100_000
