@@ -2,6 +2,7 @@ import random { Rng }
 import ./fixtures {
   Noise, Shape, boot_of, cold_boot, cold_side, settings, side_of_boots, simulated, usual_costs,
 }
+import ./shares
 import ./timings { Boot, Build, Side }
 import ./verdict { Verdict }
 import ./warmup { Policy }
@@ -411,4 +412,42 @@ test "following a plan leaves a useless patch's ratio at 1, whatever course its 
 
   second = benchmark.assess(sides[0], sides[1], chosen)
   expect (second.ratio() - 1.0).abs() < 1e-9
+}
+
+// The timed runs keep an even pace, so nothing warns of what longer ones would do.
+test "a plan settles a useless patch on a machine that throttles just past the timed length" {
+  machine = Machine { course: List.filled(8, 1.0) + [1.2] }
+  trial = Trial {
+    machines: [machine, machine],
+    boots: each([20, 2], [2, 20]),
+    length: 8,
+    boot_noise: 0.003,
+    budget: 1h,
+  }
+
+  expect trial.verdicts().count(found => found == :equivalent) >= 38
+}
+
+test "where the sides differ, only a warm-up makes a planned run longer than any timed one" (
+  before: Survey,
+  after: Survey,
+) {
+  chosen = Settings { ..strict(), warmup: each(Policy.detect, :fixed(0), :fixed(1)) }
+  sides = [before, after].map(survey => survey.machine().side(survey.lengths))
+  assessment = benchmark.assess(sides[0], sides[1], chosen) catch _ { return }
+  benchmarks = [Benchmark { name: "f", outcome: :assessed(assessment) }]
+
+  // A run that's costly to start makes long ones tempting.
+  costs = Costs { ..usual_costs, run: 1h }
+  :planned(round) = next_round(benchmarks, chosen, costs, 100h) else return
+  added: Level = if round.design.unit is :boot { :boot } else { :build }
+  if sides[0].count(added) == sides[1].count(added) and not shares.are_uneven(sides[0], sides[1]) {
+    return
+  }
+
+  timed = sides.flat_map(side => side.map_runs(run => run.iterations.size))
+  Work { warmup, steady, .. } = round.design.work[0]
+  least = if warmup > 0 { 2 * warmup + 4 } else if timed.all(length => length < 5) { 6 } else { 1 }
+  expect timed.any(length => warmup + steady <= length)
+    or (chosen.warmup is :detect and warmup + steady == least)
 }
