@@ -93,6 +93,10 @@ The benchmark then gets a line with the stretch's positions and its own speed ra
 **The price is that one run that was cut short widens the interval,** since it shortens the stretch
 for every run. Remove it, or time both sides alike.
 
+Where the sides are uneven, or have different numbers of the boots or builds that a plan adds, the
+plan asks for no run longer than that benchmark's longest timed one. If a warm-up needs more, it asks
+for just the least that has room for it.
+
 ## What's proved
 The proofs start from the timings as they were read, and cover the calls that don't panic.
 

@@ -15,7 +15,8 @@ pub data Trimmed {
   warmup_iterations: Int,
   warmup_seconds: F64,
   pace: Pace,
-  usual_length: Size,  // of a run before it was trimmed
+  usual_length: Size,    // of a run before it was trimmed
+  longest_length: Size,  // likewise
   longest_warmup: Size,
   unsettled_runs: Int,
 }
@@ -25,6 +26,7 @@ spec fn Trimmed.is_from(self, side: Side, rule: Rule) -> Bool {
   warmup.is_trimmed(@steady, side, rule)
     and identical(@pace, pace.of(side, @steady))
     and @usual_length == side.usual_length()
+    and @longest_length == side.longest_length()
     and @longest_warmup == warmup.longest(side, rule)
 }
 
@@ -44,6 +46,7 @@ spec fn Comparison.is_from(self, before: Side, after: Side, settings: Settings) 
 pub type Assessment {
   pub readonly before: Trimmed,
   pub readonly after: Trimmed,
+  pub readonly is_uneven: Bool,
   pub readonly shared: Comparison?,  // of the shared stretch, where uneven sides get an interval
   pub readonly interval: Interval?,
   pub readonly verdict: Verdict,
@@ -82,8 +85,8 @@ pub fn assess(before: Side, after: Side, settings: Settings) -> Assessment {
   }
 
   claim if succeeds {
-    (result.shared is not none)
-      == (shares.are_uneven(before, after) and result.interval is not none)
+    result.is_uneven == shares.are_uneven(before, after)
+      and (result.shared is not none) == (result.is_uneven and result.interval is not none)
   }
 
   claim if succeeds and result.shared is some(second) { second.is_from(before, after, settings) }
@@ -115,7 +118,8 @@ pub fn assess(before: Side, after: Side, settings: Settings) -> Assessment {
   (before_rule, after_rule) = settings.warmup.rules(before, after)
   trimmed_before = trimmed(before, before_rule)
   trimmed_after = trimmed(after, after_rule)
-  shared = if shares.are_uneven(before, after) {
+  is_uneven = shares.are_uneven(before, after)
+  shared = if is_uneven {
     compare_shared(before, after, before_rule.usual(), settings.method)
   } else {
     none
@@ -126,6 +130,7 @@ pub fn assess(before: Side, after: Side, settings: Settings) -> Assessment {
   Assessment {
     before: trimmed_before,
     after: trimmed_after,
+    is_uneven,
     shared,
     interval: bounds,
     verdict: verdict.decide(bounds, settings.tolerance),
@@ -149,6 +154,7 @@ fn trimmed(side: Side, rule: Rule) -> Trimmed {
     warmup_seconds: side.seconds() - steady.seconds(),
     pace: pace.of(side, steady),
     usual_length: side.usual_length(),
+    longest_length: side.longest_length(),
     longest_warmup: warmup.longest(side, rule),
     unsettled_runs: warmup.unsettled_runs(side, rule),
   }

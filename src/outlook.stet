@@ -15,10 +15,11 @@ data Sample { units: Int, variance: F64 }
 pub type Outlook {
   pub readonly least: Work,  // one run, as short as it can be
   pub readonly squared_margin_now: F64,
-  may_lengthen: Bool,
+  most_steady: Count?,  // in a run, if there's a limit
   variances: [F64; 4],
   sides: [Sample; 2],
 }
+  claim if @most_steady is some(most) { @least.steady <= most }
 
 // With one boot on each side, nothing shows how much boots differ. The plan takes it to be 1%, so
 // that it doesn't spend the budget on iterations.
@@ -53,7 +54,7 @@ pub fn of(name: Str, assessment: Assessment, top: Level, settings: Settings) -> 
     benchmark: name,
     runs: 1,
     warmup,
-    steady: length.steady,
+    steady: length.least,
     price: Price { iteration, cold_start },
   }
 
@@ -70,11 +71,11 @@ pub fn of(name: Str, assessment: Assessment, top: Level, settings: Settings) -> 
   sides = [sample(before, top, pooled, unseen), sample(after, top, pooled, unseen)]
   squared_margin_now = squared_margin_of(before.steady, pooled, settings.method.confidence)
     + squared_margin_of(after.steady, pooled, settings.method.confidence)
-  Outlook { least, squared_margin_now, may_lengthen: length.may_lengthen, variances, sides }
+  Outlook { least, squared_margin_now, most_steady: length.most, variances, sides }
 }
 
-// The fewest steady iterations that a planned run can have, and whether it can have more.
-data RunLength { steady: Count, may_lengthen: Bool }
+// The fewest steady iterations that a planned run can have, and the most, if there's a limit.
+data RunLength { least: Count, most: Count? }
 
 fn run_length(assessment: Assessment, top: Level, policy: Policy) -> RunLength {
   Assessment { before, after, .. } = assessment
@@ -84,17 +85,19 @@ fn run_length(assessment: Assessment, top: Level, policy: Policy) -> RunLength {
   // another mean, they'd move the ratio by themselves.
   surplus = before.steady.count(top) - after.steady.count(top)
   would_skew = surplus != 0 and drift.depends_on_length(before.steady, after.steady)
-  if hides_warmup(assessment, policy)
-      and (not would_skew or drift.is_plain_warmup(before.steady, after.steady)) {
-    return RunLength { steady: revealing_length, may_lengthen: true }
+  must_reveal = hides_warmup(assessment, policy)
+    and (not would_skew or drift.is_plain_warmup(before.steady, after.steady))
+  least = if must_reveal { revealing_length } else { policy.least_steady(warmup) }
+  if would_skew and not must_reveal {
+    timed = if surplus > 0 { before.usual_length } else { after.usual_length }
+    steady = if policy.has_room(timed, warmup) { timed - warmup } else { least }
+    return RunLength { least: steady, most: steady }
   }
 
-  timed = if surplus > 0 { before.usual_length } else { after.usual_length }
-  if would_skew and policy.has_room(timed, warmup) {
-    RunLength { steady: timed - warmup, may_lengthen: false }
-  } else {
-    RunLength { steady: policy.least_steady(warmup), may_lengthen: not would_skew }
-  }
+  if surplus == 0 and not assessment.is_uneven { return RunLength { least, most: none } }
+
+  // Runs that have kept an even pace so far may still change it just past the longest one.
+  RunLength { least, most: max(least, max(before.longest_length, after.longest_length) - warmup) }
 }
 
 // Whether the runs warm up, but are all too short to be trimmed.
@@ -141,19 +144,29 @@ pub fn Outlook.rates(self, costs: Costs) -> Rates {
   run_cost =
     2.0 * costs.run.float_seconds() + F64(price.cold_start) / 1e9 + F64(warmup) * iteration_cost
 
-  // Where a run can't be longer, or the best one would be shorter than a run can be, its iterations
-  // come along with it.
-  shortest_variance = @variance(:iteration) / F64(steady)
-  shortest_cost = iteration_cost * F64(steady)
-  is_shortest = not @may_lengthen or shortest_variance * run_cost <= @variance(:run) * shortest_cost
-  run_worth = if is_shortest {
-    (@variance(:run) + shortest_variance) / (run_cost + shortest_cost)
+  // Where the best run would be too short or too long, a run's iterations come along with it.
+  run_worth = if @forced_steady(run_cost, iteration_cost) is some(forced) {
+    (@variance(:run) + @variance(:iteration) / F64(forced))
+      / (run_cost + iteration_cost * F64(forced))
   } else {
     @variance(:run) / run_cost
   }
 
-  iteration_worth = if @may_lengthen { @variance(:iteration) / iteration_cost } else { 0.0 }
+  may_lengthen = @most_steady != steady
+  iteration_worth = if may_lengthen { @variance(:iteration) / iteration_cost } else { 0.0 }
   Rates { runs: run_worth.sqrt(), iterations: iteration_worth.sqrt() }
+}
+
+// Returns the limit on a run's steady iterations that its best length would pass, if there is one.
+fn Outlook.forced_steady(self, run_cost: F64, iteration_cost: F64) -> Count? {
+  if @is_long_enough(@least.steady, run_cost, iteration_cost) { return @least.steady }
+  most = try @most_steady
+  if @is_long_enough(most, run_cost, iteration_cost) { none } else { most }
+}
+
+// Whether more runs would gain at least as much as longer ones.
+fn Outlook.is_long_enough(self, steady: Count, run_cost: F64, iteration_cost: F64) -> Bool {
+  @variance(:iteration) / F64(steady) * run_cost <= @variance(:run) * (iteration_cost * F64(steady))
 }
 
 // Whether the work is the least work, but for more runs or longer ones.
@@ -167,7 +180,8 @@ pub fn Outlook.work_at(self, effort: F64, costs: Costs) -> Work? {
 
   rates = @rates(costs)
   runs = max(1, try (effort * rates.runs).round().to_int())
-  steady = max(@least.steady, try (effort * rates.iterations / F64(runs)).round().to_int())
+  wanted = max(@least.steady, try (effort * rates.iterations / F64(runs)).round().to_int())
+  steady = if @most_steady is some(most) { min(wanted, most) } else { wanted }
   Work { ..@least, runs, steady }
 }
 

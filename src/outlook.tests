@@ -82,3 +82,42 @@ test "runs that change pace keep their length, but only where the sides are uneq
 test "short runs with a plain warm-up get longer ones, even where the sides are unequal" {
   expect planned_length([1.5, 1.0, 1.0], 20, 3) >= 6
 }
+
+// Returns the work that's planned when there's plenty of time. The runs open with `slow` iterations
+// of warm-up, and only their iterations vary, so longer ones would always pay.
+fn planned_work(slow: Size, before: [Int], after: [Int], policy: Policy = :detect) -> Work {
+  sides = [before, after].map(lengths => side_of_boots(List.filled_by(lengths.size, boot => {
+    List.filled_by(lengths[boot], at => if at < slow {
+      9.0
+    } else {
+      1.0 + 0.01 * F64((boot + at) % 2)
+    })
+  })))
+
+  outlook_of(sides[0], sides[1], policy).work_at(1e5, usual_costs)
+    else panic("the counts are small")
+}
+
+test "where the sides differ, runs grow to the longest timed one, and then there are more" {
+  sides: List<(List<Int>, List<Int>)> = [
+    ([8, 8], [8, 12]),
+    ([12, 8], [8, 8]),
+    ([8, 12], [8, 12, 8, 12]),
+  ]
+  (before, after) = each(sides)
+  work = planned_work(1, before, after, each(Policy.detect, :fixed(1)))
+  expect (work.warmup, work.steady) == (1, 11)
+  expect work.runs > 10
+}
+
+test "runs can be longer than the timed ones where the sides are alike" {
+  expect planned_work(1, [8, 12], [12, 8]).steady > 100
+}
+
+test "a warm-up that needs more than the longest timed run gets just its least" {
+  long = planned_work(3, [6, 6], [8, 8])
+  expect (long.warmup, long.steady) == (3, 7)
+
+  hidden = planned_work(1, [3, 3], [4, 4])
+  expect (hidden.warmup, hidden.steady) == (0, 6)
+}

@@ -1,4 +1,5 @@
 import random { Rng }
+import ./drift
 import ./fixtures {
   Noise, Shape, boot_of, cold_boot, cold_side, settings, side_of_boots, simulated, usual_costs,
 }
@@ -87,12 +88,19 @@ test "the largest budget can be spent on the smallest timings, with nothing else
 }
 
 // Returns the least doubt that any small design leaves.
-fn least_doubt(only: Outlook, top: Level, budget: Cost, confidence: Confidence) -> F64 {
+fn least_doubt(
+  only: Outlook,
+  top: Level,
+  budget: Cost,
+  confidence: Confidence,
+  shortest: Count = 1,
+  longest: Count = 40,
+) -> F64 {
   units: List<Unit> = if top == :boot { [:boot] } else { List.filled_by(12, i => :build(i + 1)) }
   var least = F64.infinity()
   for unit in units {
     for runs in 1..=25 {
-      for steady in 1..=40 {
+      for steady in shortest..=longest {
         design = Design { unit, work: [Work { ..only.least, runs, steady }] }
         round = plan.fit(design, usual_costs, budget) else continue
         least = min(least, doubt(round, [only], confidence))
@@ -116,6 +124,25 @@ test "no small design does 2% better than the plan" {
     only = outlook.of("f", assessment, top, strict()) else panic("the timings are short")
     margin = doubt(plan_for([benchmark], budget), [only], confidence).sqrt()
     expect margin <= 1.02 * least_doubt(only, top, budget, confidence).sqrt()
+  }
+}
+
+test "no small design does 2% better where runs are held to the timed length" {
+  confidence = Confidence(95)
+  var rng = random.new(9)
+  for _ in 0..40 {
+    noise = (0.0, 0.02 * rng.float(), 0.04 * rng.float(), 0.1 * rng.float())
+    before = simulated(edit rng, 0.05 + rng.float(), (1, 3, 3, 4), noise)
+    after = Side { builds: [Build { boots: before.builds[0].boots + before.builds[0].boots }] }
+    benchmark = compared("f", before, after)
+    budget = (25 + rng.below(300)) * 1m
+    :assessed(assessment) = benchmark.outcome else panic("it has both sides")
+    only = outlook.of("f", assessment, :boot, strict()) else panic("the timings are short")
+    margin = doubt(plan_for([benchmark], budget), [only], confidence).sqrt()
+
+    // Runs that seem to change pace can't be shortened either.
+    shortest = if drift.depends_on_length(before, after) { 4 } else { 1 }
+    expect margin <= 1.02 * least_doubt(only, :boot, budget, confidence, shortest, 4).sqrt()
   }
 }
 

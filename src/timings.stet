@@ -64,6 +64,10 @@ pub fn Side.shortest_length(self) -> Size {
   @map_runs(run => run.iterations.size).min() else panic("a side has runs")
 }
 
+pub fn Side.longest_length(self) -> Size {
+  @map_runs(run => run.iterations.size).max() else panic("a side has runs")
+}
+
 // Returns the time that all the iterations took.
 pub fn Side.seconds(self) -> F64 {
   math.sum(@map_runs(run => run.mean() * F64(run.iterations.size)))
