@@ -19,7 +19,7 @@ pub data Trimmed {
   longest_length: Size,  // likewise
   longest_warmup: Size,
   unsettled_runs: Int,
-}
+} where usual_length <= longest_length
 
 // Whether the steady timings, and what a plan needs to know of the runs, are this side's own.
 spec fn Trimmed.is_from(self, side: Side, rule: Rule) -> Bool {

@@ -13,9 +13,9 @@ import ./warmup { Policy, has_only_short_runs, revealing_length }
 data Sample { units: Int, variance: F64 }
 
 pub type Outlook {
-  pub readonly least: Work,  // one run, as short as it can be
+  pub readonly least: Work,          // one run, as short as it can be
+  pub readonly most_steady: Count?,  // in a run, if there's a limit
   pub readonly squared_margin_now: F64,
-  most_steady: Count?,  // in a run, if there's a limit
   variances: [F64; 4],
   sides: [Sample; 2],
 }
@@ -41,9 +41,32 @@ pub spec fn is_work_for(work: Work, name: Str, assessment: Assessment) -> Bool {
     and work.warmup == max(before.longest_warmup, after.longest_warmup)
 }
 
+// Whether runs with up to `most` steady iterations suit a round that repeats the level `top`. Where
+// the sides differ, they're no longer than a timed one, or else just what a warm-up needs.
+pub spec fn is_short_enough(
+  most: Count?,
+  assessment: Assessment,
+  top: Level,
+  policy: Policy,
+) -> Bool {
+  Assessment { before, after, .. } = assessment
+  if not assessment.is_uneven and before.steady.count(top) == after.steady.count(top) {
+    return true
+  }
+
+  steady = most else return false
+  warmup = max(before.longest_warmup, after.longest_warmup)
+  warmup + steady <= max(before.longest_length, after.longest_length)
+    or steady <= policy.least_steady(warmup)
+    or (steady <= 6 and hides_warmup(assessment, policy))
+}
+
 // The round repeats the level `top`. Returns none if a single run's cost is too much for an Int.
 pub fn of(name: Str, assessment: Assessment, top: Level, settings: Settings) -> Outlook? {
   claim if result is some(found) { is_work_for(found.least, name, assessment) }
+  claim if result is some(found) {
+    is_short_enough(found.most_steady, assessment, top, settings.warmup)
+  }
 
   Assessment { before, after, .. } = assessment
   warmup = max(before.longest_warmup, after.longest_warmup)
@@ -78,6 +101,8 @@ pub fn of(name: Str, assessment: Assessment, top: Level, settings: Settings) -> 
 data RunLength { least: Count, most: Count? }
 
 fn run_length(assessment: Assessment, top: Level, policy: Policy) -> RunLength {
+  claim is_short_enough(result.most, assessment, top, policy)
+
   Assessment { before, after, .. } = assessment
   warmup = max(before.longest_warmup, after.longest_warmup)
 
@@ -169,9 +194,11 @@ fn Outlook.is_long_enough(self, steady: Count, run_cost: F64, iteration_cost: F6
   @variance(:iteration) / F64(steady) * run_cost <= @variance(:run) * (iteration_cost * F64(steady))
 }
 
-// Whether the work is the least work, but for more runs or longer ones.
+// Whether the work is the least work, but for more runs, or longer ones within the limit.
 pub spec fn Outlook.allows(self, work: Work) -> Bool {
-  work == Work { ..@least, runs: work.runs, steady: work.steady } and work.steady >= @least.steady
+  work == Work { ..@least, runs: work.runs, steady: work.steady }
+    and work.steady >= @least.steady
+    and if @most_steady is some(most) { work.steady <= most } else { true }
 }
 
 // Returns what a boot should do at this effort, or none if that's too much for an Int.

@@ -6,6 +6,7 @@ import ./costs { Cost, Costs }
 import ./outlook { Outlook }
 import ./plan { Count, Design, Plan, Unit, Work }
 import ./timings { Level }
+import ./warmup { Policy }
 
 pub type NextRound =
   | planned(Plan)
@@ -33,6 +34,19 @@ pub spec fn covers(chosen: Plan, benchmarks: [Benchmark]) -> Bool {
     and every i, benchmark in open { is_work_for(chosen.design.work[i], benchmark) }
 }
 
+spec fn added_level(unit: Unit) -> Level {
+  if unit is :boot { :boot } else { :build }
+}
+
+spec fn has_no_run_too_long(chosen: Plan, benchmarks: [Benchmark], policy: Policy) -> Bool {
+  open = benchmarks.filter(benchmark => is_open(benchmark))
+  Design { unit, work } = chosen.design
+  work.size == open.size and every i, benchmark in open {
+    benchmark.outcome is :assessed(assessment)
+      and outlook.is_short_enough(work[i].steady, assessment, added_level(unit), policy)
+  }
+}
+
 pub fn next_round(
   benchmarks: [Benchmark],
   settings: Settings,
@@ -41,13 +55,19 @@ pub fn next_round(
 ) -> NextRound {
   claim if result is :planned(chosen) { chosen.is_within(costs, budget) }
   claim if result is :planned(chosen) { covers(chosen, benchmarks) }
+  claim if result is :planned(chosen) { has_no_run_too_long(chosen, benchmarks, settings.warmup) }
   claim if result is :unaffordable(some(least)) { least > budget }
   claim (result is :not_needed) == not benchmarks.any(benchmark => is_open(benchmark))
 
   top = repeated_level(benchmarks)
   var outlooks = List<Outlook>()
   for at, benchmark in benchmarks {
-    invariant are_outlooks_for(outlooks, benchmarks[..at].filter(each => is_open(each)))
+    invariant are_outlooks_for(
+      outlooks,
+      benchmarks[..at].filter(each => is_open(each)),
+      top,
+      settings.warmup,
+    )
 
     assessment = still_open(benchmark) else continue
     found = outlook.of(benchmark.name, assessment, top, settings) else return :unaffordable(none)
@@ -69,9 +89,17 @@ pub fn next_round(
   if doubt(best, outlooks, confidence) < doubt_now { :planned(best) } else { :no_gain }
 }
 
-spec fn are_outlooks_for(outlooks: [Outlook], open: [Benchmark]) -> Bool {
-  outlooks.size == open.size
-    and every i, benchmark in open { is_work_for(outlooks[i].least, benchmark) }
+spec fn are_outlooks_for(
+  outlooks: [Outlook],
+  open: [Benchmark],
+  top: Level,
+  policy: Policy,
+) -> Bool {
+  outlooks.size == open.size and every i, benchmark in open {
+    is_work_for(outlooks[i].least, benchmark)
+      and benchmark.outcome is :assessed(assessment)
+      and outlook.is_short_enough(outlooks[i].most_steady, assessment, top, policy)
+  }
 }
 
 spec fn is_allowed(work: [Work], outlooks: [Outlook]) -> Bool {
@@ -106,6 +134,7 @@ fn search(
 ) -> Plan {
   proved require first.is_within(costs, budget) and is_allowed(first.design.work, outlooks)
   claim result.is_within(costs, budget) and is_allowed(result.design.work, outlooks)
+  claim added_level(result.design.unit) == added_level(first.design.unit)
 
   var best = first, lowest = doubt(first, outlooks, confidence)
   for work in work_ladder(first.design.unit, outlooks, costs, budget) {

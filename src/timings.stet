@@ -65,6 +65,12 @@ pub fn Side.shortest_length(self) -> Size {
 }
 
 pub fn Side.longest_length(self) -> Size {
+  claim any build in @builds {
+    any boot in build.boots {
+      any run in boot.runs { run.iterations.size == result }
+    }
+  }
+
   @map_runs(run => run.iterations.size).max() else panic("a side has runs")
 }
 
