@@ -406,6 +406,13 @@ test "sides with equal shares of each length get no second interval" with scenar
   })
 }
 
+test "a mean that rounds up to a second is given in seconds" with scenarios {
+  rows = boots("stat", [0.9999999, 0.9999999])
+  with_tool(() => {
+    expect run_on(rows, rows).stdout.contains("Mean time: 1.000s before, 1.000s after.")
+  })
+}
+
 // Each side has three runs of six and one of ten, but before the patch the three share a boot.
 test "the same runs are uneven if they have different weights" with scenarios {
   var before = runs("open", [cold_run(1, 6), cold_run(1, 10)])
