@@ -18,5 +18,20 @@ test timing {
   4e-8   => "40.000ns"
 }
 
+// The times close in on each power of ten from both sides.
+test "a time is shown to three places, from 1 to under 1000 of its unit" {
+  (power, nearness) = (each(-8..=2), each(1..=16))
+  for step in -9..=9 {
+    seconds = F64(10).powi(power) * (1.0 + 0.9 * F64(step) * F64(10).powi(-nearness))
+    text = timing(seconds)
+    (digits, size) = [("ns", 1e-9), ("us", 1e-6), ("ms", 1e-3), ("s", 1.0)].filter_map(
+      ((unit, of_unit)) => (try text.strip_suffix(unit), of_unit)
+    )[0]
+    number = digits.to_float() else panic("expected a number")
+    expect 1.0 <= number < 1000.0
+    expect (number - seconds / size).abs() <= 0.000_500_001
+  }
+}
+
 expect next_round(:no_gain, 1h)
   == "Next round\n  Nothing that fits the budget would narrow the intervals.\n"
