@@ -221,12 +221,14 @@ fn duration(time: Duration) -> Text {
   if rest > 0s or text.is_empty() { "{text}{rest}" } else { text }
 }
 
+// Takes the smallest unit in which the rounded number is under 1000.
 fn timing(seconds: F64) -> Text {
-  for (unit, size) in [("s", 1.0), ("ms", 1e-3), ("us", 1e-6)] {
-    if seconds >= size { return "{(seconds / size).to_fixed(3)}{unit}" }
+  for (unit, count) in [("ns", seconds * 1e9), ("us", seconds / 1e-6), ("ms", seconds / 1e-3)] {
+    rounded = count.to_fixed(3)
+    if rounded.size < "1000.000".size { return "{rounded}{unit}" }
   }
 
-  "{(seconds * 1e9).to_fixed(3)}ns"
+  "{seconds.to_fixed(3)}s"
 }
 
 fn indented(text: Str) -> Text { text.lines().map(line => "  {line}\n").join("") }
