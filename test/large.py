@@ -17,10 +17,10 @@ def write(path, benchmarks, shape, mean, rng):
                 file.write(f"b{benchmark},{build},{boot},{run},{iteration},{seconds:.6e}\n")
 
 
-def report(benchmarks, shape, after_mean):
+def report(benchmarks, shape, after_mean, after_shape=None):
     rng = random.Random(1)
     write("before.csv", benchmarks, shape, 1e-3, rng)
-    write("after.csv", benchmarks, shape, after_mean, rng)
+    write("after.csv", benchmarks, after_shape or shape, after_mean, rng)
     command = [os.environ["PROGRAM"], "before.csv", "after.csv", "--budget", "8760h"]
     return subprocess.run(command, check=True, stdout=subprocess.PIPE, text=True).stdout
 
@@ -28,6 +28,11 @@ def report(benchmarks, shape, after_mean):
 # A million timings on each side.
 long = report(1, (10, 10, 10, 1000), 1.1e-3)
 assert long.splitlines()[1].split()[:2] == ["b0", "slower"], long
+
+# The same with uneven sides, which are resampled twice.
+uneven = report(1, (10, 10, 10, 1000), 1.1e-3, (10, 10, 10, 999))
+assert uneven.splitlines()[1].split()[:2] == ["b0", "slower"], uneven
+assert "also covers iterations 1 to 999 alone" in uneven, uneven
 
 # A thousand benchmarks, nearly all of them undecided and so in the plan.
 wide = report(1000, (2, 2, 2, 10), 1e-3)
