@@ -1,52 +1,34 @@
 # Notes
 
 ## Open questions
-- **What if a warm-up is so faint that only some long runs show it?** The usual warm-up is followed
-  as the owner gave it, and then rule 5 below can fail: short runs keep what many long ones lose, or
-  the reverse. With a first iteration 3% slow, 1% of jitter, twenty boots a side that vary by 0.2%,
-  and runs of two before and eight after, 95 of 400 useless patches were called a change. With
-  `--warmup 1`, none was. Mending it takes another rule for trimming, or a wider interval.
-- **Should sides whose runs differ in length be refused, or warned of?** They aren't, since the owner
-  asked that runs of five or more and the report's form stay as they are. Rule 5 can then fail. With
-  three iterations of 1.5s and the rest 1s, runs of five before and twelve after give "faster, 1.3000"
-  and no warning. Where one iteration in ten stalls, opening stalls are trimmed as warm-up, and runs
-  of six against forty made 30 of 100 useless patches slower. The right `--warmup` mends both.
-- **Should the confidence cover several rounds together?** It's for one report. Following plans for
-  up to ten rounds, and stopping at the first verdict, called 72 of 400 useless patches a change.
-  Allowing for that would widen every interval.
-- **Should a plan ever lengthen runs when one side has more boots?** It does, if the timed runs keep
-  an even pace. On a machine that throttles just past the timed length, with twenty boots against
-  two, that called 89 of 100 useless patches a change. The alternative is to add only runs and boots.
-- **Should a verdict need more than two boots?** The interval takes noise to be normal. With skewed
-  boots, four against forty, 83 of 1,000 useless patches were called a change. A patch that made one
-  boot in ten 50% slower was called equivalent in 159 of 400 tries with eight boots a side.
-- **Should a plan leave some of the budget spare?** It doesn't. Rule 4 below holds at the times that
-  were measured, so a round can still run over by chance, or if runs go on slowing down past the
-  length that was timed. From three boots that vary by 5%, 63 of 298 rounds ran over, by up to 3%.
-  With rare stalls it was up to 10%.
-- **Is a small but certain change "faster"?** SPEC.md defines only "equivalent". Here an interval
-  that's wholly within the tolerance is equivalent, even if it leaves out 1. Any other that leaves
-  out 1 is faster or slower, even if part of it is within the tolerance, so that a known regression
-  is never called undecided.
-- **What if only one side has a single boot?** It's undecided too, since nothing bounds that side.
-- **What if a side has a single build?** It can get a verdict, which then holds for that build
-  alone, and the report says so. SPEC.md asks only for a second boot. Where rebuilds vary by 2% and
-  boots by 1%, 277 of 400 useless patches were called a change.
-- **Is plain resampling enough?** No: from two or three boots it gives intervals that are far too
-  narrow. So the resampled interval is widened where Student's t on the top level is wider.
-- **Does the next round replace the results or add to them?** It adds to them. The budget covers the
-  new work on both sides and all benchmarks together.
+- **Should sides that aren't uneven get the second interval when they're trimmed differently?** They
+  don't, as the owner asked, and rule 5 below can then fail. Each side is trimmed by its own jitter,
+  so a warm-up near the limit can go from one side and stay in the other. With four iterations 5%
+  slow in runs of eight, 1% of jitter, and three boots against forty, 142 of 2,000 useless patches
+  were called a change. With four 10% slow in runs of ten, and jitter of 1% before but 4% after, 199
+  of 200 were. With `--warmup 4`, none of 200 was.
+- **Should a plan also ask for no run shorter than the timed ones, where the sides differ?** The
+  owner gave only an upper limit. Shorter runs cut the shared stretch, and the planner forecasts only
+  the first interval. With runs of twenty 60s iterations, 30 boots against 29 and a budget of 30m, it
+  asked for runs of one, and following it widened the printed interval in 84 of 89 tries. For the
+  same reason it can say that nothing would narrow an interval that only the second makes wide.
+- **Should the side with shorter runs be priced by the other side's longer ones?** Each side goes by
+  its own timings, though a planned run can be as long as the other's. With runs of twenty against
+  sixty that are 50% slower from the 21st iteration on, a 2h plan took up to 2h2m.
 
 ## Rules that must always hold
 1. One boot on a side never gets me a verdict, however many iterations it holds.
 2. Warm-up removal takes only an unbroken opening stretch of a run, and never all of it.
 3. "Equivalent" means that the entire interval lies within my tolerance, and a change beyond my
-   tolerance is called equivalent no more often than my confidence allows.
+   tolerance is called equivalent no more often than my confidence allows. That rate assumes roughly
+   normal noise, and covers only the builds that were timed.
 4. The plan never costs more than my budget.
 5. A patch that does nothing is called faster or slower no more often than my confidence allows,
-   even with few boots, and also when short and long runs with the same warm-up are mixed.
+   even with few boots, however its runs speed up or slow down, and whatever their lengths on each
+   side. That rate assumes roughly normal noise, and covers only the builds that were timed.
 6. The same timings give me the same report, whatever order their rows are in.
 7. A row that can't be used stops the command and is named. It's never skipped or counted twice.
+8. The second interval only ever widens the first, and never gets a single boot a verdict.
 
 ## Other rules
 - Columns are found by name, in any order or case, and other columns are ignored. No two may have the
@@ -64,9 +46,16 @@
 - The tolerance works both ways alike: 2% allows ratios from 1 / 1.02 to 1.02.
 - An interval always holds its ratio. It's rounded outward to four places, and the verdict is on
   those printed numbers.
+- The resampled interval is widened where Student's t on the top level is wider.
+- An interval that's wholly within the tolerance is equivalent, even if it leaves out 1. Any other
+  that leaves out 1 is faster or slower, even if part of it is within the tolerance.
+- Uneven sides with a single boot get no line about run lengths, but their planned runs are limited.
+- A mean is shown in ns, us, ms or s. One that rounds up to 1000 of a unit below seconds takes the next.
 - A level that's never repeated has no variation or gain of its own, and counts in the level above.
 - A variation of under a trillionth of the mean counts as none.
 - A gain is an estimate for that benchmark alone, as if no other shared its builds and boots.
+- The next round adds to the results. The budget covers the new work on both sides and all benchmarks
+  together.
 - The plan covers every undecided benchmark that both files have, and they share its builds and
   boots. It does the same on both sides, and aims at the least sum of their squared margins.
 - The plan makes new builds if one of those benchmarks has several on either side. Otherwise it
@@ -85,6 +74,6 @@
   runs looks like throttling, and makes for a smaller plan.
 - With one boot on each side, the plan takes boots to vary by 1%.
 - There's no plan if the budget can't cover one boot on each side with a run of each benchmark, or if
-  what it covers wouldn't narrow the intervals. The report says which. A side's second build often
-  widens them, since it's then bounded by two builds and not by its many boots.
+  what it covers wouldn't narrow the trimmed runs' intervals. The report says which. A side's second
+  build often widens them, since it's then bounded by two builds and not by its many boots.
 - A budget or a cost is from 0s to a year.

@@ -51,9 +51,17 @@ run's timings, and `seconds` is wall-clock time. The other labels can be any tex
 | `--warmup N` | detected | Trim this many iterations from every run |
 | `--resamples N`, `--seed N` | 2000, 1 | How to resample |
 
-Two boots or two builds on a side give a very wide interval, since two say little about a third.
-The confidence is for one report. If you add round after round until there's a verdict, a useless
-patch gets more chances to look like a change.
+## Limits
+- **The confidence is for one report.** If you add round after round until there's a verdict, a
+  useless patch gets more chances to look like a change.
+- **Two boots a side can get a verdict, and the error rates assume roughly normal noise.** Two boots
+  or two builds give a very wide interval, since two say little about a third. Skewed boots bring
+  more false alarms, and a patch that slows only a rare boot can look equivalent until you've timed
+  such a boot.
+- **A single build can get a verdict, and the error rates cover only the builds that were timed.**
+  If rebuilds differ, time several on each side.
+- **A plan keeps no spare time.** It fits the budget at the times that were measured. A round can run
+  over by chance, or if a side's runs go on slowing down past the length that was timed on that side.
 
 ## Warm-up
 Unless you give `--warmup`, a run of five or more iterations loses its slow opening, up to half of
@@ -70,7 +78,8 @@ the run. A shorter run can't show its own warm-up, so it loses the benchmark's *
 
 **A benchmark with only short runs isn't trimmed unless you give `--warmup`.** Give it too if the
 warm-up is so close to the jitter that only some runs show it, or if it takes over half of a run,
-which may then lose none of it. Warm-up that's left in counts toward the means and the ratio.
+which may then lose none of it. Warm-up that's left in counts toward the means and the ratio. If only
+the side with more jitter keeps it, a useless patch can look like a change, even with equal runs.
 
 ## Runs of unequal length
 If runs speed up or slow down as they go, a side with longer runs has another mean, whatever the
@@ -95,7 +104,8 @@ for every run. Remove it, or time both sides alike.
 
 Where the sides are uneven, or have different numbers of the boots or builds that a plan adds, the
 plan asks for no run longer than that benchmark's longest timed one. If a warm-up needs more, it asks
-for just the least that has room for it.
+for just the least that has room for it. It can ask for shorter runs than you've timed, and those
+shorten the stretch too.
 
 ## What's proved
 The proofs start from the timings as they were read, and cover the calls that don't panic.
@@ -105,14 +115,18 @@ The proofs start from the timings as they were read, and cover the calls that do
 - **Trimming** keeps every build, boot and run. It takes only an unbroken opening stretch of a run,
   and never all of it. A run loses exactly `--warmup`, the usual warm-up, or its opening iterations
   that are over its limit, up to half. A warm-up is refused exactly when it would leave nothing of a
-  run. Each side goes by its own jitter, and the interval is for just the two trimmed sides. Working
-  out the jitter, the medians and so the usual warm-up is only tested.
+  run. Each side goes by its own jitter, and the first interval is for just the two trimmed sides.
+  Working out the jitter, the medians and so the usual warm-up is only tested.
 - **Pairing.** Every benchmark of either file is assessed or marked as one-sided, once, from the
   timings under its own name, with before and after the right way round, and with the tolerance,
   confidence, warm-up, resamples and seed that you gave.
 - **The interval's** low end is at most its high end, and it holds the speed ratio, the resampled
   interval and Student's. Working out those three is only tested. That none of them is negative or
   not a number is checked on every call.
+- **The second interval** is there exactly when sides that were found uneven get an interval. It and
+  its ratio come from just the shared stretch of every untrimmed run. The benchmark's interval is then
+  the smallest that holds both, and otherwise it's the first. So a verdict needs the shared stretch to
+  agree. Finding whether the sides are uneven, and the report's line about it, are only tested.
 - **The verdict** is equivalent exactly when the entire interval lies within the tolerance. Faster
   has a ratio above 1, and slower a ratio below 1. A benchmark's summary row has its own verdict.
   Putting those rows into the report is only tested.
@@ -123,6 +137,9 @@ The proofs start from the timings as they were read, and cover the calls that do
   warm-up is only tested, and a machine that's slower next time will take longer. If the planner names
   a least budget in place of a plan, that's more than yours. Its other refusals for cost or for lack
   of gain are only tested.
+- **A planned run** is no longer than the longest timed one, or than the least for its warm-up, where
+  the sides were found uneven or have different numbers of what the plan adds. Working out that least
+  is only tested.
 - **The printed plan** is that plan: it has the same counts, and quotes a time between its cost and
   the budget. Lining up the columns, indenting the lines and spelling a duration are only tested. If
   there's a report and the exit code is 0, all of it was printed.
@@ -133,8 +150,10 @@ The proofs start from the timings as they were read, and cover the calls that do
 - Reading the options, and the rest of the report's wording and layout.
 - The interval's confidence, by worked examples and by simulated experiments. Those count how often
   a useless patch is called a change, and how often a change just beyond the tolerance, either way,
-  is called equivalent. At 95% confidence, that has to be at most 2.5% of the time. Their noise is
-  normal: a patch that slows only a rare boot can look equivalent until you've timed such a boot.
+  is called equivalent. At 95% confidence, that has to be at most 2.5% of the time. Their noise is normal.
+- Unevenness, against a plain model. That unequal lengths don't make a useless patch a change: on
+  runs of any course with no noise, and by counting false alarms where they warm up, stall, throttle
+  or speed up.
 - The usual warm-up, against a plain model, and by counting wrong verdicts where short and long runs
   share a clear warm-up, also after following a plan.
 - The variation at each level and the advice, by worked examples and simulated noise.
@@ -143,9 +162,9 @@ The proofs start from the timings as they were read, and cover the calls that do
   plan from the timings.
 - That following a plan narrows the interval on average, gets a clear warm-up in short runs trimmed,
   and doesn't move a useless patch's ratio, where the timed runs have one length and have shown how
-  their pace changes.
+  their pace changes. The narrowing is tried only on steady runs of four, whose boots vary the most.
 - That there's a plan when one would help, and that it's a good one: against an exhaustive search of
   small plans, and by following it on a simulated machine.
 
 A million timings on each side took 3 seconds and 71 MB on four cores. Fifteen million took 56
-seconds and 900 MB.
+seconds and 900 MB. Uneven sides are resampled twice, and take up to twice as long.
