@@ -1,20 +1,7 @@
 # Notes
 
 ## Open questions
-- **Should sides that aren't uneven get the second interval when they're trimmed differently?** They
-  don't, as the owner asked, and rule 5 below can then fail. Each side is trimmed by its own jitter,
-  so a warm-up near the limit can go from one side and stay in the other. With four iterations 5%
-  slow in runs of eight, 1% of jitter, and three boots against forty, 142 of 2,000 useless patches
-  were called a change. With four 10% slow in runs of ten, and jitter of 1% before but 4% after, 199
-  of 200 were. With `--warmup 4`, none of 200 was.
-- **Should a plan also ask for no run shorter than the timed ones, where the sides differ?** The
-  owner gave only an upper limit. Shorter runs cut the shared stretch, and the planner forecasts only
-  the first interval. With runs of twenty 60s iterations, 30 boots against 29 and a budget of 30m, it
-  asked for runs of one, and following it widened the printed interval in 84 of 89 tries. For the
-  same reason it can say that nothing would narrow an interval that only the second makes wide.
-- **Should the side with shorter runs be priced by the other side's longer ones?** Each side goes by
-  its own timings, though a planned run can be as long as the other's. With runs of twenty against
-  sixty that are 50% slower from the 21st iteration on, a 2h plan took up to 2h2m.
+None.
 
 ## Rules that must always hold
 1. One boot on a side never gets me a verdict, however many iterations it holds.
@@ -29,6 +16,11 @@
 6. The same timings give me the same report, whatever order their rows are in.
 7. A row that can't be used stops the command and is named. It's never skipped or counted twice.
 8. The second interval only ever widens the first, and never gets a single boot a verdict.
+9. A gated report exits 0 only if every benchmark of either file has an interval that rules out a
+   slowdown beyond my tolerance.
+10. Over all my benchmarks and declared looks, the gate fails a patch that slows nothing beyond my
+    tolerance, or passes one that does, no more often than my confidence allows, within the limits
+    on the rates in rules 3 and 5.
 
 ## Other rules
 - Columns are found by name, in any order or case, and other columns are ignored. No two may have the
@@ -46,18 +38,23 @@
 - The tolerance works both ways alike: 2% allows ratios from 1 / 1.02 to 1.02.
 - An interval always holds its ratio. It's rounded outward to four places, and the verdict is on
   those printed numbers.
+- An interval's upper end prints as "inf" if it's above 10000. Its lower end and the ratio never do.
 - The resampled interval is widened where Student's t on the top level is wider.
 - An interval that's wholly within the tolerance is equivalent, even if it leaves out 1. Any other
   that leaves out 1 is faster or slower, even if part of it is within the tolerance.
-- Uneven sides with a single boot get no line about run lengths, but their planned runs are limited.
+- Without `--warmup`, sides are also uneven if their two numbers for the usual warm-up differ. Their
+  line begins "Warm-ups differ:", unless their lengths are uneven too.
+- Uneven sides with a single boot get no line about how they differ, but their planned runs are limited.
 - A mean is shown in ns, us, ms or s. One that rounds up to 1000 of a unit below seconds takes the next.
 - A level that's never repeated has no variation or gain of its own, and counts in the level above.
 - A variation of under a trillionth of the mean counts as none.
 - A gain is an estimate for that benchmark alone, as if no other shared its builds and boots.
 - The next round adds to the results. The budget covers the new work on both sides and all benchmarks
   together.
-- The plan covers every undecided benchmark that both files have, and they share its builds and
-  boots. It does the same on both sides, and aims at the least sum of their squared margins.
+- Without the gate, the plan covers every undecided benchmark that both files have. The gate's covers
+  the open ones that both have, whatever their verdicts, and there's none if the patch fails.
+- A plan's benchmarks share its builds and boots. It does the same on both sides, and aims at the
+  least sum of their squared margins.
 - The plan makes new builds if one of those benchmarks has several on either side. Otherwise it
   boots the builds that are there. It never adds runs to a boot that's over.
 - A planned run has room for the longest warm-up that its benchmark has shown. If all its runs are
@@ -67,6 +64,9 @@
   change pace by more than chance would explain, a planned run has the median length of the side
   with more, or else the least that has room for the warm-up. Short runs with a plain warm-up still
   get longer ones.
+- Where the sides are uneven, or have different numbers of the boots or builds that a plan adds, a
+  planned run is no shorter than its benchmark's shortest timed one, on either side, before trimming.
+- A plan prices each side by its own timings, even for a run as long as only the other side's.
 - A planned run is taken to follow the course of the timed ones, and then to go on as they ended. So
   an iteration is priced at the steady mean, at the mean of the runs' later halves or at the longest
   runs' last iteration, whichever is most. A run also pays the most that the average run ever fell
@@ -77,3 +77,11 @@
   what it covers wouldn't narrow the trimmed runs' intervals. The report says which. A side's second
   build often widens them, since it's then bounded by two builds and not by its many boots.
 - A budget or a cost is from 0s to a year.
+- `--looks` is from 1, the default, to 100, and is refused without `--gate`.
+- For N looks and the B benchmarks that either file has, the gate works out intervals, verdicts, gains
+  and the plan at 100 − (100 − confidence) / (B × N) percent, unrounded, even above 99.9.
+- The gate's floor is the low end of the printed tolerance. A benchmark is cleared if its printed
+  interval starts at or above it, regressed if it ends below it, and otherwise open.
+- The patch fails (exit 1) if any benchmark is regressed, passes (0) if all are cleared, and is
+  otherwise open (4). Exit codes 2 and 3 come first.
+- The gate's lists spell and order names as the summary does, and an empty list loses its line.
