@@ -46,7 +46,12 @@ fn summary_row(benchmark: Benchmark) -> List<Text> {
   [benchmark.name, assessment.verdict.name, assessment.ratio().to_fixed(4), bounds]
 }
 
-fn range(bounds: Interval) -> Text { "{bounds.low.to_fixed(4)} to {bounds.high.to_fixed(4)}" }
+const largest_upper_end = 10_000.0
+
+fn range(bounds: Interval) -> Text {
+  high = if bounds.high > largest_upper_end { "inf" } else { bounds.high.to_fixed(4) }
+  "{bounds.low.to_fixed(4)} to {high}"
+}
 
 fn details(benchmark: Benchmark, confidence: Confidence, costs: Costs) -> Text {
   body = match benchmark.outcome {

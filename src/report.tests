@@ -11,6 +11,13 @@ test duration {
   8760h + 90s => "8760h1m30s"
 }
 
+test range {
+  Interval { low: 0.5, high: 10_000.0 }       => "0.5000 to 10000.0000"
+  Interval { low: 0.5, high: 10_000.0001 }    => "0.5000 to inf"
+  Interval { low: 0.0, high: F64.infinity() } => "0.0000 to inf"
+  Interval { low: 20_000.0, high: 20_000.0 }  => "20000.0000 to inf"
+}
+
 test timing {
   1.0    => "1.000s"
   0.25   => "250.000ms"
