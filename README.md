@@ -78,16 +78,17 @@ the run. A shorter run can't show its own warm-up, so it loses the benchmark's *
 
 **A benchmark with only short runs isn't trimmed unless you give `--warmup`.** Give it too if the
 warm-up is so close to the jitter that only some runs show it, or if it takes over half of a run,
-which may then lose none of it. Warm-up that's left in counts toward the means and the ratio. If only
-the side with more jitter keeps it, a useless patch can look like a change, even with equal runs.
+which may then lose none of it. Warm-up that's left in counts toward the means and the ratio.
 
-## Runs of unequal length
+## Uneven sides
 If runs speed up or slow down as they go, a side with longer runs has another mean, whatever the
-patch does. So unequal lengths aren't allowed to decide a verdict:
+patch does. So has a side that keeps a warm-up which the other loses. Neither is allowed to decide a
+verdict:
 
 - A benchmark's sides are *uneven* if some length of run, before trimming, makes up a different share
   of one side than of the other. Each run counts with the weight that it has in its side's mean.
-  Equal shares, such as one boot in three and two in six, are never uneven.
+  Equal shares, such as one boot in three and two in six, don't count.
+- Without `--warmup`, they're also uneven if their two numbers for the usual warm-up differ.
 - The *shared stretch* is the same positions in every run of both sides, counted from 1 before
   trimming. It begins just after `--warmup`, or else the usual warm-up, and ends at the length of the
   shortest run. If that leaves nothing, it's the last of those positions alone.
@@ -98,6 +99,8 @@ patch does. So unequal lengths aren't allowed to decide a verdict:
 The benchmark then gets a line with the stretch's positions and its own speed ratio:
 
     Run lengths differ: the interval also covers iterations 4 to 5 alone, with ratio 1.0000.
+
+If only the warm-ups make the sides uneven, it begins "Warm-ups differ:".
 
 **The price is that one run that was cut short widens the interval,** since it shortens the stretch
 for every run. Remove it, or time both sides alike.

@@ -42,11 +42,14 @@ spec fn Comparison.is_from(self, before: Side, after: Side, settings: Settings) 
     and identical(interval.bound(old_part, new_part, settings.method), some(@interval))
 }
 
+// What makes two sides uneven. If both things do, it's their lengths.
+pub type Unevenness = lengths | warmups
+
 // Only `assess` can make one, so a report can't show a verdict that came from anywhere else.
 pub type Assessment {
   pub readonly before: Trimmed,
   pub readonly after: Trimmed,
-  pub readonly is_uneven: Bool,
+  pub readonly unevenness: Unevenness?,
   pub readonly shared: Comparison?,  // of the shared stretch, where uneven sides get an interval
   pub readonly interval: Interval?,
   pub readonly verdict: Verdict,
@@ -85,8 +88,10 @@ pub fn assess(before: Side, after: Side, settings: Settings) -> Assessment {
   }
 
   claim if succeeds {
-    result.is_uneven == shares.are_uneven(before, after)
-      and (result.shared is not none) == (result.is_uneven and result.interval is not none)
+    by_lengths = shares.are_uneven(before, after)
+    result.is_uneven() == (by_lengths or settings.warmup.finds_unequal(before, after))
+      and (result.unevenness is some(:lengths)) == by_lengths
+      and (result.shared is not none) == (result.is_uneven() and result.interval is not none)
   }
 
   claim if succeeds and result.shared is some(second) { second.is_from(before, after, settings) }
@@ -118,8 +123,8 @@ pub fn assess(before: Side, after: Side, settings: Settings) -> Assessment {
   (before_rule, after_rule) = settings.warmup.rules(before, after)
   trimmed_before = trimmed(before, before_rule)
   trimmed_after = trimmed(after, after_rule)
-  is_uneven = shares.are_uneven(before, after)
-  shared = if is_uneven {
+  unevenness = unevenness_of(before, before_rule, after, after_rule)
+  shared = if unevenness is not none {
     compare_shared(before, after, before_rule.usual(), settings.method)
   } else {
     none
@@ -130,11 +135,18 @@ pub fn assess(before: Side, after: Side, settings: Settings) -> Assessment {
   Assessment {
     before: trimmed_before,
     after: trimmed_after,
-    is_uneven,
+    unevenness,
     shared,
     interval: bounds,
     verdict: verdict.decide(bounds, settings.tolerance),
   }
+}
+
+fn unevenness_of(before: Side, before_rule: Rule, after: Side, after_rule: Rule) -> Unevenness? {
+  if shares.are_uneven(before, after) { return :lengths }
+
+  old_warmup = warmup.median_detected(before, before_rule)
+  if old_warmup == warmup.median_detected(after, after_rule) { none } else { :warmups }
 }
 
 // Returns none if a side has just one boot.
@@ -159,6 +171,8 @@ fn trimmed(side: Side, rule: Rule) -> Trimmed {
     unsettled_runs: warmup.unsettled_runs(side, rule),
   }
 }
+
+pub fn Assessment.is_uneven(self) -> Bool { @unevenness is not none }
 
 pub fn Assessment.ratio(self) -> F64 { interval.speed_ratio(@before.steady, @after.steady) }
 

@@ -231,3 +231,34 @@ test "runs of unequal length bring no more false alarms than the confidence allo
 
   expect false_alarms.filter(count => count > 10) == []
 }
+
+test "sides whose warm-ups differ get no interval of either kind from one boot" {
+  cold = side_of_boots([[9.0, 1.0, 1.0, 1.0, 1.0]])
+  warm = side_of_boots(List.filled(3, List.filled(5, 1.0)))
+  for found in [assess(cold, warm, settings()), assess(warm, cold, settings())] {
+    expect found.unevenness == :warmups
+    expect found.shared is none and found.interval is none
+  }
+}
+
+// Simulates twenty boots with a run of ten, whose first four iterations are 10% slow.
+fn warming_side(jitter: F64, edit rng: Rng) -> Side {
+  side_of_boots(List.filled_by(20, _ => {
+    boot = 1.0 + 0.002 * rng.normal()
+    (List.filled(4, 1.1) + List.filled(6, 1.0)).map(cold => cold * (boot + jitter * rng.normal()))
+  }))
+}
+
+// 5% of 200 is 10.
+test "a warm-up that only one side loses brings no more false alarms than the confidence allows" {
+  set_time_limit(120s)
+  (before_jitter, after_jitter) = each((0.01, 0.04), (0.04, 0.01))
+  chosen = Settings { ..settings(), tolerance: 0 }
+  var rng = random.new(7)
+  verdicts = List.filled_by(200, _ => {
+    before = warming_side(before_jitter, edit rng)
+    assess(before, warming_side(after_jitter, edit rng), chosen).verdict
+  })
+
+  expect verdicts.count(found => found is :faster | :slower) <= 10
+}

@@ -212,7 +212,7 @@ fn findings(result: CommandResult) -> List<Text> {
   expect (result.exit_code, result.stderr) == (0, "")
   lines = result.stdout.lines().map(line => line.words().list().join(" "))
   summary_end = lines.find("") else panic("a blank line follows the summary")
-  topics = ["trimmed", "halfway", "lengths"]
+  topics = ["trimmed", "halfway", "differ:"]
   lines[1..summary_end] + lines.filter(line => topics.any(topic => line.contains(topic)))
 }
 
@@ -437,6 +437,34 @@ test "uneven sides get no interval of either kind from one boot" with scenarios 
     result = run_on(sides[first], sides[1 - first])
     expect findings(result)[0] == "fork undecided 1.0000 -"
     expect not result.stdout.contains("Run lengths differ")
+  })
+}
+
+// Returns two boots of two runs. Each opens with four iterations that are 10% slow, and then these.
+fn warming_rows(later: List<F64>) -> Text {
+  var rows = ""
+  for boot, pace in [0.9985, 1.0015] {
+    for run in 0..2 {
+      for at, factor in List.filled(4, 1.1) + later {
+        rows += "exec,1,{boot},{run},{at},{(pace * factor).to_fixed(6)}\n"
+      }
+    }
+  }
+
+  rows
+}
+
+test "a useless patch isn't slower because one side's jitter hides its warm-up" with scenarios {
+  before = warming_rows(List.filled(6, 1.0))
+  after = warming_rows([1.0, 0.96, 1.04, 1.0, 0.97, 1.03])
+  with_tool(() => {
+    expect findings(run_on(before, after)) == [
+      "exec undecided 0.9615 0.9359 to 1.0274",
+      "Warm-up iterations trimmed: 16 before, 0 after.",
+      "Warm-ups differ: the interval also covers iterations 5 to 10 alone, with ratio 1.0000.",
+    ]
+    expect findings(run_on(before, after, "--warmup 4"))[1..]
+      == ["Warm-up iterations trimmed: 16 before, 16 after."]
   })
 }
 

@@ -50,7 +50,7 @@ pub spec fn is_short_enough(
   policy: Policy,
 ) -> Bool {
   Assessment { before, after, .. } = assessment
-  if not assessment.is_uneven and before.steady.count(top) == after.steady.count(top) {
+  if not assessment.is_uneven() and before.steady.count(top) == after.steady.count(top) {
     return true
   }
 
@@ -119,7 +119,7 @@ fn run_length(assessment: Assessment, top: Level, policy: Policy) -> RunLength {
     return RunLength { least: steady, most: steady }
   }
 
-  if surplus == 0 and not assessment.is_uneven { return RunLength { least, most: none } }
+  if surplus == 0 and not assessment.is_uneven() { return RunLength { least, most: none } }
 
   // Runs that have kept an even pace so far may still change it just past the longest one.
   RunLength { least, most: max(least, max(before.longest_length, after.longest_length) - warmup) }

@@ -2,7 +2,7 @@
 import printf
 import unicode
 import ./advice { Advice }
-import ./benchmark { Assessment, Benchmark, Comparison, Settings, Trimmed }
+import ./benchmark { Assessment, Benchmark, Comparison, Settings, Trimmed, Unevenness }
 import ./confidence { Confidence }
 import ./costs { Costs }
 import ./interval { Interval }
@@ -126,12 +126,20 @@ fn cautions(assessment: Assessment) -> Text {
     text += "{unsettled.with_noun("run", "runs")} still looked slow halfway, and may need longer to warm up.\n"
   }
 
-  if assessment.shared is some(shared) { text += lengths_differ(shared) }
+  if assessment.unevenness is some(cause) and assessment.shared is some(shared) {
+    text += sides_differ(cause, shared)
+  }
+
   text
 }
 
-fn lengths_differ(shared: Comparison) -> Text {
-  "Run lengths differ: the interval also covers iterations {shared.stretch.first} to "
+fn sides_differ(cause: Unevenness, shared: Comparison) -> Text {
+  subject = match cause {
+    :lengths => "Run lengths"
+    :warmups => "Warm-ups"
+  }
+
+  "{subject} differ: the interval also covers iterations {shared.stretch.first} to "
     + "{shared.stretch.last} alone, with ratio {shared.ratio.to_fixed(4)}.\n"
 }
 

@@ -21,7 +21,7 @@ pub fn has_only_short_runs(side: Side) -> Bool { not side.map_runs(is_short).has
 // median of its run's later half. A short run loses the `usual` number, whatever its times.
 pub type Rule = slower_than(factor: F64, usual: Size) | fixed(Size)
 
-spec fn Rule.factor(self) -> F64? {
+fn Rule.factor(self) -> F64? {
   if self is :slower_than(factor, _) { factor } else { none }
 }
 
@@ -58,6 +58,15 @@ pub fn Policy.rules(self, before: Side, after: Side) -> (Rule, Rule) {
 fn detecting(factor: F64?, usual: Size) -> Rule {
   if factor is some(known) { :slower_than(known, usual) } else { :fixed(usual) }
 }
+
+// Whether the two sides' numbers for the usual warm-up differ.
+pub spec fn Policy.finds_unequal(self, before: Side, after: Side) -> Bool {
+  self is :detect
+    and median_warmup(before, slow_factor(before)) != median_warmup(after, slow_factor(after))
+}
+
+// Returns a side's own number for the usual warm-up, which is 0 if its rule detects nothing.
+pub fn median_detected(side: Side, rule: Rule) -> Size { median_warmup(side, rule.factor()) }
 
 // Returns the median warm-up of a side's long runs, or 0 if it has none. Of two middle values, it
 // takes the lower.

@@ -94,6 +94,7 @@ test "trimming agrees with a plain model of the usual warm-up" (before: Sketches
   rules = Policy.detect.rules(sketched(before), sketched(after))
   for (runs, rule) in [(before, rules.0), (after, rules.1)] {
     side = sketched(runs)
+    expect median_detected(side, rule) == model_median(runs)
     if runs.first_where(run => run.length < 5 and run.length <= usual) is some(run) {
       expect trim(side, rule) fails RunTooShort { iterations, warmup }
         and (iterations, warmup) == (run.length, usual)
