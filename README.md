@@ -106,9 +106,8 @@ If only the warm-ups make the sides uneven, it begins "Warm-ups differ:".
 for every run. Remove it, or time both sides alike.
 
 Where the sides are uneven, or have different numbers of the boots or builds that a plan adds, the
-plan asks for no run longer than that benchmark's longest timed one. If a warm-up needs more, it asks
-for just the least that has room for it. It can ask for shorter runs than you've timed, and those
-shorten the stretch too.
+plan asks for no run shorter than that benchmark's shortest timed one, or longer than its longest. If
+a warm-up needs more, it asks for just the least that has room for it.
 
 ## What's proved
 The proofs start from the timings as they were read, and cover the calls that don't panic.

@@ -15,17 +15,19 @@ pub data Trimmed {
   warmup_iterations: Int,
   warmup_seconds: F64,
   pace: Pace,
-  usual_length: Size,    // of a run before it was trimmed
-  longest_length: Size,  // likewise
+  usual_length: Size,     // of a run before it was trimmed
+  shortest_length: Size,  // likewise
+  longest_length: Size,   // likewise
   longest_warmup: Size,
   unsettled_runs: Int,
-} where usual_length <= longest_length
+} where shortest_length <= usual_length <= longest_length
 
 // Whether the steady timings, and what a plan needs to know of the runs, are this side's own.
 spec fn Trimmed.is_from(self, side: Side, rule: Rule) -> Bool {
   warmup.is_trimmed(@steady, side, rule)
     and identical(@pace, pace.of(side, @steady))
     and @usual_length == side.usual_length()
+    and @shortest_length == side.shortest_length()
     and @longest_length == side.longest_length()
     and @longest_warmup == warmup.longest(side, rule)
 }
@@ -166,6 +168,7 @@ fn trimmed(side: Side, rule: Rule) -> Trimmed {
     warmup_seconds: side.seconds() - steady.seconds(),
     pace: pace.of(side, steady),
     usual_length: side.usual_length(),
+    shortest_length: side.shortest_length(),
     longest_length: side.longest_length(),
     longest_warmup: warmup.longest(side, rule),
     unsettled_runs: warmup.unsettled_runs(side, rule),

@@ -486,6 +486,20 @@ test "a plan doesn't lengthen the runs when one side has more boots" with scenar
   })
 }
 
+test "a plan doesn't shorten the runs when one side has more boots" with scenarios {
+  before = runs("read", [9.75, 10.0, 10.25].map(seconds => List.filled(4, seconds)))
+  after = runs("read", [9.75, 10.25].map(seconds => List.filled(4, seconds)))
+  with_tool(() => {
+    expect next_round(before, after, "--budget 30m") == """
+        On each side, boot the same build 8 more times. In every boot, do:
+        benchmark  runs  iterations per run  of which warm-up
+        read          1                   4                 0
+        That takes 26m56s of the 30m budget. Add the new rows to the same files.
+
+      """
+  })
+}
+
 type Several<T> = List<T> where 1 <= it.size <= 3
 type Pace = Int where 1 <= it <= 40
 type Spare = Int where 0 <= it <= 100_000

@@ -41,6 +41,12 @@ pub spec fn is_work_for(work: Work, name: Str, assessment: Assessment) -> Bool {
     and work.warmup == max(before.longest_warmup, after.longest_warmup)
 }
 
+// Whether the sides are uneven, or have different numbers of the units that the round adds.
+spec fn sides_differ(assessment: Assessment, top: Level) -> Bool {
+  assessment.is_uneven()
+    or assessment.before.steady.count(top) != assessment.after.steady.count(top)
+}
+
 // Whether runs with up to `most` steady iterations suit a round that repeats the level `top`. Where
 // the sides differ, they're no longer than a timed one, or else just what a warm-up needs.
 pub spec fn is_short_enough(
@@ -50,9 +56,7 @@ pub spec fn is_short_enough(
   policy: Policy,
 ) -> Bool {
   Assessment { before, after, .. } = assessment
-  if not assessment.is_uneven() and before.steady.count(top) == after.steady.count(top) {
-    return true
-  }
+  if not sides_differ(assessment, top) { return true }
 
   steady = most else return false
   warmup = max(before.longest_warmup, after.longest_warmup)
@@ -61,9 +65,20 @@ pub spec fn is_short_enough(
     or (steady <= 6 and hides_warmup(assessment, policy))
 }
 
+// Where the sides differ, a run mustn't be shorter than every timed one, or it would cut the shared
+// stretch.
+pub spec fn keeps_stretch(steady: Count, assessment: Assessment, top: Level) -> Bool {
+  Assessment { before, after, .. } = assessment
+  length = max(before.longest_warmup, after.longest_warmup) + steady
+  not sides_differ(assessment, top)
+    or length >= before.shortest_length
+    or length >= after.shortest_length
+}
+
 // The round repeats the level `top`. Returns none if a single run's cost is too much for an Int.
 pub fn of(name: Str, assessment: Assessment, top: Level, settings: Settings) -> Outlook? {
   claim if result is some(found) { is_work_for(found.least, name, assessment) }
+  claim if result is some(found) { keeps_stretch(found.least.steady, assessment, top) }
   claim if result is some(found) {
     is_short_enough(found.most_steady, assessment, top, settings.warmup)
   }
@@ -101,6 +116,7 @@ pub fn of(name: Str, assessment: Assessment, top: Level, settings: Settings) -> 
 data RunLength { least: Count, most: Count? }
 
 fn run_length(assessment: Assessment, top: Level, policy: Policy) -> RunLength {
+  claim keeps_stretch(result.least, assessment, top)
   claim is_short_enough(result.most, assessment, top, policy)
 
   Assessment { before, after, .. } = assessment
@@ -121,8 +137,12 @@ fn run_length(assessment: Assessment, top: Level, policy: Policy) -> RunLength {
 
   if surplus == 0 and not assessment.is_uneven() { return RunLength { least, most: none } }
 
-  // Runs that have kept an even pace so far may still change it just past the longest one.
-  RunLength { least, most: max(least, max(before.longest_length, after.longest_length) - warmup) }
+  // A shorter run would cut the shared stretch. And runs that have kept an even pace so far may
+  // still change it just past the longest one.
+  RunLength {
+    least: max(least, min(before.shortest_length, after.shortest_length) - warmup),
+    most: max(least, max(before.longest_length, after.longest_length) - warmup),
+  }
 }
 
 // Whether the runs warm up, but are all too short to be trimmed.

@@ -38,11 +38,12 @@ spec fn added_level(unit: Unit) -> Level {
   if unit is :boot { :boot } else { :build }
 }
 
-spec fn has_no_run_too_long(chosen: Plan, benchmarks: [Benchmark], policy: Policy) -> Bool {
+spec fn keeps_run_lengths(chosen: Plan, benchmarks: [Benchmark], policy: Policy) -> Bool {
   open = benchmarks.filter(benchmark => is_open(benchmark))
   Design { unit, work } = chosen.design
   work.size == open.size and every i, benchmark in open {
     benchmark.outcome is :assessed(assessment)
+      and outlook.keeps_stretch(work[i].steady, assessment, added_level(unit))
       and outlook.is_short_enough(work[i].steady, assessment, added_level(unit), policy)
   }
 }
@@ -55,7 +56,7 @@ pub fn next_round(
 ) -> NextRound {
   claim if result is :planned(chosen) { chosen.is_within(costs, budget) }
   claim if result is :planned(chosen) { covers(chosen, benchmarks) }
-  claim if result is :planned(chosen) { has_no_run_too_long(chosen, benchmarks, settings.warmup) }
+  claim if result is :planned(chosen) { keeps_run_lengths(chosen, benchmarks, settings.warmup) }
   claim if result is :unaffordable(some(least)) { least > budget }
   claim (result is :not_needed) == not benchmarks.any(benchmark => is_open(benchmark))
 
@@ -98,6 +99,7 @@ spec fn are_outlooks_for(
   outlooks.size == open.size and every i, benchmark in open {
     is_work_for(outlooks[i].least, benchmark)
       and benchmark.outcome is :assessed(assessment)
+      and outlook.keeps_stretch(outlooks[i].least.steady, assessment, top)
       and outlook.is_short_enough(outlooks[i].most_steady, assessment, top, policy)
   }
 }

@@ -127,13 +127,15 @@ test "no small design does 2% better than the plan" {
   }
 }
 
-test "no small design does 2% better where runs are held to the timed length" {
+test "no small design does 2% better where runs are held to the timed lengths" {
+  shortest_timed = each(1, 2, 4)
   confidence = Confidence(95)
   var rng = random.new(9)
   for _ in 0..40 {
     noise = (0.0, 0.02 * rng.float(), 0.04 * rng.float(), 0.1 * rng.float())
     before = simulated(edit rng, 0.05 + rng.float(), (1, 3, 3, 4), noise)
-    after = Side { builds: [Build { boots: before.builds[0].boots + before.builds[0].boots }] }
+    var after = Side { builds: [Build { boots: before.builds[0].boots + before.builds[0].boots }] }
+    after.builds[0].boots[0].runs[0].iterations.truncate(shortest_timed)
     benchmark = compared("f", before, after)
     budget = (25 + rng.below(300)) * 1m
     :assessed(assessment) = benchmark.outcome else panic("it has both sides")
@@ -141,7 +143,7 @@ test "no small design does 2% better where runs are held to the timed length" {
     margin = doubt(plan_for([benchmark], budget), [only], confidence).sqrt()
 
     // Runs that seem to change pace can't be shortened either.
-    shortest = if drift.depends_on_length(before, after) { 4 } else { 1 }
+    shortest = if drift.depends_on_length(before, after) { 4 } else { shortest_timed }
     expect margin <= 1.02 * least_doubt(only, :boot, budget, confidence, shortest, 4).sqrt()
   }
 }
@@ -455,7 +457,7 @@ test "a plan settles a useless patch on a machine that throttles just past the t
   expect trial.verdicts().count(found => found == :equivalent) >= 38
 }
 
-test "where the sides differ, only a warm-up makes a planned run longer than any timed one" (
+test "where the sides differ, only a warm-up takes a planned run outside the timed lengths" (
   before: Survey,
   after: Survey,
 ) {
@@ -475,6 +477,7 @@ test "where the sides differ, only a warm-up makes a planned run longer than any
   timed = sides.flat_map(side => side.map_runs(run => run.iterations.size))
   Work { warmup, steady, .. } = round.design.work[0]
   least = if warmup > 0 { 2 * warmup + 4 } else if timed.all(length => length < 5) { 6 } else { 1 }
+  expect timed.any(length => warmup + steady >= length)
   expect timed.any(length => warmup + steady <= length)
     or (chosen.warmup is :detect and warmup + steady == least)
 }
