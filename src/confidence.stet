@@ -4,22 +4,28 @@ import math { pi }
 pub type Percent = Decimal(2)
 pub type ConfidencePercent = Percent where 50 <= it <= 99.9, "has to be from 50 to 99.9"
 
+pub type Shares = Int where it >= 1
+
 // The planner asks for a great many critical values, so the slow ones are worked out once.
 pub type Confidence {
   pub readonly percent: ConfidencePercent,
-  pub readonly probability: F64,
-  normal: F64,       // the critical value for unlimited degrees of freedom
-  exact: List<F64>,  // those for 1 to `max_exact_degrees`
+  pub readonly shares: Shares,    // how many intervals the percent covers together
+  pub readonly probability: F64,  // for each of them
+  normal: F64,                    // the critical value for unlimited degrees of freedom
+  exact: List<F64>,               // those for 1 to `max_exact_degrees`
 }
 
 const max_exact_degrees = 100
 
-pub fn Confidence.new(percent: ConfidencePercent) -> Confidence {
-  claim result.percent == percent
+// Each interval gets an equal share of the chance of a miss (Bonferroni's correction). That holds
+// however the intervals depend on one another.
+pub fn Confidence.new(percent: ConfidencePercent, shares: Shares = 1) -> Confidence {
+  claim result.percent == percent and result.shares == shares
 
-  probability = F64(percent) / 100.0
+  probability = (100.0 - (100.0 - F64(percent)) / F64(shares)) / 100.0
   Confidence {
     percent,
+    shares,
     probability,
     normal: solve(probability, 10.0, z => (z / F64(2).sqrt()).erf()),
     exact: List.filled_by(max_exact_degrees, i => exact_critical(probability, i + 1)),
