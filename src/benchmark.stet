@@ -56,6 +56,7 @@ pub type Assessment {
   pub readonly interval: Interval?,
   pub readonly verdict: Verdict,
 }
+  claim if @interval is some(bounds) { bounds.low <= bounds.high }
 
 pub fn assess(before: Side, after: Side, settings: Settings) -> Assessment {
   claim if succeeds and (before.has_one_boot() or after.has_one_boot()) {
