@@ -7,7 +7,12 @@ import ./timings { Side }
 import ./verdict { Tolerance, Verdict }
 import ./warmup { Policy, Rule }
 
-pub data Settings { warmup: Policy, method: Method, tolerance: Tolerance }
+// How many reports the maintainer means to consult for one patch.
+pub type Looks = Int where 1 <= it <= 100
+
+pub data Settings { warmup: Policy, method: Method, tolerance: Tolerance, gate: Looks? = none }
+
+pub fn Settings.is_gated(self) -> Bool { @gate is not none }
 
 // One side's timings without their warm-up, and what was learned in removing it.
 pub data Trimmed {
@@ -204,6 +209,10 @@ pub spec fn Benchmark.is_from(
   }
 }
 
+pub fn names(before: Map<Text, Side>, after: Map<Text, Side>) -> List<Text> {
+  Set.of(before.keys() + after.keys()).keys().sorted()
+}
+
 // Returns every benchmark that either side has, in the order of their names.
 pub fn assess_all(
   before: Map<Text, Side>,
@@ -232,7 +241,7 @@ pub fn assess_all(
       and assess(old_side, new_side, settings) fails _
   }
 
-  Set.of(before.keys() + after.keys()).keys().sorted().map(name => {
+  names(before, after).map(name => {
     old_side = before.get(name) else return Benchmark { name, outcome: :only_after }
     new_side = after.get(name) else return Benchmark { name, outcome: :only_before }
     assessment = assess(old_side, new_side, settings) catch e {

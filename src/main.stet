@@ -4,9 +4,10 @@
 import cli
 import io
 import system
-import ./benchmark { Benchmark, Settings, WarmupTooLong }
+import ./benchmark { Benchmark, Looks, Settings, WarmupTooLong }
 import ./confidence { Confidence, ConfidencePercent }
 import ./costs { Cost, Costs }
+import ./gate
 import ./interval { Method, Resamples }
 import ./planner
 import ./report
@@ -21,15 +22,18 @@ data Options {
   before: cli.File,  // timings without the patch
   after: cli.File,  // timings with the patch
   budget: Cost?,  // plan a next round that takes at most this much machine time, such as 2h
+  gate: Bool,  // judge the whole patch, and exit with 0 for pass, 1 for fail or 4 for open
+  looks: Looks?,  // how many gated reports you mean to consult for this patch, 1 by default
   tolerance: Tolerance = 2,  // the largest change that counts as equivalent
-  confidence: ConfidencePercent = 95,  // the confidence of each interval
+  // the confidence of each interval, or with --gate of them all
+  confidence: ConfidencePercent = 95,
   warmup: Size?,  // trim this many iterations from each run, instead of detecting its warm-up
   build_cost: Cost = 10m,  // the machine time for a build
   boot_cost: Cost = 1m,  // the machine time for a boot
   run_cost: Cost = 1s,  // the machine time to start a run, apart from its iterations
   resamples: Resamples = 2000,  // how many times to resample
   seed: Int = 1,  // the seed for resampling
-}
+} where gate or looks is none, "--looks needs --gate"
 
 Options is cli.Cli {
   before as "BEFORE",
@@ -38,19 +42,28 @@ Options is cli.Cli {
   confidence as "--confidence PERCENT"
 }
 
-fn Options.settings(self) -> Settings {
+fn Options.settings(self, benchmark_count: Size) -> Settings {
+  looks = @looks else 1
+  confidence = Confidence(@confidence, if @gate { benchmark_count * looks } else { 1 })
   Settings {
     warmup: if @warmup is some(count) { :fixed(count) } else { :detect },
-    method: Method { confidence: Confidence(@confidence), resamples: @resamples, seed: @seed },
+    method: Method { confidence, resamples: @resamples, seed: @seed },
     tolerance: @tolerance,
+    gate: if @gate { looks } else { none },
   }
 }
 
-spec fn Options.asks_for(self, settings: Settings) -> Bool {
+spec fn Options.asks_for(self, settings: Settings, benchmark_count: Int) -> Bool {
   settings.tolerance == @tolerance
     and settings.method.confidence.percent == @confidence
     and settings.method.resamples == @resamples
     and settings.method.seed == @seed
+    and match settings.gate {
+      none => not @gate and settings.method.confidence.shares == 1
+      some(looks) => @gate
+        and looks == (@looks else 1)
+        and settings.method.confidence.shares == benchmark_count * looks
+    }
     and match settings.warmup {
       :detect => @warmup is none
       :fixed(count) => @warmup == count
@@ -75,10 +88,14 @@ fn nothing_left(problem: WarmupTooLong, policy: Policy) -> Text {
   }
 }
 
-fn make_report(options: Options) -> Text {
+data Report { text: Text, exit_code: u8 }
+
+fn make_report(options: Options) -> Report {
   claim if succeeds {
     any benchmark.assess_all(_, _, chosen) returned assessed {
-      options.asks_for(chosen) and result == report_on(assessed, chosen, options)
+      options.asks_for(chosen, assessed.size)
+        and result.text == report_on(assessed, chosen, options)
+        and result.exit_code == exit_code(assessed, chosen)
     }
   }
 
@@ -94,12 +111,34 @@ fn make_report(options: Options) -> Text {
 
   before = read_results(options.before)
   after = read_results(options.after)
-  settings = options.settings()
+  settings = options.settings(benchmark.names(before, after).size)
   benchmarks = benchmark.assess_all(before, after, settings) catch e {
     fail BadInput { message: nothing_left(e, settings.warmup) }
   }
 
-  report_on(benchmarks, settings, options)
+  Report {
+    text: report_on(benchmarks, settings, options),
+    exit_code: exit_code(benchmarks, settings),
+  }
+}
+
+fn exit_code(benchmarks: [Benchmark], settings: Settings) -> u8 {
+  claim result
+    == if not settings.is_gated() {
+      0
+    } else {
+      match gate.decide(benchmarks, settings.tolerance) {
+        :passed => 0
+        :failed => 1
+        :open => 4
+      }
+    }
+
+  claim if settings.is_gated() and result == 0 {
+    every each in benchmarks { gate.rules_out_slowdown(each, settings.tolerance) }
+  }
+
+  if settings.is_gated() { gate.decide(benchmarks, settings.tolerance).exit_code } else { 0 }
 }
 
 fn report_on(benchmarks: [Benchmark], settings: Settings, options: Options) -> Text {
@@ -122,19 +161,19 @@ fn report_on(benchmarks: [Benchmark], settings: Settings, options: Options) -> T
 }
 
 fn main() -> u8 {
-  // Just the report is printed, and exit code 0 means that all of it was.
+  // Just the report is printed, and unless some of it was lost, the exit code is the report's.
   claim every make_report(_) returned made {
-    if result == 0 { io.printed() == made }
+    result == 3 or (result == made.exit_code and io.printed() == made.text)
   }
 
   options = cli.read<Options>("verdicts") catch e { return cli.report(e) }
-  text = make_report(options) catch e {
+  finished = make_report(options) catch e {
     return io.report(2, "verdicts: {system.unquoted_line(e.message)}")
   }
 
-  io.with_stdout(add => add(text)) catch e {
+  io.with_stdout(add => add(finished.text)) catch e {
     return io.report(3, "verdicts: the output is incomplete: {e}")
   }
 
-  0
+  finished.exit_code
 }

@@ -136,6 +136,8 @@ test "an option that's out of range is refused" with scenarios {
     "--warmup -1",
     "--boot-cost -1s",
     "--budget 8761h",
+    "--looks 0 --gate",
+    "--looks 101 --gate",
   )
   with_tool(() => {
     result = run_on(boots("f", steady), boots("f", steady), option)
@@ -581,6 +583,144 @@ test "the printed plan takes what it says, within the budget" (
     expect duration_after(round[round.size - 1], "the") == budget
     expect quoted <= budget
     expect -1e-6 <= quoted.float_seconds() - seconds <= 1.01
+  })
+}
+
+// Returns the rows of four boots around `mean`. The furthest are off by the fraction `spread`.
+fn around(name: Str, mean: F64, spread: F64) -> Text {
+  boots(name, [-1.0, -0.5, 0.5, 1.0].map(step => mean * (1.0 + step * spread)))
+}
+
+// Returns a gated report up to the end of its summary.
+fn opening(result: CommandResult) -> Text {
+  expect result.stderr == ""
+  result.stdout.cut_text("\n\nA ratio above 1").0
+}
+
+test "a patch passes if every benchmark is cleared, even an undecided one" with scenarios {
+  before = around("exec", 0.98044, 0.0) + around("fork", 1.02, 0.009)
+  after = around("exec", 1.0, 0.0) + around("fork", 1.0, 0.009)
+  with_tool(() => {
+    result = run_on(before, after, "--gate")
+    expect result.exit_code == 0
+    expect opening(result) == """
+      Patch: pass
+        The 95% confidence covers 2 benchmarks and 1 look together.
+
+      benchmark  verdict     speed ratio  95% joint interval
+      exec       equivalent       0.9804  0.9804 to 0.9805
+      fork       undecided        1.0200  0.9955 to 1.0451
+      """
+  })
+}
+
+test "a patch fails if a benchmark is regressed, whatever the others gain" with scenarios {
+  before = around("pipe", 0.98024, 0.0)
+    + around("exec", 1.0, 0.002)
+    + around("fork", 1.5, 0.002)
+    + around("mmap", 0.98034, 0.0)
+  after = around("exec", 1.1, 0.002)
+    + around("fork", 1.0, 0.002)
+    + around("mmap", 1.0, 0.0)
+    + around("pipe", 1.0, 0.0)
+  with_tool(() => {
+    result = run_on(before, after, "--gate")
+    expect result.exit_code == 1
+    expect opening(result) == """
+      Patch: fail
+        Regressed: exec, pipe
+        Open: mmap
+        The 95% confidence covers 4 benchmarks and 1 look together.
+
+      benchmark  verdict  speed ratio  95% joint interval
+      exec       slower        0.9091  0.9027 to 0.9155
+      fork       faster        1.5000  1.4895 to 1.5105
+      mmap       slower        0.9803  0.9803 to 0.9804
+      pipe       slower        0.9802  0.9802 to 0.9803
+      """
+  })
+}
+
+test "a benchmark with no interval has its share, and leaves the patch open" with scenarios {
+  before = around("exec", 1.1, 0.002) + boots("fork", [1.0, 1.0]) + runs("mmap", [[2.0, 2.0, 2.0]])
+  after = around("exec", 1.0, 0.002) + runs("mmap", [[1.0, 1.0, 1.0]]) + boots("pipe", [1.0, 1.0])
+  with_tool(() => {
+    result = run_on(before, after, "--gate --confidence 90 --tolerance 5")
+    expect result.exit_code == 4
+    expect opening(result) == """
+      Patch: open
+        Open: fork, mmap, pipe
+        The 90% confidence covers 4 benchmarks and 1 look together.
+
+      benchmark  verdict    speed ratio  90% joint interval
+      exec       faster          1.1000  1.0940 to 1.1060
+      fork       undecided            -  -
+      mmap       undecided       2.0000  -
+      pipe       undecided            -  -
+      """
+  })
+}
+
+test "many looks take the intervals above 99.9%" with scenarios {
+  before = boots("exec", [0.99, 1.01]) + around("fork", 1.1, 0.002)
+  after = boots("exec", [1.485, 1.515]) + around("fork", 1.0, 0.002)
+  with_tool(() => {
+    result = run_on(before, after, "--gate --looks 50")
+    expect result.exit_code == 4
+    expect opening(result) == """
+      Patch: open
+        Open: exec
+        The 95% confidence covers 2 benchmarks and 50 looks together.
+
+      benchmark  verdict    speed ratio  95% joint interval
+      exec       undecided       0.6667  0.0000 to inf
+      fork       faster          1.1000  1.0770 to 1.1235
+      """
+    expect result.stdout.contains("boot            4      0.18%      4      0.18%   74%\n")
+  })
+}
+
+// 5% shared among 2 benchmarks and 5 looks is 0.5%.
+test "below its heading, a gated report is the plain one at the shared confidence" with scenarios {
+  before = around("exec", 1.03, 0.01) + runs("fork", [[1.0, 1.1], [1.02, 1.1], [1.01, 1.13]])
+  after = around("exec", 1.0, 0.01) + around("fork", 1.0, 0.01)
+  with_tool(() => {
+    gated = run_on(before, after, "--gate --looks 5").stdout.cut_text("95% joint interval\n").1
+    plain = run_on(before, after, "--confidence 99.5").stdout.cut_text("99.5% interval\n").1
+    expect gated is not none and gated == plain
+  })
+}
+
+test "the gate spells a name as the summary does" with scenarios {
+  rows = boots("\"a\u{1b}b\u{200e}c\nd\"", [1.0])
+  with_tool(() => {
+    expect opening(run_on(rows, rows, "--gate --confidence 99.9")) == """
+      Patch: open
+        Open: a\u{fffd}bc\u{fffd}d
+        The 99.9% confidence covers 1 benchmark and 1 look together.
+
+      benchmark  verdict    speed ratio  99.9% joint interval
+      a\u{fffd}bc\u{fffd}d     undecided       1.0000  -
+      """
+  })
+}
+
+test "--looks is refused without --gate" with scenarios {
+  with_tool(() => {
+    result = run_on(boots("f", steady), boots("f", steady), "--looks 1")
+    expect (result.exit_code, result.stdout) == (2, "")
+    expect result.stderr.contains("--looks needs --gate")
+  })
+}
+
+test "bad input comes before a patch's failure" with scenarios {
+  before = runs("exec", List.filled(2, [1.0, 1.0])) + boots("fork", steady)
+  after = runs("exec", List.filled(2, [2.0, 2.0])) + boots("fork", steady)
+  with_tool(() => {
+    expect run_on(before, after, "--gate").exit_code == 1
+    expect run_on(before, after, "--gate --warmup 1")
+      == refusal("--warmup leaves nothing of a run of fork, which has 1 iteration")
+    expect run_on("", "", "--gate") == refusal("before.csv: there are no timings")
   })
 }
 

@@ -2,18 +2,21 @@
 import printf
 import unicode
 import ./advice { Advice }
-import ./benchmark { Assessment, Benchmark, Comparison, Settings, Trimmed, Unevenness }
+import ./benchmark { Assessment, Benchmark, Comparison, Looks, Settings, Trimmed, Unevenness }
 import ./confidence { Confidence }
 import ./costs { Costs }
+import ./gate { Status }
 import ./interval { Interval }
 import ./plan { Plan }
 import ./planner { NextRound }
 import ./timings { Level }
 import ./variation { Variation }
-import ./verdict
+import ./verdict { Tolerance }
 
 pub fn render(benchmarks: [Benchmark], settings: Settings, costs: Costs) -> Text {
-  var sections: List<Text> = [summary(benchmarks, settings)]
+  var sections = List<Text>()
+  if settings.gate is some(looks) { sections.push(patch(benchmarks, settings, looks)) }
+  sections.push(summary(benchmarks, settings))
   for benchmark in benchmarks {
     sections.push(details(benchmark, settings.method.confidence, costs))
   }
@@ -22,9 +25,40 @@ pub fn render(benchmarks: [Benchmark], settings: Settings, costs: Costs) -> Text
   sections.join("\n")
 }
 
+fn patch(benchmarks: [Benchmark], settings: Settings, looks: Looks) -> Text {
+  body = listing("Regressed", :regressed, benchmarks, settings.tolerance)
+    + listing("Open", :open, benchmarks, settings.tolerance)
+    + "The {given_confidence(settings)} confidence covers "
+    + "{benchmarks.size.with_noun("benchmark", "benchmarks")} and "
+    + "{looks.with_noun("look", "looks")} together.\n"
+  "Patch: {gate.decide(benchmarks, settings.tolerance).word}\n{indented(body)}"
+}
+
+fn listing(label: Str, status: Status, benchmarks: [Benchmark], tolerance: Tolerance) -> Text {
+  names = benchmarks.filter_map(each => if gate.status(each, tolerance) == status {
+    each.name
+  } else {
+    none
+  })
+
+  if names.is_empty() { return "" }
+
+  // As a table's one cell, the names get just the changes that make them safe in the summary.
+  unicode.format_table([["{label}: {names.join(", ")}"]], [:left])
+}
+
+fn given_confidence(settings: Settings) -> Text {
+  "{settings.method.confidence.percent.text().without_trailing_zeros()}%"
+}
+
 fn summary(benchmarks: [Benchmark], settings: Settings) -> Text {
-  percent = settings.method.confidence.percent.text().without_trailing_zeros()
-  header: List<Text> = ["benchmark", "verdict", "speed ratio", "{percent}% interval"]
+  kind = if settings.is_gated() { "joint interval" } else { "interval" }
+  header: List<Text> = [
+    "benchmark",
+    "verdict",
+    "speed ratio",
+    "{given_confidence(settings)} {kind}",
+  ]
   rows = [header] + benchmarks.map(benchmark => summary_row(benchmark))
   unicode.format_table(rows, [:left, :left, :right])
     + "\nA ratio above 1 is faster. Equivalent means an interval within "

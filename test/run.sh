@@ -22,6 +22,12 @@ printf 'benchmark,build,boot,run,iteration,seconds\nfork,a,1,1,1,2\n' > in.csv
 expect_exit 0 "$PROGRAM" in.csv in.csv
 expect_text out 'Only one boot on each side'
 
+{ cat in.csv; echo fork,a,2,1,1,2; } > quick.csv
+sed 's/,2$/,3/' quick.csv > slow.csv
+expect_exit 0 "$PROGRAM" slow.csv quick.csv --gate
+expect_exit 1 "$PROGRAM" quick.csv slow.csv --gate
+expect_exit 4 "$PROGRAM" quick.csv in.csv --gate
+
 expect_exit 2 "$PROGRAM" in.csv missing
 expect_text err 'no such file or folder'
 
@@ -32,4 +38,7 @@ expect_text out usage
 if [ -c /dev/full ]; then
   expect_exit 3 sh -c '"$PROGRAM" in.csv in.csv > /dev/full'
   expect_text err 'the output is incomplete'
+  for after in quick.csv slow.csv in.csv; do
+    expect_exit 3 sh -c '"$PROGRAM" quick.csv "$1" --gate > /dev/full' sh "$after"
+  done
 fi
