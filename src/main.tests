@@ -691,6 +691,57 @@ test "below its heading, a gated report is the plain one at the shared confidenc
   })
 }
 
+test "the gate plans for an open benchmark that's slower, and not a cleared one that's undecided"
+    with scenarios {
+  before = around("exec", 1.0, 0.003) + around("fork", 1.02, 0.009)
+  after = around("exec", 1.02, 0.003) + around("fork", 1.0, 0.009)
+  options = "--gate --looks 2 --budget 30m"
+  with_tool(() => {
+    result = run_on(before, after, options)
+    expect result.exit_code == 4
+    expect opening(result) == """
+      Patch: open
+        Open: exec
+        The 95% confidence covers 2 benchmarks and 2 looks together.
+
+      benchmark  verdict    speed ratio  95% joint interval
+      exec       slower          0.9804  0.9702 to 0.9907
+      fork       undecided       1.0200  0.9885 to 1.0525
+      """
+    expect next_round(before, after, options) == """
+        On each side, boot the same build 14 more times. In every boot, do:
+        benchmark  runs  iterations per run  of which warm-up
+        exec          1                   1                 0
+        That takes 28m57s of the 30m budget. Add the new rows to the same files.
+
+      """
+  })
+}
+
+// The higher the confidence, the more a few further boots are worth, and the less longer runs are.
+test "the gate's plan is worked out at the shared confidence" with scenarios {
+  rows = runs("f", [[0.9, 1.1], [1.1, 0.91]])
+  with_tool(() => {
+    gated = next_round(rows, rows, "--gate --looks 50 --budget 40m")
+    expect gated == next_round(rows, rows, "--confidence 99.9 --budget 40m")
+    expect gated != next_round(rows, rows, "--budget 40m")
+  })
+}
+
+test "the gate says why no round is needed" with scenarios {
+  rows = boots("exec", steady)
+  noisy = boots("fork", [0.9, 1.1])
+  options = "--gate --budget {each(0s, 1h)}"
+  none_open = "  None is needed: no benchmark that both sides have is open.\n"
+  with_tool(() => {
+    expect next_round(rows + noisy, around("exec", 1.1, 0.002) + noisy, options)
+      == "  None is needed: the patch fails.\n"
+    expect next_round(rows, rows, options) == none_open
+    expect next_round(rows + noisy, rows, options) == none_open
+    expect run_on(rows + noisy, rows, options).exit_code == 4
+  })
+}
+
 test "the gate spells a name as the summary does" with scenarios {
   rows = boots("\"a\u{1b}b\u{200e}c\nd\"", [1.0])
   with_tool(() => {

@@ -1,4 +1,4 @@
-// Predicts what more repetitions would do for one undecided benchmark, and what they would cost.
+// Predicts what more repetitions would do for one open benchmark, and what they would cost.
 import math
 import ./benchmark { Assessment, Settings, Trimmed }
 import ./confidence { Confidence }

@@ -1,8 +1,9 @@
-// Searches for the round that narrows the undecided benchmarks' intervals the most.
+// Searches for the round that narrows the open benchmarks' intervals the most.
 import math
 import ./benchmark { Assessment, Benchmark, Settings }
 import ./confidence { Confidence }
 import ./costs { Cost, Costs }
+import ./gate
 import ./outlook { Outlook }
 import ./plan { Count, Design, Plan, Unit, Work }
 import ./timings { Level }
@@ -10,15 +11,21 @@ import ./warmup { Policy }
 
 pub type NextRound =
   | planned(Plan)
-  | not_needed
+  | not_needed  // without the gate
+  | none_open   // with it
+  | patch_fails
   | unaffordable(least: Cost?)  // what the smallest round costs, if any budget covers it
   | no_gain  // all that the budget buys is too noisy, or too few builds to bound a side by
 
 // Each try spends this much more on a boot's work than the last.
 const effort_step = 1.05
 
-spec fn is_open(benchmark: Benchmark) -> Bool {
-  benchmark.outcome is :assessed(assessment) and assessment.verdict == :undecided
+spec fn is_open(benchmark: Benchmark, settings: Settings) -> Bool {
+  :assessed(assessment) = benchmark.outcome else return false
+  if not settings.is_gated() { return assessment.verdict == :undecided }
+
+  not gate.is_cleared(benchmark, settings.tolerance)
+    and not gate.is_regressed(benchmark, settings.tolerance)
 }
 
 spec fn is_work_for(work: Work, benchmark: Benchmark) -> Bool {
@@ -26,10 +33,10 @@ spec fn is_work_for(work: Work, benchmark: Benchmark) -> Bool {
     and outlook.is_work_for(work, benchmark.name, assessment)
 }
 
-// Whether the plan has work for just the undecided benchmarks that both sides have, in their order,
+// Whether the plan has work for just the open benchmarks that both sides have, in their order,
 // and each at its own prices.
-pub spec fn covers(chosen: Plan, benchmarks: [Benchmark]) -> Bool {
-  open = benchmarks.filter(benchmark => is_open(benchmark))
+pub spec fn covers(chosen: Plan, benchmarks: [Benchmark], settings: Settings) -> Bool {
+  open = benchmarks.filter(benchmark => is_open(benchmark, settings))
   chosen.design.work.size == open.size
     and every i, benchmark in open { is_work_for(chosen.design.work[i], benchmark) }
 }
@@ -38,13 +45,13 @@ spec fn added_level(unit: Unit) -> Level {
   if unit is :boot { :boot } else { :build }
 }
 
-spec fn keeps_run_lengths(chosen: Plan, benchmarks: [Benchmark], policy: Policy) -> Bool {
-  open = benchmarks.filter(benchmark => is_open(benchmark))
+spec fn keeps_run_lengths(chosen: Plan, benchmarks: [Benchmark], settings: Settings) -> Bool {
+  open = benchmarks.filter(benchmark => is_open(benchmark, settings))
   Design { unit, work } = chosen.design
   work.size == open.size and every i, benchmark in open {
     benchmark.outcome is :assessed(assessment)
       and outlook.keeps_stretch(work[i].steady, assessment, added_level(unit))
-      and outlook.is_short_enough(work[i].steady, assessment, added_level(unit), policy)
+      and outlook.is_short_enough(work[i].steady, assessment, added_level(unit), settings.warmup)
   }
 }
 
@@ -55,27 +62,40 @@ pub fn next_round(
   budget: Cost,
 ) -> NextRound {
   claim if result is :planned(chosen) { chosen.is_within(costs, budget) }
-  claim if result is :planned(chosen) { covers(chosen, benchmarks) }
-  claim if result is :planned(chosen) { keeps_run_lengths(chosen, benchmarks, settings.warmup) }
+  claim if result is :planned(chosen) { covers(chosen, benchmarks, settings) }
+  claim if result is :planned(chosen) { keeps_run_lengths(chosen, benchmarks, settings) }
   claim if result is :unaffordable(some(least)) { least > budget }
-  claim (result is :not_needed) == not benchmarks.any(benchmark => is_open(benchmark))
+  claim (result is :patch_fails)
+    == (settings.is_gated()
+      and any each in benchmarks { gate.is_regressed(each, settings.tolerance) })
+  claim if result is not :patch_fails {
+    is_settled = not benchmarks.any(benchmark => is_open(benchmark, settings))
+    (result is :not_needed) == (is_settled and not settings.is_gated())
+      and (result is :none_open) == (is_settled and settings.is_gated())
+  }
 
-  top = repeated_level(benchmarks)
+  if settings.is_gated() and gate.decide(benchmarks, settings.tolerance) == :failed {
+    return :patch_fails
+  }
+
+  top = repeated_level(benchmarks, settings)
   var outlooks = List<Outlook>()
   for at, benchmark in benchmarks {
     invariant are_outlooks_for(
       outlooks,
-      benchmarks[..at].filter(each => is_open(each)),
+      benchmarks[..at].filter(each => is_open(each, settings)),
       top,
       settings.warmup,
     )
 
-    assessment = still_open(benchmark) else continue
+    assessment = still_open(benchmark, settings) else continue
     found = outlook.of(benchmark.name, assessment, top, settings) else return :unaffordable(none)
     outlooks.push(found)
   }
 
-  if outlooks.is_empty() { return :not_needed }
+  if outlooks.is_empty() {
+    return if settings.is_gated() { :none_open } else { :not_needed }
+  }
 
   smallest = Design {
     unit: if top == :build { :build(1) } else { :boot },
@@ -108,17 +128,24 @@ spec fn is_allowed(work: [Work], outlooks: [Outlook]) -> Bool {
   work.size == outlooks.size and every i, each in outlooks { each.allows(work[i]) }
 }
 
-// Returns the assessment of a benchmark that both sides have, if it's undecided.
-fn still_open(benchmark: Benchmark) -> read Assessment? {
+// Returns the assessment of a benchmark that both sides have, if it's open. Without the gate, that
+// means undecided.
+fn still_open(benchmark: Benchmark, settings: Settings) -> read Assessment? {
   :assessed(assessment) = benchmark.outcome else return none
-  if assessment.verdict == :undecided { assessment } else { none }
+  needs_more = if settings.is_gated() {
+    gate.status(benchmark, settings.tolerance) == :open
+  } else {
+    assessment.verdict == :undecided
+  }
+
+  if needs_more { assessment } else { none }
 }
 
 // More boots of the same builds would leave the builds' own variation as it is. But a second build
 // isn't asked of a maintainer who compares one with one.
-fn repeated_level(benchmarks: [Benchmark]) -> Level {
+fn repeated_level(benchmarks: [Benchmark], settings: Settings) -> Level {
   has_builds = benchmarks.any(benchmark => {
-    assessment = still_open(benchmark) else return false
+    assessment = still_open(benchmark, settings) else return false
     assessment.before.steady.builds.size > 1 or assessment.after.steady.builds.size > 1
   })
 

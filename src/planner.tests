@@ -34,6 +34,16 @@ test "only an undecided benchmark that both sides have is planned for" {
   expect plan_for([faster, gone, noisy], 1h).design.work.map(work => work.benchmark) == ["noisy"]
 }
 
+test "a cleared benchmark's builds don't make the gate's plan rebuild" {
+  gated = Settings { ..settings(), gate: 1 }
+  cleared = undecided("cleared", 0.1, (4, 2, 1, 3), (0.001, 0.001, 0.0, 0.001))
+  noisy = undecided("noisy", 0.1, (1, 3, 2, 3), (0.0, 0.03, 0.01, 0.01))
+  :planned(chosen) =
+    next_round([cleared, noisy], gated, usual_costs, 1h) else panic("expected a plan")
+  expect chosen.design.unit == :boot
+  expect chosen.design.work.map(work => work.benchmark) == ["noisy"]
+}
+
 test "the time goes to the level that varies" {
   boots = plan_for([undecided("f", 0.1, (1, 5, 3, 3), (0.0, 0.05, 0.001, 0.001))], 1h)
   expect (boots.units, boots.design.work[0].runs) == (29, 1)
@@ -119,7 +129,7 @@ test "no small design does 2% better than the plan" {
     noise = (0.02 * rng.float(), 0.02 * rng.float(), 0.04 * rng.float(), 0.1 * rng.float())
     benchmark = undecided("f", 0.05 + rng.float(), (1 + rng.below(3), 3, 3, 4), noise)
     budget = (25 + rng.below(300)) * 1m
-    top = repeated_level([benchmark])
+    top = repeated_level([benchmark], strict())
     :assessed(assessment) = benchmark.outcome else panic("it has both sides")
     only = outlook.of("f", assessment, top, strict()) else panic("the timings are short")
     margin = doubt(plan_for([benchmark], budget), [only], confidence).sqrt()
