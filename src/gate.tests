@@ -1,4 +1,9 @@
-import ./fixtures { settings, side_of_boots }
+import random { Rng }
+import ./benchmark { Looks, Settings }
+import ./confidence { Confidence }
+import ./fixtures { Shape, settings, side_of_boots, simulated, usual_costs }
+import ./planner
+import ./timings { Side }
 
 // Returns a benchmark whose boots take these times before the patch, and 1s after it.
 fn timed(before: [F64]) -> Benchmark {
@@ -42,4 +47,71 @@ test "rounding never fails a slowdown of just the tolerance, or passes one a hai
   limit = 1.0 / (1.0 + F64(tolerance) / 100.0)
   expect decide([timed([limit, limit])], tolerance) != :failed
   expect decide([timed([limit - 1e-12, limit - 1e-12])], tolerance) != :passed
+}
+
+// A patch makes each benchmark take longer by a factor. All the noise is after the patch, which
+// leaves Student's interval the least to spare.
+data Trial { slowdowns: List<F64>, looks: Looks }
+
+fn noisy_side(slowdown: F64, shape: Shape, edit rng: Rng) -> Side {
+  simulated(edit rng, slowdown, shape, (0.0, 0.01, 0.0, 0.0))
+}
+
+fn quiet_side(shape: Shape, edit rng: Rng) -> Side {
+  simulated(edit rng, 1.0, shape, (0.0, 0.0, 0.0, 0.0))
+}
+
+// Starts from three boots a side, and follows plans until there's an answer or the looks run out.
+fn Trial.decision(self, chosen: Settings, edit rng: Rng) -> Decision {
+  var before = @slowdowns.map(_ => quiet_side((1, 3, 1, 1), edit rng))
+  var after = @slowdowns.map(slowdown => noisy_side(slowdown, (1, 3, 1, 1), edit rng))
+  for _ in 0..@looks {
+    benchmarks = List.filled_by(@slowdowns.size, i => {
+      Benchmark { name: "{i}", outcome: :assessed(benchmark.assess(before[i], after[i], chosen)) }
+    })
+
+    :planned(round) = planner.next_round(benchmarks, chosen, usual_costs, 20m)
+      else return decide(benchmarks, chosen.tolerance)
+
+    expect decide(benchmarks, chosen.tolerance) == :open
+    for work in round.design.work {
+      i = work.benchmark.to_int() else panic("its name is its number")
+      shape = (1, round.units, work.runs, work.steady)
+      before[i].builds[0].boots += quiet_side(shape, edit rng).builds[0].boots
+      after[i].builds[0].boots += noisy_side(@slowdowns[i], shape, edit rng).builds[0].boots
+    }
+  }
+
+  :open
+}
+
+// Counts how many of 200 tries end this way. 5% of them is 10.
+fn Trial.count(self, ending: Decision, is_shared: Bool = true) -> Int {
+  var chosen = Settings { ..settings(), gate: @looks }, rng = random.new(12)
+  if is_shared {
+    chosen.method.confidence = Confidence(95, @slowdowns.size * @looks)
+  }
+
+  List.filled_by(200, _ => @decision(chosen, edit rng)).count(found => found == ending)
+}
+
+test "a patch that slows everything by just the tolerance seldom fails, over all its looks" {
+  set_time_limit(120s)
+  trial = Trial { slowdowns: List.filled(10, 1.02), looks: 3 }
+  expect trial.count(:failed) <= 10
+  expect trial.count(:failed, is_shared: false) > 60
+}
+
+// With one benchmark, only the looks widen its interval.
+test "a patch that slows something just beyond the tolerance seldom passes, over all its looks" {
+  set_time_limit(120s)
+  trial = Trial { slowdowns: [1.0201], looks: 8 }
+  expect trial.count(:passed) <= 10
+  expect trial.count(:passed, is_shared: false) > 10
+}
+
+test "following the gate's plans passes a useless patch, and fails a harmful one" {
+  set_time_limit(120s)
+  expect Trial { slowdowns: [1.0, 1.0, 1.0], looks: 3 }.count(:passed) >= 190
+  expect Trial { slowdowns: [1.0, 1.04, 0.5], looks: 3 }.count(:failed) >= 190
 }
