@@ -14,6 +14,11 @@ import ./variation { Variation }
 import ./verdict { Tolerance }
 
 pub fn render(benchmarks: [Benchmark], settings: Settings, costs: Costs) -> Text {
+  // A gated report opens with the decision that the exit code comes from.
+  claim if settings.is_gated() {
+    result.starts_with("Patch: {gate.decide(benchmarks, settings.tolerance).word}\n")
+  }
+
   var sections = List<Text>()
   if settings.gate is some(looks) { sections.push(patch(benchmarks, settings, looks)) }
   sections.push(summary(benchmarks, settings))
