@@ -2,7 +2,8 @@
 
 `verdicts` judges a kernel patch from timings nested within builds, boots and runs. It calls each
 benchmark faster, slower, equivalent or undecided, says which level of repetition is worth more
-machine time, and plans the next round within a budget.
+machine time, and plans the next round within a budget. With `--gate`, it also gives one answer for
+the whole patch, as an exit code.
 
     stet build -o tmp/verdicts
     tmp/verdicts examples/before.csv examples/after.csv --budget 2h
@@ -31,8 +32,9 @@ Among the rest of its report, that prints:
       mmap          1                   6                 1
       That takes 1h59m19s of the 2h budget. Add the new rows to the same files.
 
-The speed ratio is the mean time before over the mean time after, so above 1 is faster. The exit
-code is 0 for a report, whatever its verdicts, 2 for bad input, and 3 if the output was lost.
+The speed ratio is the mean time before over the mean time after, so above 1 is faster. An
+interval's upper end prints as "inf" if it's above 10000. The exit code is 2 for bad input, and 3 if
+the output was lost. Otherwise, without `--gate`, it's 0 whatever the verdicts.
 
 ## Input
 Each side is a CSV file with a row for each timing. `iteration` is a whole number that orders a
@@ -46,14 +48,66 @@ run's timings, and `seconds` is wall-clock time. The other labels can be any tex
 |-|-|-|
 | `--budget TIME` | no plan | Machine time for the next round, for both sides together |
 | `--build-cost`, `--boot-cost`, `--run-cost` | 10m, 1m, 1s | What your machine takes to build, to boot, and to start a run |
+| `--gate` | off | Judge the whole patch |
+| `--looks N` | 1 | How many gated reports you mean to consult for this patch, up to 100. It needs `--gate` |
 | `--tolerance PERCENT` | 2 | The largest change that counts as equivalent |
-| `--confidence PERCENT` | 95 | The confidence of each benchmark's interval, taken by itself |
+| `--confidence PERCENT` | 95 | The confidence of each benchmark's interval by itself, or with `--gate` of them all together |
 | `--warmup N` | detected | Trim this many iterations from every run |
 | `--resamples N`, `--seed N` | 2000, 1 | How to resample |
 
+## The gate
+`--gate` answers one question: does this patch slow anything beyond your tolerance? With
+`--gate --looks 3`, the example's report begins:
+
+    Patch: open
+      Open: exec, mmap
+      The 95% confidence covers 3 benchmarks and 3 looks together.
+
+    benchmark  verdict    speed ratio  95% joint interval
+    exec       undecided       0.9963  0.9668 to 1.0267
+    fork       faster          1.0792  1.0506 to 1.1087
+    mmap       undecided       0.9892  0.8668 to 1.1289
+
+Your confidence is shared among the N looks and the B benchmarks that either file has. So intervals,
+verdicts, gains and the plan are worked out at 100 − (100 − confidence) / (B × N) percent.
+
+The *floor* is the low end of the printed tolerance, 0.9804 by default. Whatever its verdict, a
+benchmark is *cleared* if its interval starts at or above the floor, and *regressed* if it ends below
+it. Any other is *open*, including one with a single boot, or that only one file has.
+
+| Patch | When | Exit code |
+|-|-|-|
+| fail | Any benchmark is regressed | 1 |
+| pass | All are cleared | 0 |
+| open | Otherwise | 4 |
+
+Exit codes 2 and 3 come first. The plan covers just the open benchmarks that both files have, and
+there's none if the patch fails. This script follows plans until it has an answer, or runs out of
+looks or plans. `run-round` is yours: it does what the plan says, and adds the new rows to the files.
+
+```sh
+looks=3
+for look in $(seq $looks); do
+  code=0
+  verdicts before.csv after.csv --gate --looks $looks --budget 2h > report.txt || code=$?
+  if [ $code != 4 ] || [ $look = $looks ]; then break; fi
+
+  sed -n '/^  On each side, /,$p' report.txt > plan.txt
+  [ -s plan.txt ] || break  # The report says why there's no plan.
+  run-round plan.txt || exit 2
+done
+exit $code
+```
+
+**Keeping to N looks is up to you.** The command remembers nothing, so it can't count them. Choose N
+before the first report, which counts as one, and keep it and the benchmarks the same for the whole
+patch. The confidence doesn't cover any further look.
+
 ## Limits
-- **The confidence is for one report.** If you add round after round until there's a verdict, a
-  useless patch gets more chances to look like a change.
+- **Without `--gate`, the confidence is for one benchmark in one report.** With each further
+  benchmark or round, a useless patch gets another chance to look like a change.
+- **Resampling can't reach past its most extreme resample.** At the gate's high confidences, it's
+  Student's interval that goes on widening. The limits below apply to the gate's error rates too.
 - **Two boots a side can get a verdict, and the error rates assume roughly normal noise.** Two boots
   or two builds give a very wide interval, since two say little about a third. Skewed boots bring
   more false alarms, and a patch that slows only a rare boot can look equivalent until you've timed
@@ -78,7 +132,9 @@ the run. A shorter run can't show its own warm-up, so it loses the benchmark's *
 
 **A benchmark with only short runs isn't trimmed unless you give `--warmup`.** Give it too if the
 warm-up is so close to the jitter that only some runs show it, or if it takes over half of a run,
-which may then lose none of it. Warm-up that's left in counts toward the means and the ratio.
+which may then lose none of it. Warm-up that's left in counts toward the means and the ratio. If more
+runs keep it on the side with more jitter, a useless patch can look like a change, and the gate can
+pass or fail the wrong patch, even where the sides' numbers for the usual warm-up agree.
 
 ## Uneven sides
 If runs speed up or slow down as they go, a side with longer runs has another mean, whatever the

@@ -792,3 +792,20 @@ test "the example prints what README.md shows" with scenarios {
     expect result.stdout.contains("That takes 1h59m19s of the 2h budget.")
   })
 }
+
+test "the gated example prints what README.md shows" with scenarios {
+  with_tool(() => {
+    write_file("before.csv", example_before)
+    write_file("after.csv", example_after)
+    expect opening(run_command("before.csv after.csv --gate --looks 3")) == """
+      Patch: open
+        Open: exec, mmap
+        The 95% confidence covers 3 benchmarks and 3 looks together.
+
+      benchmark  verdict    speed ratio  95% joint interval
+      exec       undecided       0.9963  0.9668 to 1.0267
+      fork       faster          1.0792  1.0506 to 1.1087
+      mmap       undecided       0.9892  0.8668 to 1.1289
+      """
+  })
+}

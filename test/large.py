@@ -40,3 +40,13 @@ undecided = [line.split()[0] for line in wide.splitlines()[1:1001] if line.split
 plan = wide.split("Next round\n")[1].splitlines()
 assert len(undecided) > 900, len(undecided)
 assert [line.split()[0] for line in plan[2:-1]] == undecided, plan
+
+# The same suite through the gate, where each interval may miss just once in a hundred million.
+command = [os.environ["PROGRAM"], "before.csv", "after.csv", "--budget", "8760h"]
+command += ["--gate", "--looks", "100", "--confidence", "99.9"]
+gated = subprocess.run(command, stdout=subprocess.PIPE, text=True)
+names = sorted(f"b{benchmark}" for benchmark in range(1000))
+plan = gated.stdout.split("Next round\n")[1].splitlines()
+assert gated.returncode == 4, gated.returncode
+assert gated.stdout.startswith(f"Patch: open\n  Open: {', '.join(names)}\n"), gated.stdout
+assert [line.split()[0] for line in plan[2:-1]] == names, plan
