@@ -1,7 +1,15 @@
 # Notes
 
 ## Open questions
-None.
+- **Should sides also be uneven when their usual warm-ups agree, but different shares of their runs
+  lose that warm-up?** They aren't, since the owner's rule compares just the two medians, and rules 5
+  and 10 below can then fail. Up to half of the noisier side's runs can keep their warm-up. These
+  had forty boots a side, each with a run of ten whose first four iterations were slow:
+  - 10% slow, with jitter of 2% before and 1% after: the gate passed a 2.1% slowdown in 64 of 200
+    tries, and in none with `--warmup 4`.
+  - The same with the jitters swapped: it failed a 1.9% slowdown in 54 of 200, and in 1 with `--warmup 4`.
+  - 30% slow, with jitter of 1% and 5.5%, and no gate: 207 of 400 useless patches were called slower,
+    and none with `--warmup 4`.
 
 ## Rules that must always hold
 1. One boot on a side never gets me a verdict, however many iterations it holds.
@@ -38,12 +46,10 @@ None.
 - The tolerance works both ways alike: 2% allows ratios from 1 / 1.02 to 1.02.
 - An interval always holds its ratio. It's rounded outward to four places, and the verdict is on
   those printed numbers.
-- An interval's upper end prints as "inf" if it's above 10000. Its lower end and the ratio never do.
+- Only an interval's upper end prints as "inf". Its lower end and the ratio are always numbers.
 - The resampled interval is widened where Student's t on the top level is wider.
 - An interval that's wholly within the tolerance is equivalent, even if it leaves out 1. Any other
   that leaves out 1 is faster or slower, even if part of it is within the tolerance.
-- Without `--warmup`, sides are also uneven if their two numbers for the usual warm-up differ. Their
-  line begins "Warm-ups differ:", unless their lengths are uneven too.
 - Uneven sides with a single boot get no line about how they differ, but their planned runs are limited.
 - A mean is shown in ns, us, ms or s. One that rounds up to 1000 of a unit below seconds takes the next.
 - A level that's never repeated has no variation or gain of its own, and counts in the level above.
@@ -51,8 +57,6 @@ None.
 - A gain is an estimate for that benchmark alone, as if no other shared its builds and boots.
 - The next round adds to the results. The budget covers the new work on both sides and all benchmarks
   together.
-- Without the gate, the plan covers every undecided benchmark that both files have. The gate's covers
-  the open ones that both have, whatever their verdicts, and there's none if the patch fails.
 - A plan's benchmarks share its builds and boots. It does the same on both sides, and aims at the
   least sum of their squared margins.
 - The plan makes new builds if one of those benchmarks has several on either side. Otherwise it
@@ -64,8 +68,7 @@ None.
   change pace by more than chance would explain, a planned run has the median length of the side
   with more, or else the least that has room for the warm-up. Short runs with a plain warm-up still
   get longer ones.
-- Where the sides are uneven, or have different numbers of the boots or builds that a plan adds, a
-  planned run is no shorter than its benchmark's shortest timed one, on either side, before trimming.
+- The shortest and longest timed runs that limit a planned one are of either side, before trimming.
 - A plan prices each side by its own timings, even for a run as long as only the other side's.
 - A planned run is taken to follow the course of the timed ones, and then to go on as they ended. So
   an iteration is priced at the steady mean, at the mean of the runs' later halves or at the longest
@@ -77,11 +80,6 @@ None.
   what it covers wouldn't narrow the trimmed runs' intervals. The report says which. A side's second
   build often widens them, since it's then bounded by two builds and not by its many boots.
 - A budget or a cost is from 0s to a year.
-- `--looks` is from 1, the default, to 100, and is refused without `--gate`.
-- For N looks and the B benchmarks that either file has, the gate works out intervals, verdicts, gains
-  and the plan at 100 − (100 − confidence) / (B × N) percent, unrounded, even above 99.9.
-- The gate's floor is the low end of the printed tolerance. A benchmark is cleared if its printed
-  interval starts at or above it, regressed if it ends below it, and otherwise open.
-- The patch fails (exit 1) if any benchmark is regressed, passes (0) if all are cleared, and is
-  otherwise open (4). Exit codes 2 and 3 come first.
 - The gate's lists spell and order names as the summary does, and an empty list loses its line.
+- A gated report has a "Next round" only with `--budget`, like any other. If the only open benchmarks
+  are in one file, it says that none is needed, and the patch stays open.

@@ -184,23 +184,29 @@ The proofs start from the timings as they were read, and cover the calls that do
 - **The second interval** is there exactly when sides that were found uneven get an interval. It and
   its ratio come from just the shared stretch of every untrimmed run. The benchmark's interval is then
   the smallest that holds both, and otherwise it's the first. So a verdict needs the shared stretch to
-  agree. Finding whether the sides are uneven, and the report's line about it, are only tested.
+  agree. Sides are found uneven exactly when their shares of lengths or, without `--warmup`, their
+  numbers for the usual warm-up differ. Working those out, and the report's line, are only tested.
 - **The verdict** is equivalent exactly when the entire interval lies within the tolerance. Faster
   has a ratio above 1, and slower a ratio below 1. A benchmark's summary row has its own verdict.
   Putting those rows into the report is only tested.
-- **A plan** has work for just the undecided benchmarks that both files have. Its builds, boots, runs
-  and iterations, on both sides, add up to no more than the budget, at the costs that you give and
-  each benchmark's own prices. An iteration's price is at least the two sides' steady means together,
-  and a run's includes their cold starts. Measuring the means, the cold starts and the longest
-  warm-up is only tested, and a machine that's slower next time will take longer. If the planner names
-  a least budget in place of a plan, that's more than yours. Its other refusals for cost or for lack
-  of gain are only tested.
-- **A planned run** is no longer than the longest timed one, or than the least for its warm-up, where
-  the sides were found uneven or have different numbers of what the plan adds. Working out that least
-  is only tested.
+- **The gate** exits 0 for a report only if every benchmark of either file has an interval that starts
+  at or above the floor, and so rules out a slowdown beyond your tolerance. Unless output was lost, the
+  code is 0 exactly when all are cleared, 1 exactly when any is regressed, and otherwise 4. The report's
+  first line comes from that same decision. The confidence is split into B × N shares, or one without
+  `--gate`. Working out a share's percent, and the wording and the lists of names, are only tested.
+- **A plan** has work for just the undecided benchmarks that both files have, or with `--gate` the
+  open ones, and there's none for a patch that fails. Its builds, boots, runs and iterations, on both
+  sides, add up to no more than the budget, at the costs that you give and each benchmark's own
+  prices. An iteration's price is at least the two sides' steady means together, and a run's includes
+  their cold starts. Measuring the means, the cold starts and the longest warm-up is only tested, and
+  a machine that's slower next time will take longer. If the planner names a least budget in place of
+  a plan, that's more than yours. Its other refusals for cost or for lack of gain are only tested.
+- **A planned run** is no shorter than the shortest timed one, and no longer than the longest or than
+  the least for its warm-up, where the sides were found uneven or have different numbers of what the
+  plan adds. Working out that least is only tested.
 - **The printed plan** is that plan: it has the same counts, and quotes a time between its cost and
   the budget. Lining up the columns, indenting the lines and spelling a duration are only tested. If
-  there's a report and the exit code is 0, all of it was printed.
+  there's a report and the exit code is 0, 1 or 4, all of it was printed.
 
 ## What's only tested
 - Reading the files, against a plain model, with the rows in any order and with a row repeated. Of
@@ -209,9 +215,12 @@ The proofs start from the timings as they were read, and cover the calls that do
 - The interval's confidence, by worked examples and by simulated experiments. Those count how often
   a useless patch is called a change, and how often a change just beyond the tolerance, either way,
   is called equivalent. At 95% confidence, that has to be at most 2.5% of the time. Their noise is normal.
+- The gate's error rates, by following its plans on a simulated machine with normal noise. At 95%, at
+  most 5% of patches may fail that slow ten benchmarks by just the tolerance, over three looks, or pass
+  that slow one just beyond it, over eight. The script above is run too.
 - Unevenness, against a plain model. That unequal lengths don't make a useless patch a change: on
   runs of any course with no noise, and by counting false alarms where they warm up, stall, throttle
-  or speed up.
+  or speed up, and where only one side loses its warm-up.
 - The usual warm-up, against a plain model, and by counting wrong verdicts where short and long runs
   share a clear warm-up, also after following a plan.
 - The variation at each level and the advice, by worked examples and simulated noise.
