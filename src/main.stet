@@ -142,6 +142,10 @@ fn exit_code(benchmarks: [Benchmark], settings: Settings) -> u8 {
 }
 
 fn report_on(benchmarks: [Benchmark], settings: Settings, options: Options) -> Text {
+  claim if settings.is_gated() {
+    result.starts_with("Patch: {gate.decide(benchmarks, settings.tolerance).word}\n")
+  }
+
   // The report ends with the round that was planned for the budget and the costs that were given.
   claim if options.budget is some(given) {
     given_costs = Costs {
