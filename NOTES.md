@@ -1,26 +1,21 @@
 # Notes
 
 ## Open questions
-- **Should sides also be uneven when their usual warm-ups agree, but different shares of their runs
-  lose that warm-up?** They aren't, since the owner's rule compares just the two medians, and rules 5
-  and 10 below can then fail. Up to half of the noisier side's runs can keep their warm-up. These
-  had forty boots a side, each with a run of ten whose first four iterations were slow:
-  - 10% slow, with jitter of 2% before and 1% after: the gate passed a 2.1% slowdown in 64 of 200
-    tries, and in none with `--warmup 4`.
-  - The same with the jitters swapped: it failed a 1.9% slowdown in 54 of 200, and in 1 with `--warmup 4`.
-  - 30% slow, with jitter of 1% and 5.5%, and no gate: 207 of 400 useless patches were called slower,
-    and none with `--warmup 4`.
+- **Should a row that can't be used be let through if its boot is skipped?** It isn't, because of rule
+  7 below. A repeated row, or a time that's blank or out of range, stops the command even there, so
+  such a row has to be mended or removed although the files are the owner's record.
 
 ## Rules that must always hold
 1. One boot on a side never gets me a verdict, however many iterations it holds.
 2. Warm-up removal takes only an unbroken opening stretch of a run, and never all of it.
 3. "Equivalent" means that the entire interval lies within my tolerance, and a change beyond my
    tolerance is called equivalent no more often than my confidence allows. That rate assumes roughly
-   normal noise, and covers only the builds that were timed.
+   normal noise, and covers only the builds that were timed. Without `--warmup`, it doesn't cover a
+   warm-up so close to the jitter that only some runs show it.
 4. The plan never costs more than my budget.
 5. A patch that does nothing is called faster or slower no more often than my confidence allows,
    even with few boots, however its runs speed up or slow down, and whatever their lengths on each
-   side. That rate assumes roughly normal noise, and covers only the builds that were timed.
+   side. That rate has the same limits as the one in rule 3.
 6. The same timings give me the same report, whatever order their rows are in.
 7. A row that can't be used stops the command and is named. It's never skipped or counted twice.
 8. The second interval only ever widens the first, and never gets a single boot a verdict.
@@ -29,6 +24,7 @@
 10. Over all my benchmarks and declared looks, the gate fails a patch that slows nothing beyond my
     tolerance, or passes one that does, no more often than my confidence allows, within the limits
     on the rates in rules 3 and 5.
+11. How long a skipped boot's iterations took never changes a number in the report.
 
 ## Other rules
 - Columns are found by name, in any order or case, and other columns are ignored. No two may have the
@@ -37,6 +33,12 @@
 - Two rows with the same five labels are refused, and so is a time outside 1e-15 to 1e9 seconds.
 - A benchmark that only one file has is undecided, and is left out of the plan. It isn't trimmed, so
   its short runs are never refused.
+- A benchmark whose boots on one side are all skipped is reported as if that file didn't have it.
+- A benchmark with no boot left on either side stays in the report as undecided, and is left out of
+  the plan. With `--gate` it's open, and has its share of the confidence.
+- Spaces around a label in a file are dropped, but those in the name of a boot to skip aren't.
+- A boot whose own label has a slash can't be skipped, since a name is split at its last one.
+- Where several names of boots to skip are bad, the refusal gives just one of them.
 - At every level, a mean weighs its units equally, however many timings each holds.
 - In a run of five or more iterations, detected warm-up is the opening iterations that are over three
   standard deviations of the side's jitter slower than the median of the run's later half. It's at
@@ -50,6 +52,7 @@
 - The resampled interval is widened where Student's t on the top level is wider.
 - An interval that's wholly within the tolerance is equivalent, even if it leaves out 1. Any other
   that leaves out 1 is faster or slower, even if part of it is within the tolerance.
+- Sides whose usual warm-ups agree don't become uneven because different shares of their runs lose it.
 - Uneven sides with a single boot get no line about how they differ, but their planned runs are limited.
 - A mean is shown in ns, us, ms or s. One that rounds up to 1000 of a unit below seconds takes the next.
 - A level that's never repeated has no variation or gain of its own, and counts in the level above.
