@@ -3,7 +3,7 @@ import ./interval { Interval, Method, Ratio }
 import ./pace { Pace }
 import ./shares
 import ./stretch { Stretch }
-import ./timings { Side }
+import ./timings { Side, Suite }
 import ./verdict { Tolerance, Verdict }
 import ./warmup { Policy, Rule }
 
@@ -185,40 +185,33 @@ pub fn Assessment.is_uneven(self) -> Bool { @unevenness is not none }
 
 pub fn Assessment.ratio(self) -> F64 { interval.speed_ratio(@before.steady, @after.steady) }
 
-// A benchmark that only one file has can't be assessed, and is undecided.
-pub type Outcome = assessed(Assessment) | only_before | only_after
+// A benchmark that lacks timings on a side can't be assessed, and is undecided.
+pub type Outcome = assessed(Assessment) | only_before | only_after | all_skipped
 pub data Benchmark { name: Text, outcome: Outcome }
 
 // A fixed or a usual warm-up would leave nothing of one of this benchmark's runs.
 pub data WarmupTooLong { benchmark: Text, iterations: Int, warmup: Int }
 
 // Whether the outcome comes from the timings that each file has under the benchmark's own name.
-pub spec fn Benchmark.is_from(
-  self,
-  before: Map<Text, Side>,
-  after: Map<Text, Side>,
-  settings: Settings,
-) -> Bool {
-  match (before.get(@name), after.get(@name)) {
+pub spec fn Benchmark.is_from(self, before: Suite, after: Suite, settings: Settings) -> Bool {
+  match (side_of(before, @name), side_of(after, @name)) {
     (some(old_side), some(new_side)) => @outcome is :assessed(assessment)
       and assess(old_side, new_side, settings) returns expected
       and identical(assessment, expected)
     (some(_), none) => @outcome is :only_before
     (none, some(_)) => @outcome is :only_after
-    (none, none) => false
+    (none, none) => @outcome is :all_skipped and (before.has(@name) or after.has(@name))
   }
 }
 
-pub fn names(before: Map<Text, Side>, after: Map<Text, Side>) -> List<Text> {
+fn side_of(suite: Suite, name: Str) -> read Side? { try suite.get(name) }
+
+pub fn names(before: Suite, after: Suite) -> List<Text> {
   Set.of(before.keys() + after.keys()).keys().sorted()
 }
 
-// Returns every benchmark that either side has, in the order of their names.
-pub fn assess_all(
-  before: Map<Text, Side>,
-  after: Map<Text, Side>,
-  settings: Settings,
-) -> List<Benchmark> {
+// Returns every benchmark that either file has, in the order of their names.
+pub fn assess_all(before: Suite, after: Suite, settings: Settings) -> List<Benchmark> {
   claim if succeeds {
     every benchmark in result { benchmark.is_from(before, after, settings) }
   }
@@ -236,18 +229,21 @@ pub fn assess_all(
 
   // The benchmark that a refusal names is one that can't be assessed.
   claim if fails problem {
-    before.get(problem.benchmark) is some(old_side)
-      and after.get(problem.benchmark) is some(new_side)
+    side_of(before, problem.benchmark) is some(old_side)
+      and side_of(after, problem.benchmark) is some(new_side)
       and assess(old_side, new_side, settings) fails _
   }
 
   names(before, after).map(name => {
-    old_side = before.get(name) else return Benchmark { name, outcome: :only_after }
-    new_side = after.get(name) else return Benchmark { name, outcome: :only_before }
-    assessment = assess(old_side, new_side, settings) catch e {
-      fail WarmupTooLong { benchmark: name, iterations: e.iterations, warmup: e.warmup }
+    outcome: Outcome = match (side_of(before, name), side_of(after, name)) {
+      (some(old_side), some(new_side)) => :assessed(assess(old_side, new_side, settings) catch e {
+        fail WarmupTooLong { benchmark: name, iterations: e.iterations, warmup: e.warmup }
+      })
+      (some(_), none) => :only_before
+      (none, some(_)) => :only_after
+      (none, none) => :all_skipped
     }
 
-    Benchmark { name, outcome: :assessed(assessment) }
+    Benchmark { name, outcome }
   })
 }

@@ -31,7 +31,8 @@ test "statuses at and around the floor" {
 
 test "a benchmark with no interval is open" {
   expect status(timed([each(0.5, 1.0, 2.0)]), 2) == :open
-  expect status(Benchmark { name: "f", outcome: each(:only_before, :only_after) }, 2) == :open
+  lacking = Benchmark { name: "f", outcome: each(:only_before, :only_after, :all_skipped) }
+  expect status(lacking, 2) == :open
 }
 
 test "one regression fails a patch, and one open benchmark keeps it from passing" {

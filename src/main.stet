@@ -12,7 +12,7 @@ import ./interval { Method, Resamples }
 import ./planner
 import ./report
 import ./results
-import ./timings { Side }
+import ./timings { Suite }
 import ./verdict { Tolerance }
 import ./warmup { Policy }
 
@@ -73,7 +73,7 @@ spec fn Options.asks_for(self, settings: Settings, benchmark_count: Int) -> Bool
 // Holds the message for the user.
 type BadInput { message: Text }
 
-fn read_results(file: cli.File) -> Map<Text, Side> {
+fn read_results(file: cli.File) -> Suite {
   text = io.read_text(file.path()) catch e { fail BadInput { message: "{e.unquoted()}" } }
   results.parse(text) catch e { fail BadInput { message: "{file.text()}: {e}" } }
 }

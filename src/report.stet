@@ -77,7 +77,7 @@ fn summary_row(benchmark: Benchmark) -> List<Text> {
     :assessed(found) => result[1] == found.verdict.name
       and result[2] == found.ratio().to_fixed(4)
       and if found.interval is some(ends) { result[3] == range(ends) } else { result[3] == "-" }
-    :only_before | :only_after => result[1] == "undecided"
+    :only_before | :only_after | :all_skipped => result[1] == "undecided"
   }
 
   :assessed(assessment) = benchmark.outcome else return [benchmark.name, "undecided", "-", "-"]
@@ -96,6 +96,7 @@ fn details(benchmark: Benchmark, confidence: Confidence, costs: Costs) -> Text {
   body = match benchmark.outcome {
     :only_before => "There are no timings after the patch.\n"
     :only_after => "There are no timings before the patch.\n"
+    :all_skipped => "There are no timings before or after the patch.\n"
     :assessed(assessment) => {
       advised = advice.advise(assessment, confidence, costs)
       means(assessment) + levels(assessment, advised) + cautions(assessment) + best_level(advised)

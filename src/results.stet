@@ -1,6 +1,6 @@
 // Reads one side's CSV file, which has a row for each timing, into a hierarchy for each benchmark.
 import csv
-import ./timings { Boot, Build, Run, Seconds, Side }
+import ./timings { Boot, Build, Run, Seconds, Side, Suite }
 
 type Label = Text where not it.is_empty(), "can't be blank"
 
@@ -33,7 +33,7 @@ type Builds = Map<Text, Boots>
 data Timing { iteration: Int, seconds: Seconds, line: Int }
 
 // Returns the timings by the name of their benchmark.
-pub fn parse(text: Str) -> Map<Text, Side> {
+pub fn parse(text: Str) -> Suite {
   var reader = csv.named_reader(text, ','), benchmarks = Map<Text, Builds>()
   reader.rename_columns(name => name.trim().lower_ascii())
   while reader.next() {
@@ -47,7 +47,7 @@ pub fn parse(text: Str) -> Map<Text, Side> {
 
   if benchmarks.is_empty() { fail Problem.no_timings }
 
-  var sides = Map<Text, Side>()
+  var sides: Suite = Map()
   for name, builds in benchmarks { sides[name] = to_side(builds) }
   sides
 }

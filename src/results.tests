@@ -58,7 +58,7 @@ test "every row is kept, whatever their order" (labels: List<(Few, Few, Few, Few
   })
 
   sides = parse(header + rows.join(""))
-  expect sides.get("f")?.count(:iteration) == rows.size
+  expect sides.get("f") is some(some(side)) and side.count(:iteration) == rows.size
   expect sides == parse(header + rows.reversed().join(""))
 }
 
@@ -98,7 +98,7 @@ test "rows in any order go to the units that their labels name" (labels: List<La
   var rows = Set.of(labels + [[0; 5]]).keys(), rng = random.new(seed)
   rng.shuffle(edit rows)
   expect parse(file_of(rows))
-    == Map.of(units(rows, 0), benchmark => ("{benchmark[0][0]}", model_side(benchmark)))
+    == Map.of(units(rows, 0), benchmark => ("{benchmark[0][0]}", some(model_side(benchmark))))
 }
 
 test "a repeated row is refused wherever it is, with both lines" (labels: List<Labels>, seed: Int) {

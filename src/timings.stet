@@ -14,6 +14,9 @@ pub data Boot { runs: List<Run> } where runs.size > 0
 pub data Build { boots: List<Boot> } where boots.size > 0
 pub data Side { builds: List<Build> } where builds.size > 0
 
+// One file's benchmarks by name. One whose boots were all skipped is still there, with no side.
+pub type Suite = Map<Text, Side?>
+
 pub spec fn Side.has_one_boot(self) -> Bool { @builds.size == 1 and @builds[0].boots.size == 1 }
 
 pub fn Side.boot_count(self) -> Int {
