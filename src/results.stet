@@ -15,13 +15,19 @@ data Row {
 
 Row is csv.Csv
 
-pub type Problem = no_timings | repeated(line: Int, first_line: Int)
+pub type Problem =
+  | no_timings
+  | repeated(line: Int, first_line: Int)
+  | no_slash(name: Text)
+  | no_such_boot(name: Text)
 
 pub Problem is Shown {
-  fn text(self) -> LogLine {
+  fn text(self) -> Text {
     match self {
       :no_timings => "there are no timings"
       :repeated(line, first_line) => "line {line}: the same labels as line {first_line}"
+      :no_slash(name) => "can't skip \"{name}\": expected BUILD/BOOT"
+      :no_such_boot(name) => "can't skip \"{name}\": no row has that build and boot"
     }
   }
 }
@@ -32,8 +38,29 @@ type Boots = Map<Text, Runs>
 type Builds = Map<Text, Boots>
 data Timing { iteration: Int, seconds: Seconds, line: Int }
 
-// Returns the timings by the name of their benchmark.
-pub fn parse(text: Str) -> Suite {
+data BootName { build: Text, boot: Text }
+
+// A build's label may have slashes of its own.
+fn split_name(name: Str) -> BootName {
+  (build, some(boot)) = name.cut_last('/') else fail Problem.no_slash(name)
+  BootName { build, boot }
+}
+
+// Returns the timings by the name of their benchmark, without the boots that `to_skip` names as
+// BUILD/BOOT. The rows of those boots are checked like any others.
+pub fn parse(text: Str, to_skip: [Text] = []) -> Suite {
+  skipped = Set.of(to_skip.map(name => split_name(name)))
+  benchmarks = read_rows(text)
+  if first_unmatched(skipped, benchmarks) is some(name) {
+    fail Problem.no_such_boot("{name.build}/{name.boot}")
+  }
+
+  var sides: Suite = Map()
+  for name, builds in benchmarks { sides[name] = to_side(builds, skipped) }
+  sides
+}
+
+fn read_rows(text: Str) -> Map<Text, Builds> {
   var reader = csv.named_reader(text, ','), benchmarks = Map<Text, Builds>()
   reader.rename_columns(name => name.trim().lower_ascii())
   while reader.next() {
@@ -46,15 +73,43 @@ pub fn parse(text: Str) -> Suite {
   }
 
   if benchmarks.is_empty() { fail Problem.no_timings }
-
-  var sides: Suite = Map()
-  for name, builds in benchmarks { sides[name] = to_side(builds) }
-  sides
+  benchmarks
 }
 
-fn to_side(builds: Builds) -> Side { Side { builds: by_label(builds, boots => to_build(boots)) } }
-fn to_build(boots: Boots) -> Build { Build { boots: by_label(boots, runs => to_boot(runs)) } }
-fn to_boot(runs: Runs) -> Boot { Boot { runs: by_label(runs, timings => to_run(timings)) } }
+fn first_unmatched(names: Set<BootName>, benchmarks: Map<Text, Builds>) -> BootName? {
+  var matched = Set<BootName>()
+  for _, builds in benchmarks {
+    if matched.size == names.size { break }
+
+    for build, boots in builds {
+      for boot, _ in boots {
+        name = BootName { build, boot }
+        if names.has(name) { matched.put(name) }
+      }
+    }
+  }
+
+  names.difference(matched).keys().first()
+}
+
+// Returns none if every boot is skipped, and so does `to_build`.
+fn to_side(builds: Builds, skipped: Set<BootName>) -> Side? {
+  kept = by_label(builds, (build, boots) => to_build(build, boots, skipped))
+  if kept.is_empty() { none } else { Side { builds: kept } }
+}
+
+fn to_build(build: Str, boots: Boots, skipped: Set<BootName>) -> Build? {
+  kept = by_label(boots, (boot, runs) => {
+    checked = to_boot(runs)  // This refuses a repeated row, even in a boot that's skipped.
+    if skipped.has(BootName { build, boot }) { none } else { checked }
+  })
+
+  if kept.is_empty() { none } else { Build { boots: kept } }
+}
+
+fn to_boot(runs: Runs) -> Boot {
+  Boot { runs: by_label(runs, (_, timings) => some(to_run(timings))) }
+}
 
 fn to_run(timings: [Timing]) -> Run {
   // A run has each of its rows once, in the order of their numbers, and a repeated number is
@@ -78,7 +133,9 @@ fn to_run(timings: [Timing]) -> Run {
 }
 
 // Converts the units in the order of their labels, so that the order of the rows has no effect on
-// what is resampled.
-fn by_label<T, U, E>(units: Map<Text, T>, convert: fn(T) -> U fails E) -> List<U> {
-  units.keys().sorted().map(label => convert(units.get(label) else panic("that's one of its keys")))
+// what is resampled. Leaves out those that convert to none.
+fn by_label<T, U: Owned, E>(units: Map<Text, T>, convert: fn(Str, T) -> U? fails E) -> List<U> {
+  units.keys().sorted().filter_map(label => {
+    convert(label, units.get(label) else panic("that's one of its keys"))
+  })
 }

@@ -3,8 +3,8 @@ import ./fixtures { boot_of, side_of_boots }
 
 const header = "benchmark,build,boot,run,iteration,seconds\n"
 
-fn complaint(text: Str) -> Text {
-  _ = parse(text) catch e { return "{e}" }
+fn complaint(text: Str, to_skip: [Text] = []) -> Text {
+  _ = parse(text, to_skip) catch e { return "{e}" }
   "none"
 }
 
@@ -117,4 +117,47 @@ test "a row that might be lost among its neighbors, or read two ways, is refused
   expect complaint(header + "f,a,1,1,1,2\n\nf,a, 1 ,1,01,3\n")
     == "line 4: the same labels as line 2"
   expect complaint("Seconds,{header}1,f,a,1,1,1,2\n") == "two columns have the same name, on line 1"
+}
+
+fn boot_name(row: Labels) -> Text { "{row[1]}/{row[2]}" }
+
+test "skipping boots is like deleting their rows, but keeps every benchmark" (
+  labels: List<Labels>,
+  seed: Int,
+) {
+  var rows = Set.of(labels + [[0; 5]]).keys(), rng = random.new(seed)
+  rng.shuffle(edit rows)
+  to_skip = List.filled_by(rng.below(9), _ => boot_name(rows[rng.below(rows.size)]))
+  expected: Suite = Map.of(units(rows, 0), benchmark => {
+    kept = benchmark.filter(row => not to_skip.has(boot_name(row)))
+    ("{benchmark[0][0]}", if kept.is_empty() { none } else { some(model_side(kept)) })
+  })
+
+  expect parse(file_of(rows), to_skip) == expected
+}
+
+const slashed_rows = header + "f,next/core,3,1,1,9\nf,next,core/3,1,1,2\ng,b,10,1,1,4\n"
+
+test "a boot's name is split at its last slash" {
+  expect parse(slashed_rows, ["next/core/3"]).get("f") == side_of_boots([[2.0]])
+  expect parse(header + "f,next,core/3,1,1,2\n", ["next/core/3"]) fails Problem.no_such_boot(_)
+}
+
+test "a name is refused unless both of its labels are exactly those of one row" {
+  name =
+    each("b/1", "b/010", "B/10", "b/ 10", "b/10/", "b/3", "core/3", "next/core", "b/", "/10", "/")
+  expect complaint(slashed_rows, ["b/10", name, "next/core/3"])
+    == "can't skip \"{name}\": no row has that build and boot"
+}
+
+test "a name with no slash is refused" {
+  name = each("10", "b", "")
+  expect complaint(slashed_rows, ["b/10", name]) == "can't skip \"{name}\": expected BUILD/BOOT"
+}
+
+test "a row that can't be used is named even in a skipped boot" {
+  rows = header + "f,a,1,1,1,2\nf,a,2,1,1,2\n"
+  expect complaint(rows + "f,a,2,1,1,3\n", ["a/2"]) == "line 4: the same labels as line 3"
+  expect complaint(rows + "f,a,2,1,2,0\n", ["a/2"])
+    == "seconds: has to be from 1e-15 to 1e9, on line 4"
 }
