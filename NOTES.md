@@ -38,6 +38,7 @@
   the plan. With `--gate` it's open, and has its share of the confidence.
 - Spaces around a label in a file are dropped, but those in the name of a boot to skip aren't.
 - A boot whose own label has a slash can't be skipped, since a name is split at its last one.
+- The lists of skipped boots spell names as the summary does.
 - Where several names of boots to skip are bad, the refusal gives just one of them.
 - At every level, a mean weighs its units equally, however many timings each holds.
 - In a run of five or more iterations, detected warm-up is the opening iterations that are over three

@@ -28,6 +28,8 @@ data Options {
   // the confidence of each interval, or with --gate of them all
   confidence: ConfidencePercent = 95,
   warmup: Size?,  // trim this many iterations from each run, instead of detecting its warm-up
+  skip_before: List<Text>,  // leave out a boot of BEFORE that you know was disturbed
+  skip_after: List<Text>,  // leave out a boot of AFTER that you know was disturbed
   build_cost: Cost = 10m,  // the machine time for a build
   boot_cost: Cost = 1m,  // the machine time for a boot
   run_cost: Cost = 1s,  // the machine time to start a run, apart from its iterations
@@ -39,7 +41,9 @@ Options is cli.Cli {
   before as "BEFORE",
   after as "AFTER",
   tolerance as "--tolerance PERCENT",
-  confidence as "--confidence PERCENT"
+  confidence as "--confidence PERCENT",
+  skip_before as "--skip-before BUILD/BOOT",
+  skip_after as "--skip-after BUILD/BOOT"
 }
 
 fn Options.settings(self, benchmark_count: Size) -> Settings {
@@ -73,9 +77,9 @@ spec fn Options.asks_for(self, settings: Settings, benchmark_count: Int) -> Bool
 // Holds the message for the user.
 type BadInput { message: Text }
 
-fn read_results(file: cli.File) -> Suite {
+fn read_results(file: cli.File, to_skip: [Text]) -> Suite {
   text = io.read_text(file.path()) catch e { fail BadInput { message: "{e.unquoted()}" } }
-  results.parse(text) catch e { fail BadInput { message: "{file.text()}: {e}" } }
+  results.parse(text, to_skip) catch e { fail BadInput { message: "{file.text()}: {e}" } }
 }
 
 fn nothing_left(problem: WarmupTooLong, policy: Policy) -> Text {
@@ -99,18 +103,23 @@ fn make_report(options: Options) -> Report {
     }
   }
 
-  // The first file is the side before the patch, and the second the side after it.
+  // The first file is the side before the patch, and the second the side after it. Each loses
+  // the boots that were named for it.
   claim before benchmark.assess_all(old_sides, new_sides, _) {
-    (any read_results(file) returned sides {
-      identical(file, options.before) and identical(sides, old_sides)
+    (any read_results(file, to_skip) returned sides {
+      identical(file, options.before)
+        and to_skip == options.skip_before
+        and identical(sides, old_sides)
     })
-      and any read_results(file) returned sides {
-        identical(file, options.after) and identical(sides, new_sides)
+      and any read_results(file, to_skip) returned sides {
+        identical(file, options.after)
+          and to_skip == options.skip_after
+          and identical(sides, new_sides)
       }
   }
 
-  before = read_results(options.before)
-  after = read_results(options.after)
+  before = read_results(options.before, options.skip_before)
+  after = read_results(options.after, options.skip_after)
   settings = options.settings(benchmark.names(before, after).size)
   benchmarks = benchmark.assess_all(before, after, settings) catch e {
     fail BadInput { message: nothing_left(e, settings.warmup) }
@@ -159,7 +168,12 @@ fn report_on(benchmarks: [Benchmark], settings: Settings, options: Options) -> T
   }
 
   costs = Costs { build: options.build_cost, boot: options.boot_cost, run: options.run_cost }
-  text = report.render(benchmarks, settings, costs)
+  skipped = report.Skipped {
+    before: Set.of(options.skip_before),
+    after: Set.of(options.skip_after),
+  }
+
+  text = report.render(benchmarks, settings, costs, skipped)
   budget = options.budget else return text
   "{text}\n{report.next_round(planner.next_round(benchmarks, settings, costs, budget), budget)}"
 }

@@ -13,7 +13,10 @@ import ./timings { Level }
 import ./variation { Variation }
 import ./verdict { Tolerance }
 
-pub fn render(benchmarks: [Benchmark], settings: Settings, costs: Costs) -> Text {
+// The names of each side's skipped boots, in the order that they were first given.
+pub data Skipped { before: Set<Text>, after: Set<Text> }
+
+pub fn render(benchmarks: [Benchmark], settings: Settings, costs: Costs, skipped: Skipped) -> Text {
   // A gated report opens with the decision that the exit code comes from.
   claim if settings.is_gated() {
     result.starts_with("Patch: {gate.decide(benchmarks, settings.tolerance).word}\n")
@@ -21,7 +24,7 @@ pub fn render(benchmarks: [Benchmark], settings: Settings, costs: Costs) -> Text
 
   var sections = List<Text>()
   if settings.gate is some(looks) { sections.push(patch(benchmarks, settings, looks)) }
-  sections.push(summary(benchmarks, settings))
+  sections.push(summary(benchmarks, settings) + skipped_boots(skipped))
   for benchmark in benchmarks {
     sections.push(details(benchmark, settings.method.confidence, costs))
   }
@@ -31,21 +34,28 @@ pub fn render(benchmarks: [Benchmark], settings: Settings, costs: Costs) -> Text
 }
 
 fn patch(benchmarks: [Benchmark], settings: Settings, looks: Looks) -> Text {
-  body = listing("Regressed", :regressed, benchmarks, settings.tolerance)
-    + listing("Open", :open, benchmarks, settings.tolerance)
+  body = listing("Regressed", names_with(:regressed, benchmarks, settings.tolerance))
+    + listing("Open", names_with(:open, benchmarks, settings.tolerance))
     + "The {given_confidence(settings)} confidence covers "
     + "{benchmarks.size.with_noun("benchmark", "benchmarks")} and "
     + "{looks.with_noun("look", "looks")} together.\n"
   "Patch: {gate.decide(benchmarks, settings.tolerance).word}\n{indented(body)}"
 }
 
-fn listing(label: Str, status: Status, benchmarks: [Benchmark], tolerance: Tolerance) -> Text {
-  names = benchmarks.filter_map(each => if gate.status(each, tolerance) == status {
+fn names_with(status: Status, benchmarks: [Benchmark], tolerance: Tolerance) -> List<Text> {
+  benchmarks.filter_map(each => if gate.status(each, tolerance) == status {
     each.name
   } else {
     none
   })
+}
 
+fn skipped_boots(skipped: Skipped) -> Text {
+  listing("Boots skipped before", skipped.before.keys())
+    + listing("Boots skipped after", skipped.after.keys())
+}
+
+fn listing(label: Str, names: [Text]) -> Text {
   if names.is_empty() { return "" }
 
   // As a table's one cell, the names get just the changes that make them safe in the summary.
