@@ -923,6 +923,77 @@ test "a skipped boot's name can't write to the terminal" with scenarios {
   })
 }
 
+test "a side that's skipped down to one boot gets no verdict" with scenarios {
+  with_tool(() => {
+    result = run_on(boots("f", [2.0, 2.0]), boots("f", steady), "--skip-before a/0")
+    expect findings(result)[0] == "f undecided 2.0000 -"
+  })
+}
+
+test "skipping all of a benchmark's boots can't get a patch through the gate" with scenarios {
+  (old_rows, options, lacking) = each(
+    ("fork,x,1,1,1,1\n", "--skip-before x/1", "before"),
+    ("fork,x,1,1,1,1\n", "--skip-after x/1", "after"),
+    ("fork,x,1,1,1,1\n", "--skip-before x/1 --skip-after x/1", "before or after"),
+    ("", "--skip-after x/1", "before or after"),
+  )
+  cleared = boots("exec", steady)
+  with_tool(() => {
+    result =
+      run_on(cleared + old_rows, cleared + "fork,x,1,1,1,2\n", "{options} --gate --budget 1h")
+    expect result.exit_code == 4
+    expect opening(result).contains("Open: fork\n  The 95% confidence covers 2 benchmarks")
+    expect result.stdout.contains("\nfork\n  There are no timings {lacking} the patch.\n\n")
+    expect result.stdout.ends_with("no benchmark that both sides have is open.\n")
+  })
+}
+
+test "skipping every boot leaves the patch open" with scenarios {
+  rows = boots("f", [1.0])
+  with_tool(() => {
+    expect run_on(rows, rows, "--skip-before a/0 --skip-after a/0 --gate").exit_code == 4
+  })
+}
+
+type DisturbedRun = List<Pace> where 1 <= it.size <= 12
+
+// Returns the rows of a boot that's labeled "backup". An iteration takes `pace` seconds.
+fn disturbed_rows(name: Str, build: Str, disturbed: [DisturbedRun]) -> Text {
+  var rows = ""
+  for run, paces in disturbed {
+    for iteration, pace in paces { rows += "{name},{build},backup,{run},{iteration},{pace}\n" }
+  }
+
+  rows
+}
+
+// The disturbed boot is one of several in its build before the patch, and the only one after it.
+test "whatever a skipped boot holds, the report is the one without its rows" (
+  suite: Several<(Several<Pace>, Several<Pace>, Several<DisturbedRun>)>,
+  is_rebuilt: Bool,
+  is_gated: Bool,
+) with scenarios {
+  var before = "", after = "", old_backup = "", new_backup = ""
+  for index, (old_paces, new_paces, disturbed) in suite {
+    before += paced_rows("b{index}", old_paces, is_rebuilt)
+    after += paced_rows("b{index}", new_paces, is_rebuilt)
+    old_backup += disturbed_rows("b{index}", "0", disturbed)
+    new_backup += disturbed_rows("b{index}", "x", disturbed)
+  }
+
+  options = "--budget 2h --resamples 100 {if is_gated { "--gate" } else { "" }}"
+  skips = "--skip-before 0/backup --skip-after x/backup"
+  lists = "Boots skipped before: 0/backup\nBoots skipped after: x/backup\n"
+  with_tool(() => {
+    without = run_on(before, after, options)
+    expect without.stderr == ""
+    expect run_on(old_backup + before, after + new_backup, "{skips} {options}") == CommandResult {
+      ..without,
+      stdout: without.stdout.replace("1.0200.\n", "1.0200.\n{lists}"),
+    }
+  })
+}
+
 const example_before: [u8] = embed "../examples/before.csv"
 const example_after: [u8] = embed "../examples/after.csv"
 

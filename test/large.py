@@ -17,11 +17,11 @@ def write(path, benchmarks, shape, mean, rng):
                 file.write(f"b{benchmark},{build},{boot},{run},{iteration},{seconds:.6e}\n")
 
 
-def report(benchmarks, shape, after_mean, after_shape=None):
+def report(benchmarks, shape, after_mean, after_shape=None, options=()):
     rng = random.Random(1)
     write("before.csv", benchmarks, shape, 1e-3, rng)
     write("after.csv", benchmarks, after_shape or shape, after_mean, rng)
-    command = [os.environ["PROGRAM"], "before.csv", "after.csv", "--budget", "8760h"]
+    command = [os.environ["PROGRAM"], "before.csv", "after.csv", "--budget", "8760h", *options]
     return subprocess.run(command, check=True, stdout=subprocess.PIPE, text=True).stdout
 
 
@@ -33,6 +33,13 @@ assert long.splitlines()[1].split()[:2] == ["b0", "slower"], long
 uneven = report(1, (10, 10, 10, 1000), 1.1e-3, (10, 10, 10, 999))
 assert uneven.splitlines()[1].split()[:2] == ["b0", "slower"], uneven
 assert "also covers iterations 1 to 999 alone" in uneven, uneven
+
+# The same with half of the boots after the patch skipped, which leaves five of its builds.
+skipped = [f"{build}/{boot}" for boot, build in product(range(10), range(5))]
+halved = report(1, (10, 10, 10, 1000), 1.1e-3, options=[f"--skip-after={name}" for name in skipped])
+counts = {row[0]: (row[1], row[3]) for row in map(str.split, halved.splitlines()) if len(row) == 6}
+assert f"\nBoots skipped after: {', '.join(skipped)}\n" in halved, halved
+assert (counts["build"], counts["boot"]) == (("10", "5"), ("100", "50")), halved
 
 # A thousand benchmarks, nearly all of them undecided and so in the plan.
 wide = report(1000, (2, 2, 2, 10), 1e-3)
