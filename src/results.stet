@@ -42,6 +42,11 @@ data BootName { build: Text, boot: Text }
 
 // A build's label may have slashes of its own.
 fn split_name(name: Str) -> BootName {
+  claim succeeds == name.has('/')
+  claim if succeeds {
+    name == "{result.build}/{result.boot}" and not result.boot.has('/')
+  }
+
   (build, some(boot)) = name.cut_last('/') else fail Problem.no_slash(name)
   BootName { build, boot }
 }
@@ -49,6 +54,11 @@ fn split_name(name: Str) -> BootName {
 // Returns the timings by the name of their benchmark, without the boots that `to_skip` names as
 // BUILD/BOOT. The rows of those boots are checked like any others.
 pub fn parse(text: Str, to_skip: [Text] = []) -> Suite {
+  // Skipping never hides a benchmark from the gate.
+  claim if succeeds and read_rows(text) returns found {
+    every name, _ in found { result.has(name) }
+  }
+
   skipped = Set.of(to_skip.map(name => split_name(name)))
   benchmarks = read_rows(text)
   if first_unmatched(skipped, benchmarks) is some(name) {
@@ -92,17 +102,60 @@ fn first_unmatched(names: Set<BootName>, benchmarks: Map<Text, Builds>) -> BootN
   names.difference(matched).keys().first()
 }
 
-// Returns none if every boot is skipped, and so does `to_build`.
+// Whether `found` has just the build's boots that aren't skipped, each once and from its own rows.
+spec fn has_kept_boots(found: Build, build: Text, boots: Boots, skipped: Set<BootName>) -> Bool {
+  opaque
+  labels = boots.keys().sorted().filter(boot => not skipped.has(BootName { build, boot }))
+  found.boots.size == labels.size and every i, boot in labels {
+    boots.get(boot) is some(runs)
+      and to_boot(runs) returns whole
+      and identical(found.boots[i], whole)
+  }
+}
+
+spec fn keeps_a_boot(build: Text, boots: Boots, skipped: Set<BootName>) -> Bool {
+  any boot, _ in boots { not skipped.has(BootName { build, boot }) }
+}
+
 fn to_side(builds: Builds, skipped: Set<BootName>) -> Side? {
+  // The side has just the builds that keep a boot. If none does, there's no side.
+  claim if succeeds {
+    labels = builds.keys().sorted().filter(build => {
+      builds.get(build) is some(boots) and keeps_a_boot(build, boots, skipped)
+    })
+
+    match result {
+      none => labels.is_empty()
+      some(side) => side.builds.size == labels.size and every i, build in labels {
+        builds.get(build) is some(boots) and has_kept_boots(side.builds[i], build, boots, skipped)
+      }
+    }
+  }
+
   kept = by_label(builds, (build, boots) => to_build(build, boots, skipped))
   if kept.is_empty() { none } else { Side { builds: kept } }
 }
 
 fn to_build(build: Str, boots: Boots, skipped: Set<BootName>) -> Build? {
+  claim if succeeds { (result is not none) == keeps_a_boot(build, boots, skipped) }
+  claim if succeeds and result is some(found) { has_kept_boots(found, build, boots, skipped) }
+
   kept = by_label(boots, (boot, runs) => {
     checked = to_boot(runs)  // This refuses a repeated row, even in a boot that's skipped.
     if skipped.has(BootName { build, boot }) { none } else { checked }
   })
+
+  spec labels = boots.keys().sorted().filter(boot => not skipped.has(BootName { build, boot }))
+  prove every boot in boots.keys().sorted() {
+    boots.get(boot) is some(runs) and to_boot(runs) returns _
+  }
+
+  prove every boot, _ in boots { boots.keys().sorted().has(boot) }
+  prove (labels.size > 0) == keeps_a_boot(build, boots, skipped)
+  prove kept.size == labels.size
+  prove every i, boot in labels {
+    boots.get(boot) is some(runs) and to_boot(runs) returns whole and identical(kept[i], whole)
+  }
 
   if kept.is_empty() { none } else { Build { boots: kept } }
 }
