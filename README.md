@@ -53,7 +53,32 @@ run's timings, and `seconds` is wall-clock time. The other labels can be any tex
 | `--tolerance PERCENT` | 2 | The largest change that counts as equivalent |
 | `--confidence PERCENT` | 95 | The confidence of each benchmark's interval by itself, or with `--gate` of them all together |
 | `--warmup N` | detected | Trim this many iterations from every run |
+| `--skip-before BUILD/BOOT`, `--skip-after BUILD/BOOT` | none | Leave a boot out of that side. Each may be given many times |
 | `--resamples N`, `--seed N` | 2000, 1 | How to resample |
+
+## Skipping a disturbed boot
+If a backup ran during a boot, you can leave that boot out of every benchmark, and keep its rows:
+
+    tmp/verdicts examples/before.csv examples/after.csv --skip-before 1/4 --skip-after 1/2
+
+The report lists what was skipped, under its summary:
+
+    A ratio above 1 is faster. Equivalent means an interval within 0.9804 to 1.0200.
+    Boots skipped before: 1/4
+    Boots skipped after: 1/2
+
+**Skip a boot only for a known cause, never for how its times look.** Dropping the boots that look odd
+hides how much boots really vary, or a slowdown that only some of them show, and the error rates no
+longer hold.
+
+- A name is split at its last slash, so `for-next/core/3` is boot `3` of build `for-next/core`. Both
+  labels have to match exactly. A name with no slash, or that matches no row of that side's file, is
+  bad input. If it begins with a dash, write it as `--skip-after=-O2/3`.
+- A skipped boot counts toward nothing, with or without `--gate` and `--budget`, and nor does a build
+  that's left with no boot. Its rows still have to be valid. Give later boots new labels, or they're
+  skipped with it.
+- A benchmark with no boot left on one side is treated like one that only the other file has. With
+  none left on either side it's still listed, as undecided, and the gate counts it as open.
 
 ## The gate
 `--gate` answers one question: does this patch slow anything beyond your tolerance? With
@@ -114,6 +139,8 @@ patch. The confidence doesn't cover any further look.
   such a boot.
 - **A single build can get a verdict, and the error rates cover only the builds that were timed.**
   If rebuilds differ, time several on each side.
+- **Without `--warmup`, the error rates don't cover a warm-up so close to the jitter that only some
+  runs show it.** See Warm-up, below.
 - **A plan keeps no spare time.** It fits the budget at the times that were measured. A round can run
   over by chance, or if a side's runs go on slowing down past the length that was timed on that side.
 
@@ -175,7 +202,11 @@ The proofs start from the timings as they were read, and cover the calls that do
   that are over its limit, up to half. A warm-up is refused exactly when it would leave nothing of a
   run. Each side goes by its own jitter, and the first interval is for just the two trimmed sides.
   Working out the jitter, the medians and so the usual warm-up is only tested.
-- **Pairing.** Every benchmark of either file is assessed or marked as one-sided, once, from the
+- **Skipping.** A name is split at its last slash, and refused if it has none. Given the boots to skip,
+  a benchmark's side has just the others, each once and from its own rows, in just the builds that keep
+  one. No benchmark is lost, and each file is read with its own side's names. Passing the split names
+  on to each benchmark, refusing one that matches no row, and the report's lists are only tested.
+- **Pairing.** Every benchmark of either file is assessed or marked as lacking a side, once, from the
   timings under its own name, with before and after the right way round, and with the tolerance,
   confidence, warm-up, resamples and seed that you gave.
 - **The interval's** low end is at most its high end, and it holds the speed ratio, the resampled
@@ -211,6 +242,8 @@ The proofs start from the timings as they were read, and cover the calls that do
 ## What's only tested
 - Reading the files, against a plain model, with the rows in any order and with a row repeated. Of
   that, just the last step is proved: a run keeps each of its rows once, in order, or is refused.
+- That the whole report, with its plan and exit code, is the one for files without the skipped boots'
+  rows, apart from the lists and any benchmark with no boot left.
 - Reading the options, and the rest of the report's wording and layout.
 - The interval's confidence, by worked examples and by simulated experiments. Those count how often
   a useless patch is called a change, and how often a change just beyond the tolerance, either way,

@@ -1028,3 +1028,12 @@ test "the gated example prints what README.md shows" with scenarios {
       """
   })
 }
+
+test "the example with skipped boots prints what README.md shows" with scenarios {
+  with_tool(() => {
+    write_file("before.csv", example_before)
+    write_file("after.csv", example_after)
+    expect run_command("before.csv after.csv --skip-before 1/4 --skip-after 1/2").stdout
+      .contains("0.9804 to 1.0200.\nBoots skipped before: 1/4\nBoots skipped after: 1/2\n")
+  })
+}
