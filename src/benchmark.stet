@@ -204,7 +204,11 @@ pub spec fn Benchmark.is_from(self, before: Suite, after: Suite, settings: Setti
   }
 }
 
-fn side_of(suite: Suite, name: Str) -> read Side? { try suite.get(name) }
+fn side_of(suite: Suite, name: Str) -> read Side? {
+  claim if suite.get(name) is some(side) { identical(result, side) } else { result is none }
+
+  try suite.get(name)
+}
 
 pub fn names(before: Suite, after: Suite) -> List<Text> {
   Set.of(before.keys() + after.keys()).keys().sorted()
