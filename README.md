@@ -193,64 +193,68 @@ plan asks for no run shorter than that benchmark's shortest timed one, or longer
 a warm-up needs more, it asks for just the least that has room for it.
 
 ## What's proved
-The proofs start from the timings as they were read, and cover the calls that don't panic.
+The proofs start from the timings as they were read, and cover the calls that don't panic. They show
+that the answers follow from the intervals. They don't show that an interval holds the patch's true
+effect, so **no error rate is proved.**
 
 - **One boot.** A side with one boot leaves its benchmark undecided, however many iterations it has.
   A benchmark with two or more boots on each side gets an interval, unless its warm-up is refused.
 - **Trimming** keeps every build, boot and run. It takes only an unbroken opening stretch of a run,
-  and never all of it. A run loses exactly `--warmup`, the usual warm-up, or its opening iterations
-  that are over its limit, up to half. A warm-up is refused exactly when it would leave nothing of a
-  run. Each side goes by its own jitter, and the first interval is for just the two trimmed sides.
-  Working out the jitter, the medians and so the usual warm-up is only tested.
+  and never all of it. With `--warmup`, every run loses just that many iterations. Without it, a short
+  run loses the usual warm-up, and a longer one loses its slow opening, up to half of the run. A
+  warm-up is refused exactly when it would leave nothing of a run. Working out what counts as slow,
+  and so the usual warm-up, is only tested.
 - **Skipping.** A name is split at its last slash, and refused if it has none. Given the boots to skip,
-  a benchmark's side has just the others, each once and from its own rows, in just the builds that keep
-  one. No benchmark is lost, and each file is read with its own side's names. Passing the split names
-  on to each benchmark, refusing one that matches no row, and the report's lists are only tested.
-- **Pairing.** Every benchmark of either file is assessed or marked as lacking a side, once, from the
-  timings under its own name, with before and after the right way round, and with the tolerance,
-  confidence, warm-up, resamples and seed that you gave.
-- **The interval's** low end is at most its high end, and it holds the speed ratio, the resampled
-  interval and Student's. Working out those three is only tested. That none of them is negative or
-  not a number is checked on every call.
-- **The second interval** is there exactly when sides that were found uneven get an interval. It and
-  its ratio come from just the shared stretch of every untrimmed run. The benchmark's interval is then
-  the smallest that holds both, and otherwise it's the first. So a verdict needs the shared stretch to
-  agree. Sides are found uneven exactly when their shares of lengths or, without `--warmup`, their
-  numbers for the usual warm-up differ. Working those out, and the report's line, are only tested.
+  a side keeps just the other boots, and just the builds that still have one. No benchmark is lost.
+  Getting your names to that step is only tested, and so is the rule that a skipped boot's times never
+  change a number in the report.
+- **Pairing.** Every benchmark of either file is judged once, or marked as lacking a side. It's judged
+  from the timings under its own name, with before and after the right way round, and with the
+  tolerance, confidence, warm-up, resamples and seed that you gave.
+- **The interval** holds the trimmed sides' speed ratio, their resampled interval and Student's.
+  Working out those three is only tested, and so is making it no wider than they need. That none of
+  them is negative or not a number is checked on every call.
+- **Uneven sides.** Where sides that were found uneven get an interval, a second is worked out from
+  just the shared stretch. The benchmark's interval is then the smallest that holds both, so a verdict
+  needs the shared stretch to agree. Other sides get no second interval. Telling whether sides are
+  uneven is only tested.
 - **The verdict** is equivalent exactly when the entire interval lies within the tolerance. Faster
   has a ratio above 1, and slower a ratio below 1. A benchmark's summary row has its own verdict.
-  Putting those rows into the report is only tested.
-- **The gate** exits 0 for a report only if every benchmark of either file has an interval that starts
-  at or above the floor, and so rules out a slowdown beyond your tolerance. Unless output was lost, the
-  code is 0 exactly when all are cleared, 1 exactly when any is regressed, and otherwise 4. The report's
-  first line comes from that same decision. The confidence is split into B × N shares, or one without
-  `--gate`. Working out a share's percent, and the wording and the lists of names, are only tested.
+  Printing its interval, and putting the rows into the report, are only tested.
+- **The gate** passes a patch exactly when every benchmark of either file has an interval that starts
+  at or above the floor, and the floor allows no slowdown beyond your tolerance. It fails a patch
+  exactly when some interval ends below the floor. The report's first line comes from that decision,
+  and so does its exit code, unless that's 3. Your confidence is shared among all the benchmarks and
+  looks. Working out a share's percent is only tested.
 - **A plan** has work for just the undecided benchmarks that both files have, or with `--gate` the
-  open ones, and there's none for a patch that fails. Its builds, boots, runs and iterations, on both
-  sides, add up to no more than the budget, at the costs that you give and each benchmark's own
-  prices. An iteration's price is at least the two sides' steady means together, and a run's includes
-  their cold starts. Measuring the means, the cold starts and the longest warm-up is only tested, and
-  a machine that's slower next time will take longer. If the planner names a least budget in place of
-  a plan, that's more than yours. Its other refusals for cost or for lack of gain are only tested.
-- **A planned run** is no shorter than the shortest timed one, and no longer than the longest or than
-  the least for its warm-up, where the sides were found uneven or have different numbers of what the
-  plan adds. Working out that least is only tested.
-- **The printed plan** is that plan: it has the same counts, and quotes a time between its cost and
-  the budget. Lining up the columns, indenting the lines and spelling a duration are only tested. If
-  there's a report and the exit code is 0, 1 or 4, all of it was printed.
+  open ones, and there's none for a patch that fails. Its work on both sides adds up to no more than
+  the budget, at the costs that you give and the times that it estimates for each benchmark. It never
+  takes an iteration to be quicker than the report's mean. The rest of estimating is only tested, and
+  a real round can run over, as when planned runs are longer than the timed ones. If the report names
+  a least budget in place of a plan, that's more than yours.
+- **A planned run** is limited only where the sides were found uneven, or have different numbers of
+  the boots or builds that the plan adds. There it's no shorter than the shortest timed run, and no
+  longer than the longest unless its warm-up needs more. Working out that need is only tested. Nothing
+  proves that a planned run is long enough to show what the patch does.
+- **The printed plan** has the counts that were planned, and quotes a time between their estimated
+  cost and the budget. If there's a report and the exit code is 0, 1 or 4, all of it was printed.
 
 ## What's only tested
 - Reading the files, against a plain model, with the rows in any order and with a row repeated. Of
   that, just the last step is proved: a run keeps each of its rows once, in order, or is refused.
 - That the whole report, with its plan and exit code, is the one for files without the skipped boots'
   rows, apart from the lists and any benchmark with no boot left.
-- Reading the options, and the rest of the report's wording and layout.
+- Reading the options, and refusing a boot to skip that matches no row. That good input gets a report,
+  that bad input exits 2, and that 3 means lost output.
+- The report's wording and layout, including its lists of names and how it spells a duration.
 - The interval's confidence, by worked examples and by simulated experiments. Those count how often
   a useless patch is called a change, and how often a change just beyond the tolerance, either way,
   is called equivalent. At 95% confidence, that has to be at most 2.5% of the time. Their noise is normal.
 - The gate's error rates, by following its plans on a simulated machine with normal noise. At 95%, at
   most 5% of patches may fail that slow ten benchmarks by just the tolerance, over three looks, or pass
-  that slow one just beyond it, over eight. The script above is run too.
+  that slow one just beyond it, over eight. The script above is run too. Those patches slow every
+  iteration alike. **If a patch's effect changes along a run, following a plan for shorter runs can get
+  the wrong answer,** with or without `--gate`. REVIEWS.md shows that bug.
 - Unevenness, against a plain model. That unequal lengths don't make a useless patch a change: on
   runs of any course with no noise, and by counting false alarms where they warm up, stall, throttle
   or speed up, and where only one side loses its warm-up.
