@@ -994,6 +994,26 @@ test "whatever a skipped boot holds, the report is the one without its rows" (
   })
 }
 
+test "the advice is boots when only the side with few of them has boots that differ"
+    with scenarios {
+  before = runs("fork", List.filled_by(100, boot => {
+    List.filled_by(4, at => if (at + (boot + 1) / 2) % 2 == 0 { 1.06 } else { 0.94 })
+  }))
+
+  after = runs("fork", [1.03, 0.97, 1.03, 0.97].map(seconds => List.filled(4, seconds)))
+  with_tool(() => {
+    expect run_on(before, after).stdout.contains("""
+        level      before  variation  after  variation  gain
+        build           1          -      1          -     -
+        boot          100      0.00%      4      3.46%   47%
+        run           100          -      4          -     -
+        iteration     400      6.93%     16      0.00%    1%
+        Only one build on each side: the interval leaves out how much a rebuild would differ.
+        More machine time is best spent on boots.
+      """)
+  })
+}
+
 const example_before: [u8] = embed "../examples/before.csv"
 const example_after: [u8] = embed "../examples/after.csv"
 
