@@ -1,7 +1,7 @@
-import random
+import random { Rng }
 import ./benchmark
 import ./fixtures { Noise, Shape, settings, side_of_boots, simulated, usual_costs }
-import ./timings { Side }
+import ./timings { Side, mean_of }
 
 fn advice_on(before: Side, after: Side, costs: Costs = usual_costs) -> Advice {
   advise(benchmark.assess(before, after, settings()), Confidence(95), costs)
@@ -53,4 +53,50 @@ test "timings that never vary need nothing" {
 test "rounding isn't taken for variation" {
   side = side_of_boots([[0.1], [0.1], List.filled(5, 0.1)])
   expect advice_on(side, side).best() is none
+}
+
+// A side whose noise is all at one level. Each boot has two runs of two iterations.
+data Setup { boots: Int, noisy: Level }
+
+fn Setup.side(self, doubled: Level?, edit rng: Rng) -> Side {
+  counts = Level.all.map(level => if doubled == level { 2 } else { 1 })
+  noise = Level.all.map(level => if @noisy == level { 0.03 } else { 0.0 })
+  shape = (1, @boots * counts[1], 2 * counts[2], 2 * counts[3])
+  simulated(edit rng, 1.0, shape, (0.0, noise[1], noise[2], noise[3]))
+}
+
+// Returns the mean of what's measured in a hundred experiments.
+fn on_average(setups: [Setup; 2], doubled: Level?, measure: fn(Assessment) -> F64?) -> F64 {
+  var rng = random.new(6)
+  chosen = settings()
+  found = List.filled_by(100, _ => {
+    sides = setups.map(setup => setup.side(doubled, edit rng))
+    measure(benchmark.assess(sides[0], sides[1], chosen)) else panic("each level is repeated")
+  })
+
+  mean_of(found, value => value)
+}
+
+fn width(assessment: Assessment) -> F64? {
+  assessment.interval.map(bounds => (bounds.high / bounds.low).ln())
+}
+
+// Where only iterations cost anything, as much time again doubles any level. This goes by the
+// intervals that then come out, and not by a forecast of them.
+test "a level gains what the advice says, however differently the sides vary" {
+  set_time_limit(120s)
+  levels = [Level.boot, :run, :iteration]
+  (old_boots, new_boots) = each((60, 6), (6, 60))
+  setups = [
+    Setup { boots: old_boots, noisy: each(levels) },
+    Setup { boots: new_boots, noisy: each(levels) },
+  ]
+  free = Costs { build: 0s, boot: 0s, run: 0s }
+  confidence = Confidence(95)
+  now = on_average(setups, none, width)
+  for level in levels {
+    promised = on_average(setups, none, found => advise(found, confidence, free).gain(level))
+    gained = 1.0 - on_average(setups, level, width) / now
+    expect (promised - gained).abs() <= 0.1
+  }
 }
