@@ -56,7 +56,9 @@
 - Sides whose usual warm-ups agree don't become uneven because different shares of their runs lose it.
 - Uneven sides with a single boot get no line about how they differ, but their planned runs are limited.
 - A mean is shown in ns, us, ms or s. One that rounds up to 1000 of a unit below seconds takes the next.
-- A level that's never repeated has no variation or gain of its own, and counts in the level above.
+- A level that a side never repeated has no variation of its own there, and counts in the level above.
+- Each side's part of a gain comes from its own variation in the table. A level has a gain if either
+  side repeated it. A plan goes by the two sides' variation together.
 - A variation of under a trillionth of the mean counts as none.
 - A gain is an estimate for that benchmark alone, as if no other shared its builds and boots.
 - The next round adds to the results. The budget covers the new work on both sides and all benchmarks

@@ -10,7 +10,8 @@ import ./costs { Costs }
 import ./timings { Level }
 import ./variation { Variation }
 
-// A gain is the fraction by which the interval would narrow. Only a repeated level has one.
+// A gain is the fraction by which the interval would narrow. A level has one if either side
+// repeated it.
 pub type Advice = needs_second_boot | no_variation | gains([F64?; 4])
 
 pub fn Advice.gain(self, level: Level) -> F64? {
@@ -30,14 +31,15 @@ pub fn advise(assessment: Assessment, confidence: Confidence, costs: Costs) -> A
   Assessment { before, after, interval, .. } = assessment
   if interval is none { return :needs_second_boot }
 
-  pooled = variation.pooled(before.steady, after.steady)
-  sides = [standing(before, pooled, costs), standing(after, pooled, costs)]
+  old_variation = variation.of_side(before.steady)
+  new_variation = variation.of_side(after.steady)
+  sides = [standing(before, old_variation, costs), standing(after, new_variation, costs)]
   now = math.sum_of(sides, side => side.squared_margin(confidence))
   if now == 0.0 { return :no_variation }
 
   var gains: [F64?; 4] = [none; 4]
   for level in Level.all {
-    if pooled.at(level) is none { continue }
+    if old_variation.at(level) is none and new_variation.at(level) is none { continue }
     later = math.sum_of(sides, side => side.with_more(level).squared_margin(confidence))
     gains[Int(level)] = 1.0 - (later / now).sqrt()
   }
@@ -53,12 +55,12 @@ data Standing {
   seconds: [F64; 4],    // what has gone on each level by itself
 }
 
-fn standing(side: Trimmed, pooled: Variation, costs: Costs) -> Standing {
+fn standing(side: Trimmed, own: Variation, costs: Costs) -> Standing {
   steady = side.steady
   Standing {
     top: steady.top_level(),
     units: steady.count(steady.top_level()),
-    variances: pooled.in_mean_of(steady),
+    variances: own.in_mean_of(steady),
     seconds: [
       F64(steady.count(:build)) * costs.build.float_seconds(),
       F64(steady.count(:boot)) * costs.boot.float_seconds(),

@@ -19,7 +19,12 @@ test "the advice follows the noise" {
   expect best_for(shape, (0.05, 0.002, 0.002, 0.002)) == :build
   expect best_for(shape, (0.0, 0.05, 0.002, 0.002)) == :boot
   expect best_for(shape, (0.0, 0.0, 0.05, 0.002)) == :run
-  expect best_for(shape, (0.0, 0.0, 0.0, 0.05)) == :iteration
+
+  // A new run brings iterations too. So where runs are nearly free, the 0.8% that one side's happen
+  // to show is enough to put them ahead.
+  jitter = (0.0, 0.0, 0.0, 0.05)
+  expect best_for(shape, jitter, Costs { ..usual_costs, run: 1m }) == :iteration
+  expect best_for(shape, jitter) == :run
 }
 
 test "the advice follows the costs" {
@@ -65,11 +70,12 @@ fn Setup.side(self, doubled: Level?, edit rng: Rng) -> Side {
   simulated(edit rng, 1.0, shape, (0.0, noise[1], noise[2], noise[3]))
 }
 
-// Returns the mean of what's measured in a hundred experiments.
+// Returns the mean of what's measured in 600 experiments. The width from six boots is largely
+// chance, so a hundred would leave a gain uncertain by some 4%.
 fn on_average(setups: [Setup; 2], doubled: Level?, measure: fn(Assessment) -> F64?) -> F64 {
-  var rng = random.new(6)
-  chosen = settings()
-  found = List.filled_by(100, _ => {
+  var rng = random.new(6), chosen = settings()
+  chosen.method.resamples = 100
+  found = List.filled_by(600, _ => {
     sides = setups.map(setup => setup.side(doubled, edit rng))
     measure(benchmark.assess(sides[0], sides[1], chosen)) else panic("each level is repeated")
   })

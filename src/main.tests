@@ -62,10 +62,10 @@ test "each level is shown with its variation and its gain" with scenarios {
   with_tool(() => {
     expect run_on(boots("f", steady), after).stdout.contains("""
         level      before  variation  after  variation  gain
-        build           1          -      2      3.31%   79%
-        boot            3      0.10%      2          -    4%
+        build           1          -      2      3.31%   82%
+        boot            3      0.10%      2          -    3%
         run             3          -      2          -     -
-        iteration       3          -      4      1.38%    4%
+        iteration       3          -      4      1.38%    3%
         Only one build before: the interval leaves out how much a rebuild would differ.
         Run lengths differ: the interval also covers iterations 1 to 1 alone, with ratio 0.0099.
         More machine time is best spent on builds.
@@ -218,6 +218,13 @@ fn findings(result: CommandResult) -> List<Text> {
   lines[1..summary_end] + lines.filter(line => topics.any(topic => line.contains(topic)))
 }
 
+// Returns the gain of each level, from the top down, in a report on one benchmark.
+fn gains(result: CommandResult) -> Text {
+  lines = result.stdout.lines()
+  at = lines.find_where(line => line.ends_with("gain")) else panic("expected a table of levels")
+  lines[at + 1..at + 5].filter_map(line => line.words().last()).join(" ")
+}
+
 fn also_covers(positions: Str, ratio: Str = "1.0000") -> Text {
   "Run lengths differ: the interval also covers iterations {positions} alone, with ratio {ratio}."
 }
@@ -309,7 +316,9 @@ test "a run that the usual warm-up would use up is refused" with scenarios {
 test "--warmup takes the place of the usual warm-up" with scenarios {
   after = runs("pipe", [cold_run(1, 6), [1.65] + List.filled(5, 1.1)])
   with_tool(() => {
-    expect findings(run_on(boots("pipe", [1.5, 1.65]), after, "--warmup 0")) == [
+    result = run_on(boots("pipe", [1.5, 1.65]), after, "--warmup 0")
+    expect gains(result) == "- 82% - 30%"
+    expect findings(result) == [
       "pipe undecided 1.3846 0.4249 to 3.2580",
       "Warm-up iterations trimmed: 0 before, 0 after.",
       also_covers("1 to 1"),
@@ -342,6 +351,7 @@ test "a useless patch isn't faster because one side's runs are too short to lose
   before = runs("fork", List.filled(6, cold_run(3, 5)))
   after = runs("fork", List.filled(6, cold_run(3, 12)))
   with_tool(() => {
+    expect gains(run_on(before, after)) == "- 39% - 70%"
     expect findings(run_on(before, after)) == [
       "fork undecided 1.3000 1.0000 to 1.3834",
       "Warm-up iterations trimmed: 0 before, 18 after.",
@@ -365,6 +375,7 @@ test "a useless patch isn't slower because one side's runs throttle for longer" 
   times = [(0.8, 1.0), (0.816, 1.02), (0.784, 0.98)]
   with_tool(() => {
     result = run_on(runs("exec", stepped(times, 10, 20)), runs("exec", stepped(times, 10, 60)))
+    expect gains(result) == "- 58% - 34%"
     expect findings(result) == [
       "exec undecided 0.9310 0.8678 to 1.0728",
       "Warm-up iterations trimmed: 0 before, 0 after.",
@@ -460,6 +471,7 @@ test "a useless patch isn't slower because one side's jitter hides its warm-up" 
   before = warming_rows(List.filled(6, 1.0))
   after = warming_rows([1.0, 0.96, 1.04, 1.0, 0.97, 1.03])
   with_tool(() => {
+    expect gains(run_on(before, after)) == "- 82% 51% 53%"
     expect findings(run_on(before, after)) == [
       "exec undecided 0.9615 0.9359 to 1.0274",
       "Warm-up iterations trimmed: 16 before, 0 after.",
@@ -492,6 +504,7 @@ test "a plan doesn't shorten the runs when one side has more boots" with scenari
   before = runs("read", [9.75, 10.0, 10.25].map(seconds => List.filled(4, seconds)))
   after = runs("read", [9.75, 10.25].map(seconds => List.filled(4, seconds)))
   with_tool(() => {
+    expect gains(run_on(before, after)) == "- 81% - 0%"
     expect next_round(before, after, "--budget 30m") == """
         On each side, boot the same build 8 more times. In every boot, do:
         benchmark  runs  iterations per run  of which warm-up
