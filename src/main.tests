@@ -1027,6 +1027,74 @@ test "the advice is boots when only the side with few of them has boots that dif
   })
 }
 
+// Returns the rows of a benchmark with one build. Its boots and their runs are numbered from 1.
+fn nested_rows(name: Str, timings: [List<List<F64>>]) -> Text {
+  var rows = ""
+  for boot, boot_runs in timings {
+    for run, iterations in boot_runs {
+      for at, seconds in iterations { rows += "{name},1,{boot + 1},{run + 1},{at + 1},{seconds}\n" }
+    }
+  }
+
+  rows
+}
+
+test "following the gate's plan fails a patch that slows the later iterations" with scenarios {
+  timed: List<F64> = [0.97, 1.0, 1.031]
+  options = "--gate --looks 2 --budget 2h"
+  with_tool(() => {
+    before = timed.map(seconds => List.filled(20, seconds))
+    after = stepped([(0.97, 1.067), (1.0, 1.1), (1.031, 1.1341)], 10, 20)
+    expect next_round(runs("fork", before), runs("fork", after), options) == """
+        On each side, boot the same build 43 more times. In every boot, do:
+        benchmark  runs  iterations per run  of which warm-up
+        fork          1                  20                 0
+        That takes 1h57m33s of the 2h budget. Add the new rows to the same files.
+
+      """
+
+    files = [before, after].map(side => runs("fork", List.filled_by(46, boot => side[boot % 3])))
+    expect run_on(files[0], files[1], options).exit_code == 1
+  })
+}
+
+test "the usual shape takes the larger of two middle values" with scenarios {
+  lengths: List<List<Int>> = [[2, 4], [2, 4], [2, 2, 4], [2, 4, 4]]
+  files = [[4.85, 5.0, 5.155, 5.06], [5.1, 4.9, 5.015, 4.95]].map(paces => {
+    timings = List.filled_by(4, boot => lengths[boot].map(size => List.filled(size, paces[boot])))
+    nested_rows("exec", timings)
+  })
+
+  with_tool(() => {
+    expect next_round(files[0], files[1], "--budget 1h") == """
+        On each side, boot the same build 14 more times. In every boot, do:
+        benchmark  runs  iterations per run  of which warm-up
+        exec          3                   4                 0
+        That takes 57m26s of the 1h budget. Add the new rows to the same files.
+
+      """
+  })
+}
+
+test "the gate's plan doesn't lengthen the runs, however cheap their iterations are"
+    with scenarios {
+  files = [[0.0097, 0.01031], [0.0098, 0.0103]].map(paces => {
+    runs("pipe", List.filled_by(4, boot => {
+      List.filled_by(4, at => paces[boot / 2] * if (boot + at) % 2 == 0 { 1.02 } else { 0.98 })
+    }))
+  })
+
+  with_tool(() => {
+    expect next_round(files[0], files[1], "--gate --budget 30m") == """
+        On each side, boot the same build 14 more times. In every boot, do:
+        benchmark  runs  iterations per run  of which warm-up
+        pipe          1                   4                 0
+        That takes 28m30s of the 30m budget. Add the new rows to the same files.
+
+      """
+  })
+}
+
 const example_before: [u8] = embed "../examples/before.csv"
 const example_after: [u8] = embed "../examples/after.csv"
 
