@@ -491,3 +491,86 @@ test "where the sides differ, only a warm-up takes a planned run outside the tim
   expect timed.any(length => warmup + steady <= length)
     or (chosen.warmup is :detect and warmup + steady == least)
 }
+
+// An iteration's time depends on its run's place in the boot, and on its own place in that run.
+// Past the end of either, the times stay as they were.
+data Grid { runs: Several<Times> }
+
+fn Grid.run(self, at: Int, length: Int, pace: F64 = 1.0) -> List<F64> {
+  times = @runs[min(at, @runs.size - 1)]
+  Machine { course: times.map(seconds => pace * F64(seconds)) }.run(length)
+}
+
+fn Grid.boot(self, runs: Int, length: Int, pace: F64 = 1.0) -> Boot {
+  boot_of(List.filled_by(runs, at => @run(at, length, pace)))
+}
+
+// The first two boots differ so much that the patch is open. They do so on both sides alike, so
+// nothing but the plan can move the ratio.
+test "following the gate's plan leaves a patch's ratio as it was, wherever in a boot it acts" (
+  grids: [Grid; 2],
+  runs: Units,
+  length: Length,
+) {
+  // Detection gets runs that can show their warm-up, since finding one is meant to move the ratio.
+  (policy, extra) = each((Policy.fixed(0), 0), (Policy.fixed(1), 1), (Policy.detect, 4))
+  chosen = Settings { ..settings(policy), gate: 2 }
+  unit = each(Unit.boot, :build(1))
+  var sides = grids.map(grid => {
+    var builds: List<Build> = [Build { boots: [grid.boot(runs, length + extra, 0.25)] }]
+    add_units(edit builds, unit, 1, grid.boot(runs, length + extra, 4.0))
+    Side { builds }
+  })
+
+  first = benchmark.assess(sides[0], sides[1], chosen)
+  benchmarks = [Benchmark { name: "f", outcome: :assessed(first) }]
+  costs = Costs { ..usual_costs, boot: 4h }
+  :planned(round) = next_round(benchmarks, chosen, costs, 48h) else panic("expected a plan")
+  work = round.design.work[0]
+  for i, grid in grids {
+    planned = grid.boot(work.runs, work.warmup + work.steady)
+    add_units(edit sides[i].builds, round.design.unit, round.units, planned)
+  }
+
+  expect (benchmark.assess(sides[0], sides[1], chosen).ratio() / first.ratio() - 1.0).abs() < 1e-9
+}
+
+// Returns the largest of the numbers that at least half of them reach.
+fn model_median(numbers: [Int]) -> Int {
+  numbers.filter(number => 2 * numbers.count(other => other >= number) >= numbers.size).max()
+    else panic("there are numbers")
+}
+
+test "a plan has at least the usual shape, and just that with the gate or where the sides differ" (
+  before: Survey,
+  after: Survey,
+) {
+  policy = each(Policy.detect, :fixed(0), :fixed(1))
+  is_gated = each(false, true)
+  chosen = Settings { ..strict(), warmup: policy, gate: if is_gated { 1 } else { none } }
+  layouts = [before.lengths, each(before.lengths, after.lengths)]
+  sides = [before.machine().side(layouts[0]), after.machine().side(layouts[1])]
+  assessment = benchmark.assess(sides[0], sides[1], chosen) catch _ { return }
+  benchmarks = [Benchmark { name: "f", outcome: :assessed(assessment) }]
+
+  // A costly run makes long ones tempting, and a costly boot makes many of them so.
+  costs = each(usual_costs, Costs { ..usual_costs, run: 1h }, Costs { ..usual_costs, boot: 4h })
+  :planned(round) = next_round(benchmarks, chosen, costs, 100h) else return
+  Work { runs, warmup, steady, .. } = round.design.work[0]
+  boots = layouts.flat_map(builds => builds.flat_map(build => build))
+  lengths = boots.flat_map(boot => boot.map(length => Int(length)))
+  (usual_runs, usual_length) = (model_median(boots.map(boot => boot.size)), model_median(lengths))
+  expect runs >= usual_runs and warmup + steady >= usual_length
+
+  added: Level = if round.design.unit is :boot { :boot } else { :build }
+  are_alike = sides[0].count(added) == sides[1].count(added) and not assessment.is_uneven()
+  if are_alike and not is_gated { return }
+
+  expect runs == usual_runs
+  if policy is :detect and warmup > 0 and usual_length < max(5, 2 * warmup) {
+    expect warmup + steady == 2 * warmup + 4
+  } else if warmup + steady != usual_length {
+    expect policy is :detect and lengths.all(length => length < 5)
+    expect drift.opens_slowly(sides[0], sides[1]) and (warmup, steady) == (0, 6)
+  }
+}
