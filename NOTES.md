@@ -25,6 +25,7 @@
     tolerance, or passes one that does, no more often than my confidence allows, within the limits
     on the rates in rules 3 and 5.
 11. How long a skipped boot's iterations took never changes a number in the report.
+12. No plan asks for less than the usual shape, and a gated one asks for more only to fit a warm-up.
 
 ## Other rules
 - Columns are found by name, in any order or case, and other columns are ignored. No two may have the
@@ -54,7 +55,8 @@
 - An interval that's wholly within the tolerance is equivalent, even if it leaves out 1. Any other
   that leaves out 1 is faster or slower, even if part of it is within the tolerance.
 - Sides whose usual warm-ups agree don't become uneven because different shares of their runs lose it.
-- Uneven sides with a single boot get no line about how they differ, but their planned runs are limited.
+- Uneven sides with a single boot get no line about how they differ, but their plan has just the
+  usual shape.
 - A mean is shown in ns, us, ms or s. One that rounds up to 1000 of a unit below seconds takes the next.
 - A level that a side never repeated has no variation of its own there, and counts in the level above.
 - Each side's part of a gain comes from its own variation in the table. A level has a gain if either
@@ -67,14 +69,13 @@
   least sum of their squared margins.
 - The plan makes new builds if one of those benchmarks has several on either side. Otherwise it
   boots the builds that are there. It never adds runs to a boot that's over.
-- A planned run has room for the longest warm-up that its benchmark has shown. If all its runs are
-  too short to trim, and they open more slowly than chance would explain, it has at least six
-  iterations, unless `--warmup` is given.
-- If the sides have different numbers of the boots or builds that a plan adds, and the trimmed runs
-  change pace by more than chance would explain, a planned run has the median length of the side
-  with more, or else the least that has room for the warm-up. Short runs with a plain warm-up still
-  get longer ones.
-- The shortest and longest timed runs that limit a planned one are of either side, before trimming.
+- A planned run has room for the longest warm-up that its benchmark has shown. A detected one fits the
+  usual length if that's at least five, and at least twice the warm-up. If it doesn't fit, the run has
+  twice the warm-up and four more iterations.
+- If all of a benchmark's runs are too short to trim, and they open more slowly than chance would
+  explain, a planned run has at least six iterations, unless `--warmup` is given. Where the sides have
+  different numbers of the boots or builds that the plan adds, and the runs' means depend on their
+  length, that takes an opening that's well beyond the jitter, with no slowing down after it.
 - A plan prices each side by its own timings, even for a run as long as only the other side's.
 - A planned run is taken to follow the course of the timed ones, and then to go on as they ended. So
   an iteration is priced at the steady mean, at the mean of the runs' later halves or at the longest
@@ -82,9 +83,9 @@
   behind that pace, which covers its warm-up, trimmed or not. A stall at the very end of the longest
   runs looks like throttling, and makes for a smaller plan.
 - With one boot on each side, the plan takes boots to vary by 1%.
-- There's no plan if the budget can't cover one boot on each side with a run of each benchmark, or if
-  what it covers wouldn't narrow the trimmed runs' intervals. The report says which. A side's second
-  build often widens them, since it's then bounded by two builds and not by its many boots.
+- There's no plan if the budget can't cover one boot on each side with each benchmark's usual shape,
+  or if what it covers wouldn't narrow the trimmed runs' intervals. The report says which. A side's
+  second build often widens them, since it's then bounded by two builds and not by its many boots.
 - A budget or a cost is from 0s to a year.
 - The gate's lists spell and order names as the summary does, and an empty list loses its line.
 - A gated report has a "Next round" only with `--budget`, like any other. If the only open benchmarks

@@ -27,10 +27,10 @@ Among the rest of its report, that prints:
       More machine time is best spent on boots.
 
     Next round
-      On each side, boot the same build 54 more times. In every boot, do:
+      On each side, boot the same build 49 more times. In every boot, do:
       benchmark  runs  iterations per run  of which warm-up
-      mmap          1                   6                 1
-      That takes 1h59m19s of the 2h budget. Add the new rows to the same files.
+      mmap          2                   6                 1
+      That takes 1h58m32s of the 2h budget. Add the new rows to the same files.
 
 The speed ratio is the mean time before over the mean time after, so above 1 is faster. An
 interval's upper end prints as "inf" if it's above 10000. The exit code is 2 for bad input, and 3 if
@@ -188,9 +188,15 @@ If only the warm-ups make the sides uneven, it begins "Warm-ups differ:".
 **The price is that one run that was cut short widens the interval,** since it shortens the stretch
 for every run. Remove it, or time both sides alike.
 
-Where the sides are uneven, or have different numbers of the boots or builds that a plan adds, the
-plan asks for no run shorter than that benchmark's shortest timed one, or longer than its longest. If
-a warm-up needs more, it asks for just the least that has room for it.
+## The plan's shape
+A patch may slow only a run's later iterations, or a boot's later runs, so a plan goes on timing what
+you timed. A benchmark's *usual shape* is its median runs per boot, and its median run length before
+trimming. Each is taken over both sides together, unweighted, using the larger of two middle values.
+
+- A plan never asks for less of either, even if the budget is then too small.
+- It asks for exactly that shape with `--gate`, or where the sides are uneven or have different numbers
+  of the boots or builds that it adds.
+- A warm-up that doesn't fit the usual length still gets a longer run, with room for it.
 
 ## What's proved
 The proofs start from the timings as they were read, and cover the calls that don't panic. They show

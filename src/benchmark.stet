@@ -3,7 +3,7 @@ import ./interval { Interval, Method, Ratio }
 import ./pace { Pace }
 import ./shares
 import ./stretch { Stretch }
-import ./timings { Side, Suite }
+import ./timings { BootShape, Side, Suite }
 import ./verdict { Tolerance, Verdict }
 import ./warmup { Policy, Rule }
 
@@ -20,20 +20,14 @@ pub data Trimmed {
   warmup_iterations: Int,
   warmup_seconds: F64,
   pace: Pace,
-  usual_length: Size,     // of a run before it was trimmed
-  shortest_length: Size,  // likewise
-  longest_length: Size,   // likewise
   longest_warmup: Size,
   unsettled_runs: Int,
-} where shortest_length <= usual_length <= longest_length
+}
 
 // Whether the steady timings, and what a plan needs to know of the runs, are this side's own.
 spec fn Trimmed.is_from(self, side: Side, rule: Rule) -> Bool {
   warmup.is_trimmed(@steady, side, rule)
     and identical(@pace, pace.of(side, @steady))
-    and @usual_length == side.usual_length()
-    and @shortest_length == side.shortest_length()
-    and @longest_length == side.longest_length()
     and @longest_warmup == warmup.longest(side, rule)
 }
 
@@ -56,6 +50,7 @@ pub type Unevenness = lengths | warmups
 pub type Assessment {
   pub readonly before: Trimmed,
   pub readonly after: Trimmed,
+  pub readonly usual_shape: BootShape,
   pub readonly unevenness: Unevenness?,
   pub readonly shared: Comparison?,  // of the shared stretch, where uneven sides get an interval
   pub readonly interval: Interval?,
@@ -82,6 +77,8 @@ pub fn assess(before: Side, after: Side, settings: Settings) -> Assessment {
         and result.after.is_from(after, for_after)
     }
   }
+
+  claim if succeeds { result.usual_shape == timings.usual_shape(before, after) }
 
   // The interval is for what's left of the two sides. The shared stretch can only widen it.
   claim if succeeds {
@@ -143,6 +140,7 @@ pub fn assess(before: Side, after: Side, settings: Settings) -> Assessment {
   Assessment {
     before: trimmed_before,
     after: trimmed_after,
+    usual_shape: timings.usual_shape(before, after),
     unevenness,
     shared,
     interval: bounds,
@@ -173,9 +171,6 @@ fn trimmed(side: Side, rule: Rule) -> Trimmed {
     warmup_iterations: side.count(:iteration) - steady.count(:iteration),
     warmup_seconds: side.seconds() - steady.seconds(),
     pace: pace.of(side, steady),
-    usual_length: side.usual_length(),
-    shortest_length: side.shortest_length(),
-    longest_length: side.longest_length(),
     longest_warmup: warmup.longest(side, rule),
     unsettled_runs: warmup.unsettled_runs(side, rule),
   }

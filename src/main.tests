@@ -731,13 +731,13 @@ test "the gate plans for an open benchmark that's slower, and not a cleared one 
   })
 }
 
-// The higher the confidence, the more a few further boots are worth, and the less longer runs are.
+// The higher the confidence, the more a few further builds are worth, and the less their boots are.
 test "the gate's plan is worked out at the shared confidence" with scenarios {
-  rows = runs("f", [[0.9, 1.1], [1.1, 0.91]])
+  rows = build_rows("f", [0.9, 1.1], "a") + build_rows("f", [1.1, 0.91], "b")
   with_tool(() => {
-    gated = next_round(rows, rows, "--gate --looks 50 --budget 40m")
-    expect gated == next_round(rows, rows, "--confidence 99.9 --budget 40m")
-    expect gated != next_round(rows, rows, "--budget 40m")
+    gated = next_round(rows, rows, "--gate --looks 50 --budget 112m")
+    expect gated == next_round(rows, rows, "--confidence 99.9 --budget 112m")
+    expect gated != next_round(rows, rows, "--budget 112m")
   })
 }
 
@@ -1108,8 +1108,8 @@ test "the example prints what README.md shows" with scenarios {
       "fork faster 1.0792 1.0664 to 1.0922",
       "mmap undecided 0.9892 0.9330 to 1.0488",
     ]
-    expect result.stdout.contains("boot the same build 54 more times")
-    expect result.stdout.contains("That takes 1h59m19s of the 2h budget.")
+    expect result.stdout.contains("boot the same build 49 more times")
+    expect result.stdout.contains("That takes 1h58m32s of the 2h budget.")
   })
 }
 

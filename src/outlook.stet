@@ -13,13 +13,12 @@ import ./warmup { Policy, has_only_short_runs, revealing_length }
 data Sample { units: Int, variance: F64 }
 
 pub type Outlook {
-  pub readonly least: Work,          // one run, as short as it can be
-  pub readonly most_steady: Count?,  // in a run, if there's a limit
+  pub readonly least: Work,     // the usual shape, with room for the warm-up
+  pub readonly may_grow: Bool,  // whether a boot may do more than that
   pub readonly squared_margin_now: F64,
   variances: [F64; 4],
   sides: [Sample; 2],
 }
-  claim if @most_steady is some(most) { @least.steady <= most }
 
 // With one boot on each side, nothing shows how much boots differ. The plan takes it to be 1%, so
 // that it doesn't spend the budget on iterations.
@@ -41,58 +40,52 @@ pub spec fn is_work_for(work: Work, name: Str, assessment: Assessment) -> Bool {
     and work.warmup == max(before.longest_warmup, after.longest_warmup)
 }
 
-// Whether the sides are uneven, or have different numbers of the units that the round adds.
-spec fn sides_differ(assessment: Assessment, top: Level) -> Bool {
-  assessment.is_uneven()
+// Whether a round that repeats the level `top` has to keep to the usual shape.
+pub spec fn must_keep_shape(assessment: Assessment, top: Level, settings: Settings) -> Bool {
+  settings.is_gated()
+    or assessment.is_uneven()
     or assessment.before.steady.count(top) != assessment.after.steady.count(top)
 }
 
-// Whether runs with up to `most` steady iterations suit a round that repeats the level `top`. Where
-// the sides differ, they're no longer than a timed one, or else just what a warm-up needs.
-pub spec fn is_short_enough(
-  most: Count?,
+// Whether the work has at least the usual shape, and room for its warm-up. Where it has to keep to
+// that shape, only a warm-up that doesn't fit may make its runs longer.
+pub spec fn is_well_shaped(
+  work: Work,
   assessment: Assessment,
   top: Level,
-  policy: Policy,
+  settings: Settings,
 ) -> Bool {
-  Assessment { before, after, .. } = assessment
-  if not sides_differ(assessment, top) { return true }
+  (usual, policy) = (assessment.usual_shape, settings.warmup)
+  length = work.warmup + work.steady
+  if work.runs < usual.runs or length < usual.length { return false }
+  if policy is :detect and work.warmup > 0 and length < max(5, 2 * work.warmup) { return false }
+  if not must_keep_shape(assessment, top, settings) { return true }
 
-  steady = most else return false
-  warmup = max(before.longest_warmup, after.longest_warmup)
-  warmup + steady <= max(before.longest_length, after.longest_length)
-    or steady <= policy.least_steady(warmup)
-    or (steady <= 6 and hides_warmup(assessment, policy))
-}
+  is_for_warmup = if policy.has_room(usual.length, work.warmup) {
+    length == 6 and hides_warmup(assessment, policy)
+  } else {
+    work.steady == policy.least_steady(work.warmup)
+  }
 
-// Where the sides differ, a run mustn't be shorter than every timed one, or it would cut the shared
-// stretch.
-pub spec fn keeps_stretch(steady: Count, assessment: Assessment, top: Level) -> Bool {
-  Assessment { before, after, .. } = assessment
-  length = max(before.longest_warmup, after.longest_warmup) + steady
-  not sides_differ(assessment, top)
-    or length >= before.shortest_length
-    or length >= after.shortest_length
+  work.runs == usual.runs and (length == usual.length or is_for_warmup)
 }
 
 // The round repeats the level `top`. Returns none if a single run's cost is too much for an Int.
 pub fn of(name: Str, assessment: Assessment, top: Level, settings: Settings) -> Outlook? {
   claim if result is some(found) { is_work_for(found.least, name, assessment) }
-  claim if result is some(found) { keeps_stretch(found.least.steady, assessment, top) }
-  claim if result is some(found) {
-    is_short_enough(found.most_steady, assessment, top, settings.warmup)
-  }
+  claim if result is some(found) { is_well_shaped(found.least, assessment, top, settings) }
+  claim if result is some(found) { found.may_grow != must_keep_shape(assessment, top, settings) }
 
   Assessment { before, after, .. } = assessment
   warmup = max(before.longest_warmup, after.longest_warmup)
   iteration = try nanoseconds(before.pace.iteration + after.pace.iteration)
   cold_start = try nanoseconds(before.pace.cold_start + after.pace.cold_start)
-  length = run_length(assessment, top, settings.warmup)
+  has_equal_units = before.steady.count(top) == after.steady.count(top)
   least = Work {
     benchmark: name,
-    runs: 1,
+    runs: assessment.usual_shape.runs,
     warmup,
-    steady: length.least,
+    steady: steady_length(assessment, warmup, has_equal_units, settings.warmup),
     price: Price { iteration, cold_start },
   }
 
@@ -109,40 +102,31 @@ pub fn of(name: Str, assessment: Assessment, top: Level, settings: Settings) -> 
   sides = [sample(before, top, pooled, unseen), sample(after, top, pooled, unseen)]
   squared_margin_now = squared_margin_of(before.steady, pooled, settings.method.confidence)
     + squared_margin_of(after.steady, pooled, settings.method.confidence)
-  Outlook { least, squared_margin_now, most_steady: length.most, variances, sides }
+
+  // Another shape could dilute a slowdown. And where the sides differ, it could move the ratio by
+  // itself.
+  may_grow = not settings.is_gated() and not assessment.is_uneven() and has_equal_units
+  Outlook { least, may_grow, squared_margin_now, variances, sides }
 }
 
-// The fewest steady iterations that a planned run can have, and the most, if there's a limit.
-data RunLength { least: Count, most: Count? }
+// Returns how many iterations follow the warm-up in a run of the usual length, or in a longer one
+// if the warm-up doesn't fit.
+fn steady_length(
+  assessment: Assessment,
+  warmup: Size,
+  has_equal_units: Bool,
+  policy: Policy,
+) -> Count {
+  Assessment { before, after, usual_shape, .. } = assessment
+  if not policy.has_room(usual_shape.length, warmup) { return policy.least_steady(warmup) }
+  if not hides_warmup(assessment, policy) { return usual_shape.length - warmup }
 
-fn run_length(assessment: Assessment, top: Level, policy: Policy) -> RunLength {
-  claim keeps_stretch(result.least, assessment, top)
-  claim is_short_enough(result.most, assessment, top, policy)
-
-  Assessment { before, after, .. } = assessment
-  warmup = max(before.longest_warmup, after.longest_warmup)
-
-  // The new runs weigh more on the side with fewer units. So if another length would give them
-  // another mean, they'd move the ratio by themselves.
-  surplus = before.steady.count(top) - after.steady.count(top)
-  would_skew = surplus != 0 and drift.depends_on_length(before.steady, after.steady)
-  must_reveal = hides_warmup(assessment, policy)
-    and (not would_skew or drift.is_plain_warmup(before.steady, after.steady))
-  least = if must_reveal { revealing_length } else { policy.least_steady(warmup) }
-  if would_skew and not must_reveal {
-    timed = if surplus > 0 { before.usual_length } else { after.usual_length }
-    steady = if policy.has_room(timed, warmup) { timed - warmup } else { least }
-    return RunLength { least: steady, most: steady }
-  }
-
-  if surplus == 0 and not assessment.is_uneven() { return RunLength { least, most: none } }
-
-  // A shorter run would cut the shared stretch. And runs that have kept an even pace so far may
-  // still change it just past the longest one.
-  RunLength {
-    least: max(least, min(before.shortest_length, after.shortest_length) - warmup),
-    most: max(least, max(before.longest_length, after.longest_length) - warmup),
-  }
+  // The new runs weigh more on the side with fewer units. So if longer ones would have another mean
+  // once they're trimmed, they'd move the ratio by themselves.
+  would_skew = not has_equal_units
+    and drift.depends_on_length(before.steady, after.steady)
+    and not drift.is_plain_warmup(before.steady, after.steady)
+  if would_skew { usual_shape.length } else { max(usual_shape.length, revealing_length) }
 }
 
 // Whether the runs warm up, but are all too short to be trimmed.
@@ -184,29 +168,22 @@ pub data Rates { runs: F64, iterations: F64 }
 // At these rates, another second gains as much on runs as on iterations, and as much on this
 // benchmark as on any other: each count is its level's deviation over the root of its cost.
 pub fn Outlook.rates(self, costs: Costs) -> Rates {
+  if not @may_grow { return Rates { runs: 0.0, iterations: 0.0 } }
+
   Work { warmup, steady, price, .. } = @least
   iteration_cost = F64(price.iteration) / 1e9
   run_cost =
     2.0 * costs.run.float_seconds() + F64(price.cold_start) / 1e9 + F64(warmup) * iteration_cost
 
-  // Where the best run would be too short or too long, a run's iterations come along with it.
-  run_worth = if @forced_steady(run_cost, iteration_cost) is some(forced) {
-    (@variance(:run) + @variance(:iteration) / F64(forced))
-      / (run_cost + iteration_cost * F64(forced))
+  // Where the best run would be too short, a run's iterations come along with it.
+  run_worth = if @is_long_enough(steady, run_cost, iteration_cost) {
+    (@variance(:run) + @variance(:iteration) / F64(steady))
+      / (run_cost + iteration_cost * F64(steady))
   } else {
     @variance(:run) / run_cost
   }
 
-  may_lengthen = @most_steady != steady
-  iteration_worth = if may_lengthen { @variance(:iteration) / iteration_cost } else { 0.0 }
-  Rates { runs: run_worth.sqrt(), iterations: iteration_worth.sqrt() }
-}
-
-// Returns the limit on a run's steady iterations that its best length would pass, if there is one.
-fn Outlook.forced_steady(self, run_cost: F64, iteration_cost: F64) -> Count? {
-  if @is_long_enough(@least.steady, run_cost, iteration_cost) { return @least.steady }
-  most = try @most_steady
-  if @is_long_enough(most, run_cost, iteration_cost) { none } else { most }
+  Rates { runs: run_worth.sqrt(), iterations: (@variance(:iteration) / iteration_cost).sqrt() }
 }
 
 // Whether more runs would gain at least as much as longer ones.
@@ -214,21 +191,23 @@ fn Outlook.is_long_enough(self, steady: Count, run_cost: F64, iteration_cost: F6
   @variance(:iteration) / F64(steady) * run_cost <= @variance(:run) * (iteration_cost * F64(steady))
 }
 
-// Whether the work is the least work, but for more runs, or longer ones within the limit.
+// Whether the work is the least work, but for more runs or longer ones where it may grow.
 pub spec fn Outlook.allows(self, work: Work) -> Bool {
   work == Work { ..@least, runs: work.runs, steady: work.steady }
+    and work.runs >= @least.runs
     and work.steady >= @least.steady
-    and if @most_steady is some(most) { work.steady <= most } else { true }
+    and (@may_grow or work == @least)
 }
 
 // Returns what a boot should do at this effort, or none if that's too much for an Int.
 pub fn Outlook.work_at(self, effort: F64, costs: Costs) -> Work? {
   claim if result is some(work) { @allows(work) }
 
+  if not @may_grow { return @least }
+
   rates = @rates(costs)
-  runs = max(1, try (effort * rates.runs).round().to_int())
-  wanted = max(@least.steady, try (effort * rates.iterations / F64(runs)).round().to_int())
-  steady = if @most_steady is some(most) { min(wanted, most) } else { wanted }
+  runs = max(@least.runs, try (effort * rates.runs).round().to_int())
+  steady = max(@least.steady, try (effort * rates.iterations / F64(runs)).round().to_int())
   Work { ..@least, runs, steady }
 }
 

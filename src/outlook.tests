@@ -13,7 +13,7 @@ test "a run is priced from both sides' timings, with room for the longest warm-u
   after = side_of_boots([[2.0, 2.0], [2.0, 2.0]])
   price = Price { iteration: 3_000_000_000, cold_start: 8_000_000_000 }
   expect outlook_of(before, after).least
-    == Work { benchmark: "f", runs: 1, warmup: 2, steady: 6, price }
+    == Work { benchmark: "f", runs: 1, warmup: 2, steady: 4, price }
 }
 
 // A run's warm-up takes 4s extra before, and on average 5s extra after.
@@ -98,24 +98,26 @@ fn planned_work(slow: Size, before: [Int], after: [Int], policy: Policy = :detec
     else panic("the counts are small")
 }
 
-test "where the sides differ, runs grow to the longest timed one, and then there are more" {
-  sides: List<(List<Int>, List<Int>)> = [
-    ([8, 8], [8, 12]),
-    ([12, 8], [8, 8]),
-    ([8, 12], [8, 12, 8, 12]),
+test "where the sides differ, runs get neither longer nor more" {
+  sides: List<(List<Int>, List<Int>, Int)> = [
+    ([8, 8], [8, 12], 8),
+    ([12, 8], [8, 8], 8),
+    ([8, 12], [8, 12, 8, 12], 12),
   ]
-  (before, after) = each(sides)
+  (before, after, usual) = each(sides)
   work = planned_work(1, before, after, each(Policy.detect, :fixed(1)))
-  expect (work.warmup, work.steady) == (1, 11)
-  expect work.runs > 10
+  expect (work.runs, work.warmup, work.steady) == (1, 1, usual - 1)
 }
 
 test "runs can be longer than the timed ones where the sides are alike" {
   expect planned_work(1, [8, 12], [12, 8]).steady > 100
 }
 
-test "a warm-up that needs more than the longest timed run gets just its least" {
-  long = planned_work(3, [6, 6], [8, 8])
+test "a warm-up that doesn't fit the usual length gets just its least" {
+  fitting = planned_work(3, [6, 6], [8, 8])
+  expect (fitting.warmup, fitting.steady) == (3, 5)
+
+  long = planned_work(3, [4, 4], [4, 8])
   expect (long.warmup, long.steady) == (3, 7)
 
   hidden = planned_work(1, [3, 3], [4, 4])
@@ -129,17 +131,17 @@ fn least_length(before: [Int], after: [Int], policy: Policy) -> Int {
   least.warmup + least.steady
 }
 
-test "a run can be shorter than every timed one only where the sides are alike" {
+test "a run is never shorter than the usual one, even where the sides are alike" {
   policy = each(Policy.detect, :fixed(2))
-  expect least_length([9, 9], [7, 12], policy) == 7
-  expect least_length([7, 12], [9, 9], policy) == 7
+  expect least_length([9, 9], [7, 12], policy) == 9
+  expect least_length([7, 12], [9, 9], policy) == 9
   expect least_length([9, 9], [9, 9, 9], policy) == 9
-  expect least_length([9, 9], [9, 9], policy) == if policy is :detect { 1 } else { 3 }
+  expect least_length([9, 9], [9, 9], policy) == 9
 }
 
 test "sides whose warm-ups differ keep the timed length" {
   cold = side_of_boots(List.filled(2, [9.0] + List.filled(11, 1.0)))
   outlook = outlook_of(cold, side_of_boots(List.filled(2, List.filled(12, 1.0))))
   expect (outlook.least.warmup, outlook.least.steady) == (1, 11)
-  expect outlook.most_steady == 11
+  expect not outlook.may_grow
 }

@@ -7,7 +7,6 @@ import ./gate
 import ./outlook { Outlook }
 import ./plan { Count, Design, Plan, Unit, Work }
 import ./timings { Level }
-import ./warmup { Policy }
 
 pub type NextRound =
   | planned(Plan)
@@ -45,13 +44,12 @@ spec fn added_level(unit: Unit) -> Level {
   if unit is :boot { :boot } else { :build }
 }
 
-spec fn keeps_run_lengths(chosen: Plan, benchmarks: [Benchmark], settings: Settings) -> Bool {
+spec fn is_well_shaped(chosen: Plan, benchmarks: [Benchmark], settings: Settings) -> Bool {
   open = benchmarks.filter(benchmark => is_open(benchmark, settings))
   Design { unit, work } = chosen.design
   work.size == open.size and every i, benchmark in open {
     benchmark.outcome is :assessed(assessment)
-      and outlook.keeps_stretch(work[i].steady, assessment, added_level(unit))
-      and outlook.is_short_enough(work[i].steady, assessment, added_level(unit), settings.warmup)
+      and outlook.is_well_shaped(work[i], assessment, added_level(unit), settings)
   }
 }
 
@@ -63,7 +61,7 @@ pub fn next_round(
 ) -> NextRound {
   claim if result is :planned(chosen) { chosen.is_within(costs, budget) }
   claim if result is :planned(chosen) { covers(chosen, benchmarks, settings) }
-  claim if result is :planned(chosen) { keeps_run_lengths(chosen, benchmarks, settings) }
+  claim if result is :planned(chosen) { is_well_shaped(chosen, benchmarks, settings) }
   claim if result is :unaffordable(some(least)) { least > budget }
   claim (result is :patch_fails)
     == (settings.is_gated()
@@ -85,7 +83,7 @@ pub fn next_round(
       outlooks,
       benchmarks[..at].filter(each => is_open(each, settings)),
       top,
-      settings.warmup,
+      settings,
     )
 
     assessment = still_open(benchmark, settings) else continue
@@ -114,13 +112,13 @@ spec fn are_outlooks_for(
   outlooks: [Outlook],
   open: [Benchmark],
   top: Level,
-  policy: Policy,
+  settings: Settings,
 ) -> Bool {
   outlooks.size == open.size and every i, benchmark in open {
     is_work_for(outlooks[i].least, benchmark)
       and benchmark.outcome is :assessed(assessment)
-      and outlook.keeps_stretch(outlooks[i].least.steady, assessment, top)
-      and outlook.is_short_enough(outlooks[i].most_steady, assessment, top, policy)
+      and outlook.is_well_shaped(outlooks[i].least, assessment, top, settings)
+      and outlooks[i].may_grow != outlook.must_keep_shape(assessment, top, settings)
   }
 }
 

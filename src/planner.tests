@@ -3,8 +3,7 @@ import ./drift
 import ./fixtures {
   Noise, Shape, boot_of, cold_boot, cold_side, settings, side_of_boots, simulated, usual_costs,
 }
-import ./shares
-import ./timings { Boot, Build, Side }
+import ./timings { Boot, BootShape, Build, Side }
 import ./verdict { Verdict }
 import ./warmup { Policy }
 
@@ -46,10 +45,10 @@ test "a cleared benchmark's builds don't make the gate's plan rebuild" {
 
 test "the time goes to the level that varies" {
   boots = plan_for([undecided("f", 0.1, (1, 5, 3, 3), (0.0, 0.05, 0.001, 0.001))], 1h)
-  expect (boots.units, boots.design.work[0].runs) == (29, 1)
+  expect (boots.units, boots.design.work[0].runs) == (28, 3)
 
   runs = plan_for([undecided("f", 0.1, (1, 20, 3, 3), (0.0, 0.0, 0.05, 0.001))], 1h)
-  expect runs.design.work[0].runs >= 3 and runs.design.work[0].steady == 1
+  expect runs.design.work[0].runs > 3 and runs.design.work[0].steady == 3
 
   builds = plan_for([undecided("f", 0.1, (5, 3, 2, 2), (0.05, 0.001, 0.001, 0.001))], 4h)
   expect (builds.design.unit, builds.units) == (:build(1), 10)
@@ -67,10 +66,17 @@ test "a budget that's too small is answered with the least that would do" {
   expect plan_for(benchmarks, 122.75s).units == 1
 }
 
-test "a round that would only dilute better boots isn't planned" {
+test "a budget that's too small for the usual shape doesn't buy a smaller one" {
   benchmarks = [undecided("f", 0.1, (1, 10, 200, 1), (0.0, 0.0, 0.05, 0.0))]
-  expect next_round(benchmarks, strict(), usual_costs, 130s) is :no_gain
+  expect next_round(benchmarks, strict(), usual_costs, 130s) is :unaffordable(some(least))
+    and least.round_up(1s) == 561s
   expect next_round(benchmarks, strict(), usual_costs, 1h) is :planned(_)
+}
+
+test "a round that would only dilute better builds isn't planned" {
+  benchmarks = [undecided("f", 0.1, (10, 20, 1, 1), (0.0, 0.05, 0.0, 0.0))]
+  expect next_round(benchmarks, strict(), usual_costs, 23m) is :no_gain
+  expect next_round(benchmarks, strict(), usual_costs, 2h) is :planned(_)
 }
 
 // The interval would then rest on two builds before, where it now rests on twelve boots.
@@ -97,20 +103,19 @@ test "the largest budget can be spent on the smallest timings, with nothing else
   expect plan_for([benchmark], 8760h, free).cost > 8759h
 }
 
-// Returns the least doubt that any small design leaves.
+// Returns the least doubt that any small design leaves, from three runs of four up to `largest`.
 fn least_doubt(
   only: Outlook,
   top: Level,
   budget: Cost,
   confidence: Confidence,
-  shortest: Count = 1,
-  longest: Count = 40,
+  largest: BootShape,
 ) -> F64 {
   units: List<Unit> = if top == :boot { [:boot] } else { List.filled_by(12, i => :build(i + 1)) }
   var least = F64.infinity()
   for unit in units {
-    for runs in 1..=25 {
-      for steady in shortest..=longest {
+    for runs in 3..=largest.runs {
+      for steady in 4..=largest.length {
         design = Design { unit, work: [Work { ..only.least, runs, steady }] }
         round = plan.fit(design, usual_costs, budget) else continue
         least = min(least, doubt(round, [only], confidence))
@@ -133,28 +138,28 @@ test "no small design does 2% better than the plan" {
     :assessed(assessment) = benchmark.outcome else panic("it has both sides")
     only = outlook.of("f", assessment, top, strict()) else panic("the timings are short")
     margin = doubt(plan_for([benchmark], budget), [only], confidence).sqrt()
-    expect margin <= 1.02 * least_doubt(only, top, budget, confidence).sqrt()
+    largest = BootShape { runs: 25, length: 40 }
+    expect margin <= 1.02 * least_doubt(only, top, budget, confidence, largest).sqrt()
   }
 }
 
-test "no small design does 2% better where runs are held to the timed lengths" {
-  shortest_timed = each(1, 2, 4)
+test "no small design does 2% better where boots are held to the usual shape" {
+  (builds, shortest_timed) = (each(1, 3), each(1, 2, 4))
   confidence = Confidence(95)
   var rng = random.new(9)
   for _ in 0..40 {
     noise = (0.0, 0.02 * rng.float(), 0.04 * rng.float(), 0.1 * rng.float())
-    before = simulated(edit rng, 0.05 + rng.float(), (1, 3, 3, 4), noise)
+    before = simulated(edit rng, 0.05 + rng.float(), (builds, 3, 3, 4), noise)
     var after = Side { builds: [Build { boots: before.builds[0].boots + before.builds[0].boots }] }
     after.builds[0].boots[0].runs[0].iterations.truncate(shortest_timed)
     benchmark = compared("f", before, after)
-    budget = (25 + rng.below(300)) * 1m
+    budget = builds * (25 + rng.below(300)) * 1m
     :assessed(assessment) = benchmark.outcome else panic("it has both sides")
-    only = outlook.of("f", assessment, :boot, strict()) else panic("the timings are short")
+    top = repeated_level([benchmark], strict())
+    only = outlook.of("f", assessment, top, strict()) else panic("the timings are short")
     margin = doubt(plan_for([benchmark], budget), [only], confidence).sqrt()
-
-    // Runs that seem to change pace can't be shortened either.
-    shortest = if drift.depends_on_length(before, after) { 4 } else { shortest_timed }
-    expect margin <= 1.02 * least_doubt(only, :boot, budget, confidence, shortest, 4).sqrt()
+    usual = BootShape { runs: 3, length: 4 }
+    expect margin <= 1.02 * least_doubt(only, top, budget, confidence, usual).sqrt()
   }
 }
 
@@ -210,7 +215,7 @@ test "a plan pays for a slow opening that wasn't trimmed" {
   side = side_of_boots([1.0, 1.5, 2.0].map(pace => [90.0, 60.0, 60.0, 60.0].map(s => pace * s)))
   round = plan_for([compared("f", side, side)], 2h)
   expect seconds_to_follow(round, List.filled(2, Machine { course: [135.0, 90.0] })) <= 7200.0
-  expect round.units == 18
+  expect round.units == 7
 }
 
 type Time = Int where 1 <= it <= 100
@@ -465,31 +470,6 @@ test "a plan settles a useless patch on a machine that throttles just past the t
   }
 
   expect trial.verdicts().count(found => found == :equivalent) >= 38
-}
-
-test "where the sides differ, only a warm-up takes a planned run outside the timed lengths" (
-  before: Survey,
-  after: Survey,
-) {
-  chosen = Settings { ..strict(), warmup: each(Policy.detect, :fixed(0), :fixed(1)) }
-  sides = [before, after].map(survey => survey.machine().side(survey.lengths))
-  assessment = benchmark.assess(sides[0], sides[1], chosen) catch _ { return }
-  benchmarks = [Benchmark { name: "f", outcome: :assessed(assessment) }]
-
-  // A run that's costly to start makes long ones tempting.
-  costs = Costs { ..usual_costs, run: 1h }
-  :planned(round) = next_round(benchmarks, chosen, costs, 100h) else return
-  added: Level = if round.design.unit is :boot { :boot } else { :build }
-  if sides[0].count(added) == sides[1].count(added) and not shares.are_uneven(sides[0], sides[1]) {
-    return
-  }
-
-  timed = sides.flat_map(side => side.map_runs(run => run.iterations.size))
-  Work { warmup, steady, .. } = round.design.work[0]
-  least = if warmup > 0 { 2 * warmup + 4 } else if timed.all(length => length < 5) { 6 } else { 1 }
-  expect timed.any(length => warmup + steady >= length)
-  expect timed.any(length => warmup + steady <= length)
-    or (chosen.warmup is :detect and warmup + steady == least)
 }
 
 // An iteration's time depends on its run's place in the boot, and on its own place in that run.

@@ -46,11 +46,24 @@ pub fn Side.top_level(self) -> Level {
   if @builds.size == 1 { :boot } else { :build }
 }
 
-// Returns the median number of iterations in a run.
-pub fn Side.usual_length(self) -> Size {
-  lengths = @map_runs(run => run.iterations.size).sorted()
-  lengths[lengths.size / 2]
+// How many runs a boot has, and how many iterations each of them has before it's trimmed.
+pub data BootShape { runs: Size, length: Size } where runs >= 1 and length >= 1
+
+// Each number is a median over both sides together, in which every boot or run counts once.
+pub fn usual_shape(before: Side, after: Side) -> BootShape {
+  BootShape {
+    runs: upper_median(before.runs_per_boot() + after.runs_per_boot()),
+    length: upper_median(before.run_lengths() + after.run_lengths()),
+  }
 }
+
+fn upper_median(counts: [Size]) -> Size { counts.sorted()[counts.size / 2] }
+
+fn Side.runs_per_boot(self) -> List<Size> {
+  @builds.flat_map(build => build.boots.map(boot => Size(boot.runs.size)))
+}
+
+fn Side.run_lengths(self) -> List<Size> { @map_runs(run => Size(run.iterations.size)) }
 
 // Whether every run has at least this many iterations.
 pub spec fn Side.reaches(self, length: Int) -> Bool {
@@ -65,16 +78,6 @@ pub fn Side.shortest_length(self) -> Size {
   claim result >= 1 and @reaches(result) and not @reaches(result + 1)
 
   @map_runs(run => run.iterations.size).min() else panic("a side has runs")
-}
-
-pub fn Side.longest_length(self) -> Size {
-  claim any build in @builds {
-    any boot in build.boots {
-      any run in boot.runs { run.iterations.size == result }
-    }
-  }
-
-  @map_runs(run => run.iterations.size).max() else panic("a side has runs")
 }
 
 // Returns the time that all the iterations took.
