@@ -438,7 +438,7 @@ test "the same runs are uneven if they have different weights" with scenarios {
     expect findings(run_on(before, after)) == [
       "open equivalent 1.0000 1.0000 to 1.0000",
       "Warm-up iterations trimmed: 4 before, 4 after.",
-      also_covers("2 to 6"),
+      also_covers_runs(1, "2 to 6"),
     ]
   })
 }
@@ -1092,6 +1092,68 @@ test "the gate's plan doesn't lengthen the runs, however cheap their iterations 
         That takes 28m30s of the 30m budget. Add the new rows to the same files.
 
       """
+  })
+}
+
+// Returns boots with runs of six. Of each pair of times, a boot's first run takes the first.
+fn cold_boots(times: [(F64, F64)], run_count: Size) -> List<List<List<F64>>> {
+  stepped(times, 1, run_count).map(boot => boot.map(seconds => List.filled(6, seconds)))
+}
+
+fn also_covers_runs(count: Int, positions: Str, ratio: Str = "1.0000") -> Text {
+  "Runs per boot differ: the interval also covers runs 1 to {count} and "
+    + "iterations {positions} alone, with ratio {ratio}."
+}
+
+test "a useless patch doesn't fail because its boots have only their slow first run"
+    with scenarios {
+  times = [(10.89, 9.9), (11.0, 10.0), (11.121, 10.11)]
+  files = [10, 1].map(run_count => nested_rows("fork", cold_boots(times, run_count)))
+  with_tool(() => {
+    result = run_on(files[0], files[1], "--gate")
+    expect result.exit_code == 4
+    expect opening(result).ends_with("fork       undecided       0.9182  0.8849 to 1.0376")
+    expect gains(result) == "- 58% 12% 0%"
+    expect result.stdout.contains("\n  {also_covers_runs(1, "1 to 6")}\n")
+  })
+}
+
+test "a boot's first runs go by their labels, and their line replaces the one on lengths"
+    with scenarios {
+  var before = "", after = ""
+  for boot, pace in [0.98, 1.0, 1.021] {
+    for (run, seconds) in [("r11", pace), ("r8", 1.1 * pace), ("r10", pace), ("r9", 1.1 * pace)] {
+      for at in 1..=4 { before += "mmap,1,{boot},{run},{at},{seconds}\n" }
+    }
+
+    for run in ["r9", "r8"] {
+      for at in 1..=3 { after += "mmap,1,{boot},{run},{at},{1.32 * pace}\n" }
+    }
+  }
+
+  with_tool(() => {
+    result = run_on(before, after, "--warmup 1")
+    expect gains(result) == "- 58% 30% 0%"
+    expect findings(result) == [
+      "mmap slower 0.7955 0.7401 to 0.8956",
+      "Warm-up iterations trimmed: 12 before, 6 after.",
+      also_covers_runs(2, "2 to 3", "0.8333"),
+    ]
+  })
+}
+
+test "sides with equal shares of each number of runs get no second interval" with scenarios {
+  paces: List<List<F64>> = [[1.996, 2.0, 2.0042], [2.002, 1.994, 2.008, 2.0, 2.004, 1.998]]
+  files = paces.map(side => nested_rows("read", List.filled_by(side.size, boot => {
+    List.filled(if boot % 3 == 0 { 1 } else { 2 }, List.filled(2, side[boot]))
+  })))
+
+  with_tool(() => {
+    result = run_on(files[0], files[1], "--gate")
+    expect result.exit_code == 0
+    expect opening(result).ends_with("read       equivalent       0.9995  0.9938 to 1.0053")
+    expect gains(result) == "- 54% 0% 0%"
+    expect not result.stdout.contains("differ:")
   })
 }
 
