@@ -263,6 +263,58 @@ test "a warm-up that only one side loses brings no more false alarms than the co
   expect verdicts.count(found => found is :faster | :slower) <= 10
 }
 
+// Returns a side whose boots have these numbers of runs, twelve times over. The course gives the
+// time of a boot's first run, of its second and so on.
+fn with_runs(course: Course, counts: [Few], is_rebuilt: Bool) -> Side {
+  boots = counts.map(count => {
+    boot_of(List.filled_by(count, at => [F64(course[min(at, course.size - 1)])]))
+  })
+
+  if is_rebuilt { return Side { builds: List.filled(12, Build { boots }) } }
+  Side { builds: [Build { boots: boots.flat_map(boot => List.filled(12, boot)) }] }
+}
+
+test "runs per boot never make a change or hide one, whatever course a boot takes" (
+  course: Course,
+  counts: [Several<Few>; 2],
+  is_rebuilt: Bool,
+) {
+  slowdown = each(1.0, 1.03)
+  before = with_runs(course, counts[0], is_rebuilt)
+  after = slowed(with_runs(course, counts[1], is_rebuilt), slowdown)
+  bounds = assess(before, after, settings()).interval else panic("there are several boots")
+  expect bounds.low <= 1.0 / slowdown <= bounds.high
+}
+
+// Simulates twenty boots whose first run is 10% slow. Boots vary by 1%, and runs by 0.5%.
+fn cold_booted(runs: Int, edit rng: Rng) -> Side {
+  boots = List.filled_by(20, _ => {
+    boot = 1.0 + 0.01 * rng.normal()
+    times = [1.1] + List.filled(runs - 1, 1.0)
+    boot_of(times.map(seconds => List.filled(1, seconds * (boot + 0.005 * rng.normal()))))
+  })
+
+  Side { builds: [Build { boots }] }
+}
+
+// 5% of 400 is 20. Only one end of the interval can clear a slowdown, so that's allowed 10.
+test "unequal runs per boot bring no more wrong answers than the confidence allows" {
+  set_time_limit(120s)
+  (old_runs, new_runs) = each((10, 1), (1, 10), (10, 2), (2, 10))
+  chosen = settings()
+  var rng = random.new(7), false_alarms = 0, cleared = 0
+  for _ in 0..400 {
+    before = cold_booted(old_runs, edit rng)
+    after = cold_booted(new_runs, edit rng)
+    if assess(before, after, chosen).verdict is :faster | :slower { false_alarms += 1 }
+
+    harmful = assess(before, slowed(after, 1.0201), chosen)
+    if harmful.interval is some(bounds) and bounds.low >= 0.9804 { cleared += 1 }
+  }
+
+  expect false_alarms <= 20 and cleared <= 10
+}
+
 test "a benchmark is listed even if no timings are left of it" {
   side = side_of_boots([[1.0], [1.0]])
   before: Suite = Map.of_pairs([("a", some(side)), ("b", none), ("c", none), ("d", none)])

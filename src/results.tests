@@ -13,6 +13,20 @@ test "iterations are put in the order of their numbers" {
   expect sides.get("fork") == side_of_boots([[0.001, 2.0, 3.0]])
 }
 
+test "runs that are numbered in order stay in order" (numbers: List<u16>) {
+  prefix = each("", "r", "run é")
+  ran = Set.of(numbers + [10, 9]).keys()
+  rows = ran.map(number => "f,a,1,{prefix}{number},1,{Int(number) + 1}\n")
+  boot = boot_of(ran.sorted().map(number => List.filled(1, F64(number) + 1.0)))
+  expect parse(header + rows.join("")).get("f") == Side { builds: [Build { boots: [boot] }] }
+}
+
+test "runs go by the number of bytes in their labels, and then by those bytes" {
+  rows = "f,a,1,é,1,5\nf,a,1,001,1,6\nf,a,1,zz,1,4\nf,a,1,a,1,2\nf,a,1,02,1,3\nf,a,1,B,1,1\n"
+  boot = boot_of([[1.0], [2.0], [3.0], [4.0], [5.0], [6.0]])
+  expect parse(header + rows).get("f") == Side { builds: [Build { boots: [boot] }] }
+}
+
 test "a label names a unit only within its parent" {
   sides = parse(header + "fork,b,1,1,1,2\nfork,a,1,1,1,1\npipe,a,1,1,1,3\n")
   builds: List<Build> = [Build { boots: [boot_of([[1.0]])] }, Build { boots: [boot_of([[2.0]])] }]
