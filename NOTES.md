@@ -26,6 +26,8 @@
     on the rates in rules 3 and 5.
 11. How long a skipped boot's iterations took never changes a number in the report.
 12. No plan asks for less than the usual shape, and a gated one asks for more only to fit a warm-up.
+13. With runs labeled in order, unequal runs per boot don't make a useless patch a change, or pass a
+    slowdown, more often than my confidence allows.
 
 ## Other rules
 - Columns are found by name, in any order or case, and other columns are ignored. No two may have the

@@ -38,7 +38,8 @@ the output was lost. Otherwise, without `--gate`, it's 0 whatever the verdicts.
 
 ## Input
 Each side is a CSV file with a row for each timing. `iteration` is a whole number that orders a
-run's timings, and `seconds` is wall-clock time. The other labels can be any text.
+run's timings, and `seconds` is wall-clock time. The other labels can be any text. A boot's runs are
+ordered by label, with fewer bytes first and then in byte order, so `r9` comes before `r10`.
 
     benchmark,build,boot,run,iteration,seconds
     exec,1,1,1,1,0.6705
@@ -165,12 +166,13 @@ pass or fail the wrong patch, even where the sides' numbers for the usual warm-u
 
 ## Uneven sides
 If runs speed up or slow down as they go, a side with longer runs has another mean, whatever the
-patch does. So has a side that keeps a warm-up which the other loses. Neither is allowed to decide a
-verdict:
+patch does. So has a side that keeps a warm-up which the other loses, or one with fewer runs per boot
+where a boot's first run is slow. None of those is allowed to decide a verdict:
 
 - A benchmark's sides are *uneven* if some length of run, before trimming, makes up a different share
   of one side than of the other. Each run counts with the weight that it has in its side's mean.
   Equal shares, such as one boot in three and two in six, don't count.
+- They're also uneven if some number of runs per boot does, weighing boots as the mean does.
 - Without `--warmup`, they're also uneven if their two numbers for the usual warm-up differ.
 - The *shared stretch* is the same positions in every run of both sides, counted from 1 before
   trimming. It begins just after `--warmup`, or else the usual warm-up, and ends at the length of the
@@ -178,15 +180,20 @@ verdict:
 - Where uneven sides get an interval, a second is worked out from the shared stretch, with no more
   trimming. The printed interval is the smallest that holds both, and the verdict is on that. The
   summary's ratio, the means, counts, variation, gains and advice still come from the trimmed runs.
+- If the runs per boot differ, the second interval has the shared stretch of only each boot's first K
+  runs, where K is the fewest in any boot of either side.
 
 The benchmark then gets a line with the stretch's positions and its own speed ratio:
 
     Run lengths differ: the interval also covers iterations 4 to 5 alone, with ratio 1.0000.
 
-If only the warm-ups make the sides uneven, it begins "Warm-ups differ:".
+If only the warm-ups make the sides uneven, it begins "Warm-ups differ:". If the runs per boot differ,
+this line takes the place of either:
 
-**The price is that one run that was cut short widens the interval,** since it shortens the stretch
-for every run. Remove it, or time both sides alike.
+    Runs per boot differ: the interval also covers runs 1 to 2 and iterations 2 to 3 alone, with ratio 0.8333.
+
+**The price is that one run or boot that was cut short widens the interval,** since it shortens what's
+shared for all the others. Remove it, or time both sides alike.
 
 ## The plan's shape
 A patch may slow only a run's later iterations, or a boot's later runs, so a plan goes on timing what

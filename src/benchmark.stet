@@ -31,20 +31,28 @@ spec fn Trimmed.is_from(self, side: Side, rule: Rule) -> Bool {
     and @longest_warmup == warmup.longest(side, rule)
 }
 
-// What a stretch of every run shows by itself, with no more trimming.
-pub data Comparison { stretch: Stretch, ratio: Ratio, interval: Interval }
+// What a stretch of the runs shows by itself, with no more trimming.
+pub data Comparison {
+  stretch: Stretch,
+  runs: Size?,  // how many of each boot's first runs it has, or none for all of them
+  ratio: Ratio,
+  interval: Interval,
+}
 
 spec fn Comparison.is_from(self, before: Side, after: Side, settings: Settings) -> Bool {
   (rule, _) = settings.warmup.rules(before, after)
   if not @stretch.is_shared(before, after, rule.usual()) { return false }
 
-  (old_part, new_part) = (@stretch.cut(before), @stretch.cut(after))
+  fewest = min(before.fewest_runs(), after.fewest_runs())
+  if @runs != if shares.runs_differ(before, after) { some(fewest) } else { none } { return false }
+
+  (old_part, new_part) = (shared_part(before, @stretch, @runs), shared_part(after, @stretch, @runs))
   identical(@ratio, interval.speed_ratio(old_part, new_part))
     and identical(interval.bound(old_part, new_part, settings.method), some(@interval))
 }
 
-// What makes two sides uneven. If both things do, it's their lengths.
-pub type Unevenness = lengths | warmups
+// What makes two sides uneven. If several things do, it's the first of them.
+pub type Unevenness = runs | lengths | warmups
 
 // Only `assess` can make one, so a report can't show a verdict that came from anywhere else.
 pub type Assessment {
@@ -93,9 +101,11 @@ pub fn assess(before: Side, after: Side, settings: Settings) -> Assessment {
   }
 
   claim if succeeds {
-    by_lengths = shares.are_uneven(before, after)
-    result.is_uneven() == (by_lengths or settings.warmup.finds_unequal(before, after))
-      and (result.unevenness is some(:lengths)) == by_lengths
+    by_runs = shares.runs_differ(before, after)
+    by_lengths = shares.lengths_differ(before, after)
+    result.is_uneven() == (by_runs or by_lengths or settings.warmup.finds_unequal(before, after))
+      and (result.unevenness is some(:runs)) == by_runs
+      and (result.unevenness is some(:lengths)) == (by_lengths and not by_runs)
       and (result.shared is not none) == (result.is_uneven() and result.interval is not none)
   }
 
@@ -129,8 +139,8 @@ pub fn assess(before: Side, after: Side, settings: Settings) -> Assessment {
   trimmed_before = trimmed(before, before_rule)
   trimmed_after = trimmed(after, after_rule)
   unevenness = unevenness_of(before, before_rule, after, after_rule)
-  shared = if unevenness is not none {
-    compare_shared(before, after, before_rule.usual(), settings.method)
+  shared = if unevenness is some(cause) {
+    compare_shared(before, after, cause, before_rule.usual(), settings.method)
   } else {
     none
   }
@@ -149,19 +159,39 @@ pub fn assess(before: Side, after: Side, settings: Settings) -> Assessment {
 }
 
 fn unevenness_of(before: Side, before_rule: Rule, after: Side, after_rule: Rule) -> Unevenness? {
-  if shares.are_uneven(before, after) { return :lengths }
+  if shares.runs_differ(before, after) { return :runs }
+  if shares.lengths_differ(before, after) { return :lengths }
 
   old_warmup = warmup.median_detected(before, before_rule)
   if old_warmup == warmup.median_detected(after, after_rule) { none } else { :warmups }
 }
 
 // Returns none if a side has just one boot.
-fn compare_shared(before: Side, after: Side, usual_warmup: Size, method: Method) -> Comparison? {
+fn compare_shared(
+  before: Side,
+  after: Side,
+  cause: Unevenness,
+  usual_warmup: Size,
+  method: Method,
+) -> Comparison? {
   shared = stretch.shared(before, after, usual_warmup)
-  old_part = shared.cut(before)
-  new_part = shared.cut(after)
+  runs: Size? = if cause == :runs { min(before.fewest_runs(), after.fewest_runs()) } else { none }
+  old_part = shared_part(before, shared, runs)
+  new_part = shared_part(after, shared, runs)
   bounds = try interval.bound(old_part, new_part, method)
-  Comparison { stretch: shared, ratio: interval.speed_ratio(old_part, new_part), interval: bounds }
+  Comparison {
+    stretch: shared,
+    runs,
+    ratio: interval.speed_ratio(old_part, new_part),
+    interval: bounds,
+  }
+}
+
+fn shared_part(side: Side, shared: Stretch, runs: Size?) -> Side {
+  proved require side.reaches(shared.last)
+
+  part = shared.cut(side)
+  if runs is some(count) { part.first_runs(count) } else { part }
 }
 
 fn trimmed(side: Side, rule: Rule) -> Trimmed {

@@ -185,11 +185,13 @@ fn cautions(assessment: Assessment) -> Text {
 
 fn sides_differ(cause: Unevenness, shared: Comparison) -> Text {
   subject = match cause {
+    :runs => "Runs per boot"
     :lengths => "Run lengths"
     :warmups => "Warm-ups"
   }
 
-  "{subject} differ: the interval also covers iterations {shared.stretch.first} to "
+  runs = shared.runs.map(count => "runs 1 to {count} and ") else ""
+  "{subject} differ: the interval also covers {runs}iterations {shared.stretch.first} to "
     + "{shared.stretch.last} alone, with ratio {shared.ratio.to_fixed(4)}.\n"
 }
 

@@ -160,8 +160,10 @@ fn to_build(build: Str, boots: Boots, skipped: Set<BootName>) -> Build? {
   if kept.is_empty() { none } else { Build { boots: kept } }
 }
 
+// A label with fewer bytes comes first, so that run 9 is before run 10.
 fn to_boot(runs: Runs) -> Boot {
-  Boot { runs: by_label(runs, (_, timings) => some(to_run(timings))) }
+  labels = runs.keys().sorted_by(label => (label.size, label[..]))
+  Boot { runs: labels.map(label => to_run(runs.get(label) else panic("that's one of its keys"))) }
 }
 
 fn to_run(timings: [Timing]) -> Run {

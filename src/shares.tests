@@ -2,7 +2,7 @@ import ./fixtures { Lengths, boot_of, side_of_boots, side_of_lengths }
 import ./timings { Build }
 
 fn are_uneven_lengths(before: Lengths, after: Lengths) -> Bool {
-  are_uneven(side_of_lengths(before, _ => 1.0), side_of_lengths(after, _ => 1.0))
+  lengths_differ(side_of_lengths(before, _ => 1.0), side_of_lengths(after, _ => 1.0))
 }
 
 test are_uneven_lengths {
@@ -22,8 +22,8 @@ fn with_long_boots(long: Int, boots: Int) -> Side {
 test "equal shares are never uneven, however many boots they're of" {
   boots = each(2..=7)
   for times in 1..=50 {
-    expect not are_uneven(with_long_boots(1, boots), with_long_boots(times, times * boots))
-    expect are_uneven(with_long_boots(1, boots), with_long_boots(times, times * boots + 1))
+    expect not lengths_differ(with_long_boots(1, boots), with_long_boots(times, times * boots))
+    expect lengths_differ(with_long_boots(1, boots), with_long_boots(times, times * boots + 1))
   }
 }
 
@@ -37,7 +37,7 @@ test "shares that differ by less than a float can show are uneven" {
     )
   })
 
-  expect are_uneven(Side { builds: [Build { boots }] }, with_long_boots(8, 16))
+  expect lengths_differ(Side { builds: [Build { boots }] }, with_long_boots(8, 16))
 }
 
 // Repeats a unit's parts until it has twelve, so that every run comes to weigh the same.
@@ -60,4 +60,18 @@ test "unevenness agrees with a plain model" (before: Lengths, after: Lengths) {
 
   expect are_uneven_lengths(sides[0], sides[1])
     == (model_lengths(sides[0]) != model_lengths(sides[1]))
+}
+
+fn model_runs(builds: Lengths) -> List<Int> {
+  twelve(builds).flat_map(boots => twelve(boots)).map(runs => runs.size).sorted()
+}
+
+test "unevenness in runs per boot agrees with a plain model" (before: Lengths, after: Lengths) {
+  most = each(1, 2, 4)
+  layouts: List<Lengths> = [before, after].map(builds => {
+    builds.map(boots => boots.map(runs => copy runs.first_items(most)))
+  })
+
+  sides = layouts.map(lengths => side_of_lengths(lengths, _ => 1.0))
+  expect runs_differ(sides[0], sides[1]) == (model_runs(layouts[0]) != model_runs(layouts[1]))
 }

@@ -8,7 +8,7 @@ pub type Seconds = F64 where 1e-15 <= it <= 1e9, "has to be from 1e-15 to 1e9"
 // The levels of repetition, from the top down.
 pub type Level = build | boot | run | iteration
 
-// A run's iterations are in the order that they ran.
+// A run's iterations are in the order that they ran, and so are a boot's runs.
 pub data Run { iterations: List<Seconds> } where iterations.size > 0
 pub data Boot { runs: List<Run> } where runs.size > 0
 pub data Build { boots: List<Boot> } where boots.size > 0
@@ -78,6 +78,36 @@ pub fn Side.shortest_length(self) -> Size {
   claim result >= 1 and @reaches(result) and not @reaches(result + 1)
 
   @map_runs(run => run.iterations.size).min() else panic("a side has runs")
+}
+
+// Whether every boot has at least this many runs.
+pub spec fn Side.has_runs(self, count: Int) -> Bool {
+  every build in @builds {
+    every boot in build.boots { boot.runs.size >= count }
+  }
+}
+
+pub fn Side.fewest_runs(self) -> Size {
+  claim result >= 1 and @has_runs(result) and not @has_runs(result + 1)
+
+  @runs_per_boot().min() else panic("a side has boots")
+}
+
+// Returns the side with just the first `count` runs of each boot, or all that it has.
+pub fn Side.first_runs(self, count: Size) -> Side {
+  require count >= 1
+  claim result.builds.size == @builds.size and every i, build in @builds {
+    kept = result.builds[i].boots
+    kept.size == build.boots.size and every j, boot in build.boots {
+      identical(kept[j].runs[..], boot.runs[..min(count, boot.runs.size)])
+    }
+  }
+
+  builds = @builds.map(build => Build {
+    boots: build.boots.map(boot => Boot { runs: copy boot.runs.first_items(count) }),
+  })
+
+  Side { builds }
 }
 
 // Returns the time that all the iterations took.

@@ -34,6 +34,11 @@ uneven = report(1, (10, 10, 10, 1000), 1.1e-3, (10, 10, 10, 999))
 assert uneven.splitlines()[1].split()[:2] == ["b0", "slower"], uneven
 assert "also covers iterations 1 to 999 alone" in uneven, uneven
 
+# The same with a run fewer in each boot.
+fewer = report(1, (10, 10, 10, 1000), 1.1e-3, (10, 10, 9, 1000))
+assert fewer.splitlines()[1].split()[:2] == ["b0", "slower"], fewer
+assert "also covers runs 1 to 9 and iterations 1 to 1000 alone" in fewer, fewer
+
 # The same with half of the boots after the patch skipped, which leaves five of its builds.
 skipped = [f"{build}/{boot}" for boot, build in product(range(10), range(5))]
 halved = report(1, (10, 10, 10, 1000), 1.1e-3, options=[f"--skip-after={name}" for name in skipped])
