@@ -1157,6 +1157,31 @@ test "sides with equal shares of each number of runs get no second interval" wit
   })
 }
 
+const make_times: List<(F64, F64)> = [(349.2, 291.0), (360.0, 300.0), (371.16, 309.3)]
+
+test "the smallest round pays for all of a usual boot's runs" with scenarios {
+  rows = nested_rows("make", cold_boots(make_times, 10))
+  with_tool(() => {
+    expect next_round(rows, rows, "--budget 8h")
+      == "  The budget is too small: the smallest round needs 10h14m33s.\n"
+  })
+}
+
+// Most boots have just their first run. On each side, another takes 61s and 6 * 360.12s.
+test "a plan with only first runs pays what first runs took" with scenarios {
+  before = nested_rows("make", cold_boots(make_times, 10))
+  after = nested_rows("make", cold_boots(make_times + make_times, 1))
+  with_tool(() => {
+    expect next_round(before, after, "--budget 7h") == """
+        On each side, boot the same build 5 more times. In every boot, do:
+        benchmark  runs  iterations per run  of which warm-up
+        make          1                   6                 0
+        That takes 6h10m18s of the 7h budget. Add the new rows to the same files.
+
+      """
+  })
+}
+
 const example_before: [u8] = embed "../examples/before.csv"
 const example_after: [u8] = embed "../examples/after.csv"
 
