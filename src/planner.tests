@@ -554,3 +554,66 @@ test "a plan has at least the usual shape, and just that with the gate or where 
     expect drift.opens_slowly(sides[0], sides[1]) and (warmup, steady) == (0, 6)
   }
 }
+
+// Plans from these sides, and follows the plan on machines whose boots are made by `boot_on`. It's
+// given the side's number and the planned shape.
+fn expect_to_fit(sides: [Side], chosen: Settings, boot_on: fn(Int, BootShape) -> Boot) {
+  assessment = benchmark.assess(sides[0], sides[1], chosen) catch _ { return }
+  priced = outlook.of("f", assessment, :boot, chosen) else panic("the timings are short")
+  free = Costs { build: 0s, boot: 0s, run: 0s }
+  for more in 0..if priced.may_grow { 8 } else { 1 } {
+    work = Work { ..priced.least, runs: priced.least.runs + more }
+    round = plan.fit(Design { unit: :boot, work: [work] }, free, 8760h) else panic("a boot fits")
+    shape = BootShape { runs: work.runs, length: work.warmup + work.steady }
+    boots = Side { builds: [Build { boots: [boot_on(0, shape), boot_on(1, shape)] }] }
+    expect F64(round.units) * boots.seconds() <= round.cost.float_seconds()
+  }
+}
+
+// Returns a boot with runs of these lengths. They all take the machine's course, each at its own
+// pace, and none is slower than the one before it.
+fn Machine.warming_boot(self, paces: Several<Time>, lengths: [Int]) -> Boot {
+  factors = Machine { course: paces.sorted().reversed().map(pace => F64(pace)) }.run(lengths.size)
+  boot_of(
+    List.filled_by(lengths.size, at => @run(lengths[at]).map(seconds => seconds * factors[at]))
+  )
+}
+
+test "however slow a boot's first runs are, a plan costs no more than it says" (
+  surveys: [Survey; 2],
+  paces: [Several<Time>; 2],
+  length: Length,
+) {
+  chosen = Settings { ..strict(), warmup: each(Policy.detect, :fixed(0), :fixed(1)) }
+  layouts = [surveys[0].lengths, surveys[each(0, 1)].lengths]
+  machines = surveys.map(survey => {
+    Machine { course: survey.times.first_items(length).map(seconds => F64(seconds)) }
+  })
+
+  sides = List.filled_by(2, i => Side {
+    builds: layouts[i].map(boots => Build {
+      boots: boots.map(runs => machines[i].warming_boot(paces[i], runs.map(_ => Int(length)))),
+    }),
+  })
+
+  expect_to_fit(sides, chosen, (i, shape) => {
+    machines[i].warming_boot(paces[i], List.filled(shape.runs, Int(shape.length)))
+  })
+}
+
+// One boot of each side has six runs, and detection gets runs that can show their warm-up. So every
+// planned iteration has been measured.
+test "a gated plan costs no more than it says, whatever course a boot takes" (
+  grids: [Grid; 2],
+  run_counts: [Several<Units>; 2],
+  length: Length,
+) {
+  (policy, extra) = each((Policy.fixed(0), 0), (Policy.fixed(1), 1), (Policy.detect, 4))
+  sides = List.filled_by(2, i => {
+    boots = (run_counts[i] + [6]).map(runs => grids[i].boot(runs, length + extra))
+    Side { builds: [Build { boots }] }
+  })
+
+  gated = Settings { ..strict(), warmup: policy, gate: 1 }
+  expect_to_fit(sides, gated, (i, shape) => grids[i].boot(shape.runs, shape.length))
+}
