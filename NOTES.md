@@ -12,7 +12,8 @@
    tolerance is called equivalent no more often than my confidence allows. That rate assumes roughly
    normal noise, and covers only the builds that were timed. Without `--warmup`, it doesn't cover a
    warm-up so close to the jitter that only some runs show it.
-4. The plan never costs more than my budget.
+4. The plan never costs more than my budget at the measured times, even where a boot's first run is
+   slow.
 5. A patch that does nothing is called faster or slower no more often than my confidence allows,
    even with few boots, however its runs speed up or slow down, and whatever their lengths on each
    side. That rate has the same limits as the one in rule 3.
@@ -84,6 +85,9 @@
   runs' last iteration, whichever is most. A run also pays the most that the average run ever fell
   behind that pace, which covers its warm-up, trimmed or not. A stall at the very end of the longest
   runs looks like throttling, and makes for a smaller plan.
+- Runs are priced by all of a side's runs, or by just as many of each boot's first as the usual shape
+  has, whichever are slower. A boot with fewer is taken to go on slowing down as the others did. Any
+  runs beyond those are given the same price.
 - With one boot on each side, the plan takes boots to vary by 1%.
 - There's no plan if the budget can't cover one boot on each side with each benchmark's usual shape,
   or if what it covers wouldn't narrow the trimmed runs' intervals. The report says which. A side's

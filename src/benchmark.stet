@@ -25,9 +25,9 @@ pub data Trimmed {
 }
 
 // Whether the steady timings, and what a plan needs to know of the runs, are this side's own.
-spec fn Trimmed.is_from(self, side: Side, rule: Rule) -> Bool {
+spec fn Trimmed.is_from(self, side: Side, rule: Rule, usual: BootShape) -> Bool {
   warmup.is_trimmed(@steady, side, rule)
-    and identical(@pace, pace.of(side, @steady))
+    and identical(@pace, pace.of(side, @steady, usual.runs))
     and @longest_warmup == warmup.longest(side, rule)
 }
 
@@ -81,8 +81,8 @@ pub fn assess(before: Side, after: Side, settings: Settings) -> Assessment {
       fails
     } else {
       succeeds
-        and result.before.is_from(before, for_before)
-        and result.after.is_from(after, for_after)
+        and result.before.is_from(before, for_before, result.usual_shape)
+        and result.after.is_from(after, for_after, result.usual_shape)
     }
   }
 
@@ -136,8 +136,9 @@ pub fn assess(before: Side, after: Side, settings: Settings) -> Assessment {
   }
 
   (before_rule, after_rule) = settings.warmup.rules(before, after)
-  trimmed_before = trimmed(before, before_rule)
-  trimmed_after = trimmed(after, after_rule)
+  usual_shape = timings.usual_shape(before, after)
+  trimmed_before = trimmed(before, before_rule, usual_shape)
+  trimmed_after = trimmed(after, after_rule, usual_shape)
   unevenness = unevenness_of(before, before_rule, after, after_rule)
   shared = if unevenness is some(cause) {
     compare_shared(before, after, cause, before_rule.usual(), settings.method)
@@ -150,7 +151,7 @@ pub fn assess(before: Side, after: Side, settings: Settings) -> Assessment {
   Assessment {
     before: trimmed_before,
     after: trimmed_after,
-    usual_shape: timings.usual_shape(before, after),
+    usual_shape,
     unevenness,
     shared,
     interval: bounds,
@@ -194,13 +195,13 @@ fn shared_part(side: Side, shared: Stretch, runs: Size?) -> Side {
   if runs is some(count) { part.first_runs(count) } else { part }
 }
 
-fn trimmed(side: Side, rule: Rule) -> Trimmed {
+fn trimmed(side: Side, rule: Rule, usual: BootShape) -> Trimmed {
   steady = warmup.trim(side, rule)
   Trimmed {
     steady,
     warmup_iterations: side.count(:iteration) - steady.count(:iteration),
     warmup_seconds: side.seconds() - steady.seconds(),
-    pace: pace.of(side, steady),
+    pace: pace.of(side, steady, usual.runs),
     longest_warmup: warmup.longest(side, rule),
     unsettled_runs: warmup.unsettled_runs(side, rule),
   }
