@@ -1182,6 +1182,23 @@ test "a plan with only first runs pays what first runs took" with scenarios {
   })
 }
 
+test "the gate's plan gets longer runs only for a warm-up that doesn't fit" with scenarios {
+  // The slow iterations, the timed lengths, and the planned runs, length and warm-up.
+  cases: List<(Size, List<Size>, List<Int>)> = [
+    (2, [6, 6, 6], [1, 6, 2]),
+    (2, [4, 4, 6], [1, 8, 2]),
+    (1, [3, 3, 3], [1, 6, 0]),
+  ]
+  (slow, lengths, planned) = each(cases)
+  rows = runs("f", List.filled_by(3, boot => {
+    cold_run(slow, lengths[boot]).map(seconds => seconds * F64(boot + 1))
+  }))
+
+  with_tool(() => {
+    expect numbers_in(next_round(rows, rows, "--gate --budget 1h").lines()[2]) == planned
+  })
+}
+
 const example_before: [u8] = embed "../examples/before.csv"
 const example_after: [u8] = embed "../examples/after.csv"
 
