@@ -1,24 +1,30 @@
 # Notes
 
 ## Open questions
-- **Should a row that can't be used be let through if its boot is skipped?** It isn't, because of rule
-  7 below. A repeated row, or a time that's blank or out of range, stops the command even there, so
-  such a row has to be mended or removed although the files are the owner's record.
+- **Should the gate pass a patch whose sides have unequal runs per boot?** It can, if both intervals
+  clear the floor. So rule 13 holds for a slowdown in the runs that every boot has, but one in later runs
+  that a side never timed can pass.
+- **Should a short run after a boot's first K shorten the shared stretch?** It does. The stretch is
+  worked out from all the runs, and then taken from the first K.
+- **Should a gated plan lengthen short runs that open slowly on just one side?** It does, to six, as
+  for any warm-up that doesn't fit. If the patch caused that opening, the next report trims it,
+  and can pass. `--warmup` prevents that.
 
 ## Rules that must always hold
 1. One boot on a side never gets me a verdict, however many iterations it holds.
 2. Warm-up removal takes only an unbroken opening stretch of a run, and never all of it.
 3. "Equivalent" means that the entire interval lies within my tolerance, and a change beyond my
    tolerance is called equivalent no more often than my confidence allows. That rate assumes roughly
-   normal noise, and covers only the builds that were timed. Without `--warmup`, it doesn't cover a
-   warm-up so close to the jitter that only some runs show it.
+   normal noise, and covers only the builds that were timed. Without `--warmup`, it doesn't cover an
+   opening that only some runs lose, whatever its size.
 4. The plan never costs more than my budget at the measured times, even where a boot's first run is
    slow.
 5. A patch that does nothing is called faster or slower no more often than my confidence allows,
    even with few boots, however its runs speed up or slow down, and whatever their lengths on each
    side. That rate has the same limits as the one in rule 3.
 6. The same timings give me the same report, whatever order their rows are in.
-7. A row that can't be used stops the command and is named. It's never skipped or counted twice.
+7. A row that can't be used stops the command and is named, even in a skipped boot. It's never skipped
+   or counted twice.
 8. The second interval only ever widens the first, and never gets a single boot a verdict.
 9. A gated report exits 0 only if every benchmark of either file has an interval that rules out a
    slowdown beyond my tolerance.

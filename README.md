@@ -140,10 +140,20 @@ patch. The confidence doesn't cover any further look.
   such a boot.
 - **A single build can get a verdict, and the error rates cover only the builds that were timed.**
   If rebuilds differ, time several on each side.
-- **Without `--warmup`, the error rates don't cover a warm-up so close to the jitter that only some
-  runs show it.** See Warm-up, below.
+- **Without `--warmup`, the error rates don't cover an opening that only some runs lose, whatever its
+  size.** A coarse timer can cause one. See Warm-up, below.
+- **Run labels have to sort in the order of running,** with fewer bytes first. Nothing else shows which
+  were a boot's first runs.
+- **Only runs and iterations that both sides timed can show a slowdown.** With one run per boot on
+  either side, a patch that slows only later runs can pass.
+- **Ungated plans can exceed the usual shape,** which can dilute an early slowdown, or overrun if stalls
+  recur.
 - **A plan keeps no spare time.** It fits the budget at the times that were measured. A round can run
   over by chance, or if a side's runs go on slowing down past the length that was timed on that side.
+  So can one whose boots slow down from run to run, if it asks for more runs than usual, or than that
+  side has timed.
+- **Outward rounding can put a change right at the tolerance outside it.** Constant times of 1s before
+  and 1.02s after are slower, though swapped they're equivalent.
 
 ## Warm-up
 Unless you give `--warmup`, a run of five or more iterations loses its slow opening, up to half of
@@ -159,10 +169,12 @@ the run. A shorter run can't show its own warm-up, so it loses the benchmark's *
   or give `--warmup`.
 
 **A benchmark with only short runs isn't trimmed unless you give `--warmup`.** Give it too if the
-warm-up is so close to the jitter that only some runs show it, or if it takes over half of a run,
-which may then lose none of it. Warm-up that's left in counts toward the means and the ratio. If more
-runs keep it on the side with more jitter, a useless patch can look like a change, and the gate can
-pass or fail the wrong patch, even where the sides' numbers for the usual warm-up agree.
+warm-up takes over half of a run, which may then lose none of it, or if only some runs lose their
+opening. That happens to a warm-up that's close to the jitter, and can happen to a large one in runs
+that go on to throttle. A coarse timer can make some runs seem to open slowly when none does. Warm-up
+that's left in counts toward the means and the ratio. If more runs keep it on one side, a useless patch
+can look like a change, and the gate can pass or fail the wrong patch, even where the sides' numbers
+for the usual warm-up agree.
 
 ## Uneven sides
 If runs speed up or slow down as they go, a side with longer runs has another mean, whatever the

@@ -263,6 +263,30 @@ test "a warm-up that only one side loses brings no more false alarms than the co
   expect verdicts.count(found => found is :faster | :slower) <= 10
 }
 
+// Simulates twenty boots of ten runs that warm up and then throttle. Boots and iterations vary by
+// 0.5%. Detection would trim only some of the runs.
+fn warming_then_throttling(edit rng: Rng) -> Side {
+  course = List.filled(4, 1.25) + List.filled(4, 1.0) + List.filled(2, 1.1)
+  boots = List.filled_by(20, _ => {
+    boot = 1.0 + 0.005 * rng.normal()
+    boot_of(List.filled_by(10, _ => course.map(seconds => seconds * (boot + 0.005 * rng.normal()))))
+  })
+
+  Side { builds: [Build { boots }] }
+}
+
+test "a fixed warm-up keeps the confidence where only some runs would lose their opening" {
+  set_time_limit(120s)
+  chosen = settings(:fixed(4))
+  var rng = random.new(7)
+  verdicts = List.filled_by(100, _ => {
+    before = warming_then_throttling(edit rng)
+    assess(before, warming_then_throttling(edit rng), chosen).verdict
+  })
+
+  expect verdicts.count(found => found is :faster | :slower) <= 5
+}
+
 // Returns a side whose boots have these numbers of runs, twelve times over. The course gives the
 // time of a boot's first run, of its second and so on.
 fn with_runs(course: Course, counts: [Few], is_rebuilt: Bool) -> Side {

@@ -1199,6 +1199,14 @@ test "the gate's plan gets longer runs only for a warm-up that doesn't fit" with
   })
 }
 
+test "rounding can put a change of just the tolerance outside it" with scenarios {
+  (quick, slow) = (boots("f", [1.0, 1.0]), boots("f", [1.02, 1.02]))
+  with_tool(() => {
+    expect findings(run_on(quick, slow))[0] == "f slower 0.9804 0.9803 to 0.9804"
+    expect findings(run_on(slow, quick))[0] == "f equivalent 1.0200 1.0200 to 1.0200"
+  })
+}
+
 const example_before: [u8] = embed "../examples/before.csv"
 const example_after: [u8] = embed "../examples/after.csv"
 
