@@ -522,9 +522,11 @@ fn model_median(numbers: [Int]) -> Int {
 }
 
 test "a plan has at least the usual shape, and just that with the gate or where the sides differ" (
-  before: Survey,
+  drawn: Survey,
   after: Survey,
 ) {
+  // A drawn side seldom has a warm-up that doesn't fit.
+  before = each(drawn, Survey { times: [9, 1], lengths: [[[6, 2, 2]]] })
   policy = each(Policy.detect, :fixed(0), :fixed(1))
   is_gated = each(false, true)
   chosen = Settings { ..strict(), warmup: policy, gate: if is_gated { 1 } else { none } }
