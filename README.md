@@ -240,9 +240,10 @@ effect, so **no error rate is proved.**
   Working out those three is only tested, and so is making it no wider than they need. That none of
   them is negative or not a number is checked on every call.
 - **Uneven sides.** Where sides that were found uneven get an interval, a second is worked out from
-  just the shared stretch. The benchmark's interval is then the smallest that holds both, so a verdict
-  needs the shared stretch to agree. Other sides get no second interval. Telling whether sides are
-  uneven is only tested.
+  just the shared stretch, of just each boot's first K runs if the runs per boot were found to differ.
+  The benchmark's interval is then the smallest that holds both, so a verdict needs the shared stretch
+  to agree. Other sides get no second interval. Telling whether sides are uneven is only tested, and so
+  is putting runs in order.
 - **The verdict** is equivalent exactly when the entire interval lies within the tolerance. Faster
   has a ratio above 1, and slower a ratio below 1. A benchmark's summary row has its own verdict.
   Printing its interval, and putting the rows into the report, are only tested.
@@ -257,10 +258,10 @@ effect, so **no error rate is proved.**
   takes an iteration to be quicker than the report's mean. The rest of estimating is only tested, and
   a real round can run over, as when planned runs are longer than the timed ones. If the report names
   a least budget in place of a plan, that's more than yours.
-- **A planned run** is limited only where the sides were found uneven, or have different numbers of
-  the boots or builds that the plan adds. There it's no shorter than the shortest timed run, and no
-  longer than the longest unless its warm-up needs more. Working out that need is only tested. Nothing
-  proves that a planned run is long enough to show what the patch does.
+- **A plan's shape.** It never asks for fewer runs or shorter ones than the usual shape has. With
+  `--gate`, or where the sides were found uneven or have different numbers of the boots or builds that
+  it adds, it asks for just that shape, apart from longer runs for a warm-up that was found not to fit.
+  Working out the usual shape, and what a warm-up needs, is only tested.
 - **The printed plan** has the counts that were planned, and quotes a time between their estimated
   cost and the budget. If there's a report and the exit code is 0, 1 or 4, all of it was printed.
 
@@ -278,17 +279,21 @@ effect, so **no error rate is proved.**
 - The gate's error rates, by following its plans on a simulated machine with normal noise. At 95%, at
   most 5% of patches may fail that slow ten benchmarks by just the tolerance, over three looks, or pass
   that slow one just beyond it, over eight. The script above is run too. Those patches slow every
-  iteration alike. **If a patch's effect changes along a run, following a plan for shorter runs can get
-  the wrong answer,** with or without `--gate`. REVIEWS.md shows that bug.
+  iteration alike. For patches that act anywhere in a boot, following the gate's plan has to leave the
+  ratio as it was. That's tried on boots of one shape, with no jitter.
 - Unevenness, against a plain model. That unequal lengths don't make a useless patch a change: on
   runs of any course with no noise, and by counting false alarms where they warm up, stall, throttle
   or speed up, and where only one side loses its warm-up.
+- That unequal runs per boot don't make a change, or hide one that slows every run alike: on boots of
+  any course with no noise, and by counting wrong answers where a boot's first run is slow.
 - The usual warm-up, against a plain model, and by counting wrong verdicts where short and long runs
   share a clear warm-up, also after following a plan.
-- The variation at each level and the advice, by worked examples and simulated noise.
+- The variation at each level and the advice, by worked examples and simulated noise. However the sides
+  vary, doubling a level has to gain within ten points of what was said, on average.
 - That the prices are enough: by following plans on machines whose runs start slowly or throttle, by
-  pricing runs of many lengths whose times rise and fall in any order, and by adding up the printed
-  plan from the timings.
+  pricing runs of many lengths whose times rise and fall in any order, by pricing boots whose first
+  runs are slow, or for the gate whose runs take any times, and by adding up the printed plan from the
+  timings.
 - That following a plan narrows the interval on average, gets a clear warm-up in short runs trimmed,
   and doesn't move a useless patch's ratio, where the timed runs have one length and have shown how
   their pace changes. The narrowing is tried only on steady runs of four, whose boots vary the most.

@@ -46,7 +46,11 @@ spec fn Comparison.is_from(self, before: Side, after: Side, settings: Settings) 
   fewest = min(before.fewest_runs(), after.fewest_runs())
   if @runs != if shares.runs_differ(before, after) { some(fewest) } else { none } { return false }
 
-  (old_part, new_part) = (shared_part(before, @stretch, @runs), shared_part(after, @stretch, @runs))
+  (old_part, new_part) = match @runs {
+    some(count) => (@stretch.cut(before).first_runs(count), @stretch.cut(after).first_runs(count))
+    none => (@stretch.cut(before), @stretch.cut(after))
+  }
+
   identical(@ratio, interval.speed_ratio(old_part, new_part))
     and identical(interval.bound(old_part, new_part, settings.method), some(@interval))
 }
