@@ -1,4 +1,7 @@
 // Tells whether runs change pace as they go, by more than their jitter would explain.
+//
+// It answers two questions for shape.stet, about runs that are too short to trim. `opens_slowly`
+// says whether longer runs are needed, and `keeps_mean_if_longer` whether they'd be comparable.
 import math
 import ./confidence { Confidence }
 import ./timings { Run, Side, mean_of }
@@ -41,13 +44,19 @@ pub fn opens_slowly(before: Side, after: Side) -> Bool {
   })
 }
 
+// Whether longer runs would have the same mean as these short ones, once all of them are trimmed.
+// The rest of this file serves only this question.
+pub fn keeps_mean_if_longer(before: Side, after: Side) -> Bool {
+  not depends_on_length(before, after) or is_plain_warmup(before, after)
+}
+
 fn shared_effect(before: Side, after: Side, measure: fn(Run) -> F64?) -> Effect? {
   effect_of(before.map_runs(run => measure(run)) + after.map_runs(run => measure(run)))
 }
 
 // Whether trimming would leave these short runs steady. Their opening has to be far enough beyond
 // the jitter for every long run to show it, and they mustn't slow down again after it.
-pub fn is_plain_warmup(before: Side, after: Side) -> Bool {
+fn is_plain_warmup(before: Side, after: Side) -> Bool {
   for at in 1..shortest_detectable {
     step = shared_effect(before, after, run => {
       ((try run.iterations.get(at)) / run.iterations[at - 1]).ln()
@@ -64,7 +73,7 @@ pub fn is_plain_warmup(before: Side, after: Side) -> Bool {
 const cut_steps = 12
 
 // Whether the runs' means would have been different if they had stopped sooner.
-pub fn depends_on_length(before: Side, after: Side) -> Bool {
+fn depends_on_length(before: Side, after: Side) -> Bool {
   for step in 0..=cut_steps {
     effect = shared_effect(before, after, run => cut_short(run, step)) else return false
     if effect.is_real() { return true }

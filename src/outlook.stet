@@ -3,11 +3,10 @@ import math
 import ./benchmark { Assessment, Settings, Trimmed }
 import ./confidence { Confidence }
 import ./costs { Costs }
-import ./drift
 import ./plan { Count, Price, Unit, Work }
+import ./shape { LeastShape, is_well_shaped, must_keep_shape }
 import ./timings { Level, Side }
 import ./variation { Variation }
-import ./warmup { Policy, has_only_short_runs, revealing_length }
 
 // What a side already has: its units of the level that the round repeats, and its mean's variance.
 data Sample { units: Int, variance: F64 }
@@ -40,36 +39,6 @@ pub spec fn is_work_for(work: Work, name: Str, assessment: Assessment) -> Bool {
     and work.warmup == max(before.longest_warmup, after.longest_warmup)
 }
 
-// Whether a round that repeats the level `top` has to keep to the usual shape.
-pub spec fn must_keep_shape(assessment: Assessment, top: Level, settings: Settings) -> Bool {
-  settings.is_gated()
-    or assessment.is_uneven()
-    or assessment.before.steady.count(top) != assessment.after.steady.count(top)
-}
-
-// Whether the work has at least the usual shape, and room for its warm-up. Where it has to keep to
-// that shape, only a warm-up that doesn't fit may make its runs longer.
-pub spec fn is_well_shaped(
-  work: Work,
-  assessment: Assessment,
-  top: Level,
-  settings: Settings,
-) -> Bool {
-  (usual, policy) = (assessment.usual_shape, settings.warmup)
-  length = work.warmup + work.steady
-  if work.runs < usual.runs or length < usual.length { return false }
-  if policy is :detect and work.warmup > 0 and length < max(5, 2 * work.warmup) { return false }
-  if not must_keep_shape(assessment, top, settings) { return true }
-
-  is_for_warmup = if policy.has_room(usual.length, work.warmup) {
-    length == 6 and hides_warmup(assessment, policy)
-  } else {
-    work.steady == policy.least_steady(work.warmup)
-  }
-
-  work.runs == usual.runs and (length == usual.length or is_for_warmup)
-}
-
 // The round repeats the level `top`. Returns none if a single run's cost is too much for an Int.
 pub fn of(name: Str, assessment: Assessment, top: Level, settings: Settings) -> Outlook? {
   claim if result is some(found) { is_work_for(found.least, name, assessment) }
@@ -77,17 +46,10 @@ pub fn of(name: Str, assessment: Assessment, top: Level, settings: Settings) -> 
   claim if result is some(found) { found.may_grow != must_keep_shape(assessment, top, settings) }
 
   Assessment { before, after, .. } = assessment
-  warmup = max(before.longest_warmup, after.longest_warmup)
   iteration = try nanoseconds(before.pace.iteration + after.pace.iteration)
   cold_start = try nanoseconds(before.pace.cold_start + after.pace.cold_start)
-  has_equal_units = before.steady.count(top) == after.steady.count(top)
-  least = Work {
-    benchmark: name,
-    runs: assessment.usual_shape.runs,
-    warmup,
-    steady: steady_length(assessment, warmup, has_equal_units, settings.warmup),
-    price: Price { iteration, cold_start },
-  }
+  LeastShape { runs, warmup, steady } = shape.least(assessment, top, settings.warmup)
+  least = Work { benchmark: name, runs, warmup, steady, price: Price { iteration, cold_start } }
 
   pooled = variation.pooled(before.steady, after.steady)
   var variances = [0.0; 4]
@@ -103,40 +65,8 @@ pub fn of(name: Str, assessment: Assessment, top: Level, settings: Settings) -> 
   squared_margin_now = squared_margin_of(before.steady, pooled, settings.method.confidence)
     + squared_margin_of(after.steady, pooled, settings.method.confidence)
 
-  // Another shape could dilute a slowdown. And where the sides differ, it could move the ratio by
-  // itself.
-  may_grow = not settings.is_gated() and not assessment.is_uneven() and has_equal_units
+  may_grow = shape.may_grow(assessment, top, settings)
   Outlook { least, may_grow, squared_margin_now, variances, sides }
-}
-
-// Returns how many iterations follow the warm-up in a run of the usual length, or in a longer one
-// if the warm-up doesn't fit.
-fn steady_length(
-  assessment: Assessment,
-  warmup: Size,
-  has_equal_units: Bool,
-  policy: Policy,
-) -> Count {
-  Assessment { before, after, usual_shape, .. } = assessment
-  if not policy.has_room(usual_shape.length, warmup) { return policy.least_steady(warmup) }
-  if not hides_warmup(assessment, policy) { return usual_shape.length - warmup }
-
-  // The new runs weigh more on the side with fewer units. So if longer ones would have another mean
-  // once they're trimmed, they'd move the ratio by themselves.
-  would_skew = not has_equal_units
-    and drift.depends_on_length(before.steady, after.steady)
-    and not drift.is_plain_warmup(before.steady, after.steady)
-  if would_skew { usual_shape.length } else { max(usual_shape.length, revealing_length) }
-}
-
-// Whether the runs warm up, but are all too short to be trimmed.
-fn hides_warmup(assessment: Assessment, policy: Policy) -> Bool {
-  Assessment { before, after, .. } = assessment
-  policy is :detect
-    and before.longest_warmup + after.longest_warmup == 0
-    and has_only_short_runs(before.steady)
-    and has_only_short_runs(after.steady)
-    and drift.opens_slowly(before.steady, after.steady)
 }
 
 // A side with one build is bounded by its boots for now, even if the round would add builds.

@@ -123,25 +123,3 @@ test "a warm-up that doesn't fit the usual length gets just its least" {
   hidden = planned_work(1, [3, 3], [4, 4])
   expect (hidden.warmup, hidden.steady) == (0, 6)
 }
-
-// Returns the length of the shortest run that can be planned after steady runs of these lengths.
-fn least_length(before: [Int], after: [Int], policy: Policy) -> Int {
-  sides = [before, after].map(lengths => side_of_boots(lengths.map(size => List.filled(size, 1.0))))
-  least = outlook_of(sides[0], sides[1], policy).least
-  least.warmup + least.steady
-}
-
-test "a run is never shorter than the usual one, even where the sides are alike" {
-  policy = each(Policy.detect, :fixed(2))
-  expect least_length([9, 9], [7, 12], policy) == 9
-  expect least_length([7, 12], [9, 9], policy) == 9
-  expect least_length([9, 9], [9, 9, 9], policy) == 9
-  expect least_length([9, 9], [9, 9], policy) == 9
-}
-
-test "sides whose warm-ups differ keep the timed length" {
-  cold = side_of_boots(List.filled(2, [9.0] + List.filled(11, 1.0)))
-  outlook = outlook_of(cold, side_of_boots(List.filled(2, List.filled(12, 1.0))))
-  expect (outlook.least.warmup, outlook.least.steady) == (1, 11)
-  expect not outlook.may_grow
-}

@@ -6,6 +6,7 @@ import ./costs { Cost, Costs }
 import ./gate
 import ./outlook { Outlook }
 import ./plan { Count, Design, Plan, Unit, Work }
+import ./shape
 import ./timings { Level }
 
 pub type NextRound =
@@ -49,7 +50,7 @@ spec fn is_well_shaped(chosen: Plan, benchmarks: [Benchmark], settings: Settings
   Design { unit, work } = chosen.design
   work.size == open.size and every i, benchmark in open {
     benchmark.outcome is :assessed(assessment)
-      and outlook.is_well_shaped(work[i], assessment, added_level(unit), settings)
+      and shape.is_well_shaped(work[i], assessment, added_level(unit), settings)
   }
 }
 
@@ -117,8 +118,8 @@ spec fn are_outlooks_for(
   outlooks.size == open.size and every i, benchmark in open {
     is_work_for(outlooks[i].least, benchmark)
       and benchmark.outcome is :assessed(assessment)
-      and outlook.is_well_shaped(outlooks[i].least, assessment, top, settings)
-      and outlooks[i].may_grow != outlook.must_keep_shape(assessment, top, settings)
+      and shape.is_well_shaped(outlooks[i].least, assessment, top, settings)
+      and outlooks[i].may_grow != shape.must_keep_shape(assessment, top, settings)
   }
 }
 

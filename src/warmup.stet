@@ -10,9 +10,6 @@ pub data RunTooShort { iterations: Int, warmup: Int }
 // In a shorter run, the later half is too small to say what a steady iteration looks like.
 pub const shortest_detectable = 5
 
-// A run of this length can lose any warm-up that leaves something of a short run.
-pub const revealing_length = 2 * (shortest_detectable - 2)
-
 fn is_short(run: Run) -> Bool { run.iterations.size < shortest_detectable }
 
 pub fn has_only_short_runs(side: Side) -> Bool { not side.map_runs(is_short).has(false) }
@@ -228,18 +225,6 @@ pub fn trim(side: Side, rule: Rule) -> Side {
 // Returns the most iterations that any run loses.
 pub fn longest(side: Side, rule: Rule) -> Size {
   side.map_runs(run => rule.length(run)).max() else panic("a side has runs")
-}
-
-// Returns the fewest steady iterations that a new run needs after a warm-up of this length. Two of
-// them then fall in its first half, so one that's slow by chance doesn't make it look unsettled.
-pub fn Policy.least_steady(self, length: Size) -> Int {
-  if self is :fixed(_) or length == 0 { 1 } else { length + 4 }
-}
-
-// Whether a run of this length could lose such a warm-up by itself.
-pub fn Policy.has_room(self, length: Size, warmup: Size) -> Bool {
-  if self is :fixed(_) or warmup == 0 { return warmup < length }
-  length >= shortest_detectable and warmup <= length / 2
 }
 
 // Counts the long runs whose whole first half is slow, so that they may have been warming up

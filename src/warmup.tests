@@ -56,14 +56,6 @@ test "a fixed warm-up takes just that many, and never a whole run" {
   expect kept([1.0, 2.0, 3.0], :fixed(3)) fails RunTooShort { iterations: 3, warmup: 3 }
 }
 
-test "the shortest run that's planned for a warm-up lets it be found" {
-  length = each(0..12)
-  steady = Policy.detect.least_steady(length)
-  side = side_of_boots([List.filled(length, 9.0) + List.filled(steady, 1.0), [1.0]])
-  expect longest(side, rule_for(side)) == length
-  expect unsettled_runs(side, rule_for(side)) == 0
-}
-
 type Length = Int where 1 <= it <= 9
 type Slow = Int where 0 <= it <= 4
 

@@ -1,0 +1,34 @@
+import ./benchmark
+import ./fixtures { settings, side_of_boots }
+
+// Returns the length of the shortest run that can be planned after steady runs of these lengths.
+fn least_length(before: [Int], after: [Int], policy: Policy) -> Int {
+  sides = [before, after].map(lengths => side_of_boots(lengths.map(size => List.filled(size, 1.0))))
+  found = least(benchmark.assess(sides[0], sides[1], settings(policy)), :boot, policy)
+  found.warmup + found.steady
+}
+
+test "a run is never shorter than the usual one, even where the sides are alike" {
+  policy = each(Policy.detect, :fixed(2))
+  expect least_length([9, 9], [7, 12], policy) == 9
+  expect least_length([7, 12], [9, 9], policy) == 9
+  expect least_length([9, 9], [9, 9, 9], policy) == 9
+  expect least_length([9, 9], [9, 9], policy) == 9
+}
+
+test "sides whose warm-ups differ keep the timed length" {
+  cold = side_of_boots(List.filled(2, [9.0] + List.filled(11, 1.0)))
+  warm = side_of_boots(List.filled(2, List.filled(12, 1.0)))
+  assessment = benchmark.assess(cold, warm, settings())
+  expect least(assessment, :boot, :detect) == LeastShape { runs: 1, warmup: 1, steady: 11 }
+  expect not may_grow(assessment, :boot, settings())
+}
+
+test "the shortest run that's planned for a warm-up lets it be found" {
+  slow = each(0..12)
+  run = List.filled_by(length_with_room(slow, :detect), at => if at < slow { 9.0 } else { 1.0 })
+  side = side_of_boots([run, [1.0]])
+  rule = Policy.detect.rules(side, side).0
+  expect warmup.longest(side, rule) == slow
+  expect warmup.unsettled_runs(side, rule) == 0
+}
