@@ -1,4 +1,5 @@
 import ./benchmark
+import ./confidence { Confidence }
 import ./fixtures { boot_of, settings, side_of_boots, usual_costs }
 import ./timings { Build, Side }
 import ./warmup { Policy }
@@ -35,7 +36,7 @@ test "a warm-up that happened to be quick isn't priced below a steady iteration"
 test "new boots add to the ones that are there" {
   side = side_of_boots([[0.99], [1.0], [1.01]])
   outlook = outlook_of(side, side)
-  expect outlook.squared_margin(:boot, 3, outlook.least, Confidence(95)).sqrt().to_fixed(5)
+  expect outlook.forecast.squared_margin(:boot, 3, outlook.least, Confidence(95)).sqrt().to_fixed(5)
     == "0.01484"
 }
 

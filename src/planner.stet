@@ -105,7 +105,7 @@ pub fn next_round(
     plan.fit(smallest, costs, budget) else return :unaffordable(plan.least_budget(smallest, costs))
   confidence = settings.method.confidence
   best = search(first, outlooks, confidence, costs, budget)
-  doubt_now = math.sum_of(outlooks, each => each.squared_margin_now)
+  doubt_now = math.sum_of(outlooks, each => each.forecast.squared_margin_now)
   if doubt(best, outlooks, confidence) < doubt_now { :planned(best) } else { :no_gain }
 }
 
@@ -191,10 +191,11 @@ fn work_ladder(unit: Unit, outlooks: [Outlook], costs: Costs, budget: Cost) -> L
   var ladder: List<List<Work>> = [outlooks.map(each => each.least)]
   var fastest = 0.0
   for each in outlooks {
-    rates = each.rates(costs)
+    rates = each.rates(costs) else continue
     fastest = max(fastest, max(rates.runs, rates.iterations))
   }
 
+  // No work may grow, or none would gain by it.
   if fastest == 0.0 { return ladder }
 
   var effort = 1.0 / fastest
@@ -211,9 +212,7 @@ fn work_ladder(unit: Unit, outlooks: [Outlook], costs: Costs, budget: Cost) -> L
 
 // Adds up the squared margins that the benchmarks would have after this round.
 fn doubt(round: Plan, outlooks: [Outlook], confidence: Confidence) -> F64 {
-  math.sum_of_pairs(
-    outlooks,
-    round.design.work,
-    (each, work) => each.squared_margin(round.design.unit, round.units, work, confidence),
-  )
+  math.sum_of_pairs(outlooks, round.design.work, (each, work) => {
+    each.forecast.squared_margin(round.design.unit, round.units, work, confidence)
+  })
 }
