@@ -565,14 +565,14 @@ test "the printed plan takes what it says, within the budget" (
     result = run_on(before, after, options)
     expect (result.exit_code, result.stderr) == (0, "")
     lines = result.stdout.lines()
-    open = lines[1..=suite.size].filter(line => line.contains("undecided"))
+    undecided = lines[1..=suite.size].filter(line => line.contains("undecided"))
     round = lines[1 + (lines.find("Next round") else panic("expected a last section"))..]
-    if open.is_empty() {
+    if undecided.is_empty() {
       expect round[0].contains("None is needed")
       return
     }
 
-    expect round.size == 3 + open.size
+    expect round.size == 3 + undecided.size
     (builds, boot_count) = match numbers_in(round[0])[..] {
       [count] => (0, count)
       [count, each_build] => (count, count * each_build)
@@ -580,7 +580,7 @@ test "the printed plan takes what it says, within the budget" (
     }
 
     var seconds = F64(2 * (70 * builds + 11 * boot_count))
-    for i, line in open {
+    for i, line in undecided {
       name = line.words().first() else panic("expected a name")
       expect round[2 + i].words().first() == name
       [run_count, iterations, 1] = numbers_in(round[2 + i])[..] else panic("expected one warm-up")

@@ -1,4 +1,7 @@
-// Searches for the round that narrows the open benchmarks' intervals the most.
+// Searches for the round that narrows the pending benchmarks' intervals the most.
+//
+// A benchmark is pending if both sides have it and it still needs an answer. With the gate, that
+// means that its status is open. Without it, it means that its verdict is undecided.
 import math
 import ./benchmark { Assessment, Benchmark, Settings }
 import ./confidence { Confidence }
@@ -11,8 +14,8 @@ import ./timings { Level }
 
 pub type NextRound =
   | planned(Plan)
-  | not_needed  // without the gate
-  | none_open   // with it
+  | none_undecided  // nothing is pending, without the gate
+  | none_open       // nothing is pending, with it
   | patch_fails
   | unaffordable(least: Cost?)  // what the smallest round costs, if any budget covers it
   | no_gain  // all that the budget buys is too noisy, or too few builds to bound a side by
@@ -20,7 +23,7 @@ pub type NextRound =
 // Each try spends this much more on a boot's work than the last.
 const effort_step = 1.05
 
-spec fn is_open(benchmark: Benchmark, settings: Settings) -> Bool {
+spec fn is_pending(benchmark: Benchmark, settings: Settings) -> Bool {
   :assessed(assessment) = benchmark.outcome else return false
   if not settings.is_gated() { return assessment.verdict == :undecided }
 
@@ -33,12 +36,12 @@ spec fn is_work_for(work: Work, benchmark: Benchmark) -> Bool {
     and outlook.is_work_for(work, benchmark.name, assessment)
 }
 
-// Whether the plan has work for just the open benchmarks that both sides have, in their order,
-// and each at its own prices.
+// Whether the plan has work for just the pending benchmarks, in their order, and each at its own
+// prices.
 pub spec fn covers(chosen: Plan, benchmarks: [Benchmark], settings: Settings) -> Bool {
-  open = benchmarks.filter(benchmark => is_open(benchmark, settings))
-  chosen.design.work.size == open.size
-    and every i, benchmark in open { is_work_for(chosen.design.work[i], benchmark) }
+  pending = benchmarks.filter(benchmark => is_pending(benchmark, settings))
+  chosen.design.work.size == pending.size
+    and every i, benchmark in pending { is_work_for(chosen.design.work[i], benchmark) }
 }
 
 spec fn added_level(unit: Unit) -> Level {
@@ -46,9 +49,9 @@ spec fn added_level(unit: Unit) -> Level {
 }
 
 spec fn is_well_shaped(chosen: Plan, benchmarks: [Benchmark], settings: Settings) -> Bool {
-  open = benchmarks.filter(benchmark => is_open(benchmark, settings))
+  pending = benchmarks.filter(benchmark => is_pending(benchmark, settings))
   Design { unit, work } = chosen.design
-  work.size == open.size and every i, benchmark in open {
+  work.size == pending.size and every i, benchmark in pending {
     benchmark.outcome is :assessed(assessment)
       and shape.is_well_shaped(work[i], assessment, added_level(unit), settings)
   }
@@ -68,8 +71,8 @@ pub fn next_round(
     == (settings.is_gated()
       and any each in benchmarks { gate.is_regressed(each, settings.tolerance) })
   claim if result is not :patch_fails {
-    is_settled = not benchmarks.any(benchmark => is_open(benchmark, settings))
-    (result is :not_needed) == (is_settled and not settings.is_gated())
+    is_settled = not benchmarks.any(benchmark => is_pending(benchmark, settings))
+    (result is :none_undecided) == (is_settled and not settings.is_gated())
       and (result is :none_open) == (is_settled and settings.is_gated())
   }
 
@@ -82,18 +85,18 @@ pub fn next_round(
   for at, benchmark in benchmarks {
     invariant are_outlooks_for(
       outlooks,
-      benchmarks[..at].filter(each => is_open(each, settings)),
+      benchmarks[..at].filter(each => is_pending(each, settings)),
       top,
       settings,
     )
 
-    assessment = still_open(benchmark, settings) else continue
+    assessment = pending_assessment(benchmark, settings) else continue
     found = outlook.of(benchmark.name, assessment, top, settings) else return :unaffordable(none)
     outlooks.push(found)
   }
 
   if outlooks.is_empty() {
-    return if settings.is_gated() { :none_open } else { :not_needed }
+    return if settings.is_gated() { :none_open } else { :none_undecided }
   }
 
   smallest = Design {
@@ -111,11 +114,11 @@ pub fn next_round(
 
 spec fn are_outlooks_for(
   outlooks: [Outlook],
-  open: [Benchmark],
+  pending: [Benchmark],
   top: Level,
   settings: Settings,
 ) -> Bool {
-  outlooks.size == open.size and every i, benchmark in open {
+  outlooks.size == pending.size and every i, benchmark in pending {
     is_work_for(outlooks[i].least, benchmark)
       and benchmark.outcome is :assessed(assessment)
       and shape.is_well_shaped(outlooks[i].least, assessment, top, settings)
@@ -127,9 +130,8 @@ spec fn is_allowed(work: [Work], outlooks: [Outlook]) -> Bool {
   work.size == outlooks.size and every i, each in outlooks { each.allows(work[i]) }
 }
 
-// Returns the assessment of a benchmark that both sides have, if it's open. Without the gate, that
-// means undecided.
-fn still_open(benchmark: Benchmark, settings: Settings) -> read Assessment? {
+// Returns the benchmark's assessment if it's pending.
+fn pending_assessment(benchmark: Benchmark, settings: Settings) -> read Assessment? {
   :assessed(assessment) = benchmark.outcome else return none
   needs_more = if settings.is_gated() {
     gate.status(benchmark, settings.tolerance) == :open
@@ -144,7 +146,7 @@ fn still_open(benchmark: Benchmark, settings: Settings) -> read Assessment? {
 // isn't asked of a maintainer who compares one with one.
 fn repeated_level(benchmarks: [Benchmark], settings: Settings) -> Level {
   has_builds = benchmarks.any(benchmark => {
-    assessment = still_open(benchmark, settings) else return false
+    assessment = pending_assessment(benchmark, settings) else return false
     assessment.before.steady.builds.size > 1 or assessment.after.steady.builds.size > 1
   })
 

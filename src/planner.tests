@@ -29,7 +29,7 @@ test "only an undecided benchmark that both sides have is planned for" {
   faster = compared("faster", side_of_boots([[2.0], [2.0]]), side_of_boots([[1.0], [1.0]]))
   gone = Benchmark { name: "gone", outcome: :only_before }
   noisy = undecided("noisy", 0.1, (1, 3, 2, 3), (0.0, 0.03, 0.01, 0.01))
-  expect next_round([faster, gone], strict(), usual_costs, 1h) is :not_needed
+  expect next_round([faster, gone], strict(), usual_costs, 1h) is :none_undecided
   expect plan_for([faster, gone, noisy], 1h).design.work.map(work => work.benchmark) == ["noisy"]
 }
 

@@ -209,7 +209,7 @@ pub fn next_round(round: NextRound, budget: Duration) -> Text {
 
   body = match round {
     :planned(plan) => steps(plan, budget)
-    :not_needed => "None is needed: no benchmark that both sides have is undecided.\n"
+    :none_undecided => "None is needed: no benchmark that both sides have is undecided.\n"
     :none_open => "None is needed: no benchmark that both sides have is open.\n"
     :patch_fails => "None is needed: the patch fails.\n"
     :unaffordable(some(least)) =>
