@@ -5,7 +5,7 @@ import ./shares
 import ./stretch { Stretch }
 import ./timings { BootShape, Side, Suite }
 import ./verdict { Tolerance, Verdict }
-import ./warmup { Policy, Rule }
+import ./warmup { Policy, Rule, Rules }
 
 // How many reports the maintainer means to consult for one patch.
 pub type Looks = Int where 1 <= it <= 100
@@ -40,8 +40,8 @@ pub data Comparison {
 }
 
 spec fn Comparison.is_from(self, before: Side, after: Side, settings: Settings) -> Bool {
-  (rule, _) = settings.warmup.rules(before, after)
-  if not @stretch.is_shared(before, after, rule.usual()) { return false }
+  rules = settings.warmup.rules(before, after)
+  if not @stretch.is_shared(before, after, rules.common_warmup) { return false }
 
   fewest = min(before.fewest_runs(), after.fewest_runs())
   if @runs != if shares.runs_differ(before, after) { some(fewest) } else { none } { return false }
@@ -80,13 +80,13 @@ pub fn assess(before: Side, after: Side, settings: Settings) -> Assessment {
   }
 
   // Each side is trimmed by its own rule.
-  claim if settings.warmup.rules(before, after) returns (for_before, for_after) {
-    if warmup.uses_up_a_run(before, for_before) or warmup.uses_up_a_run(after, for_after) {
+  claim if settings.warmup.rules(before, after) returns rules {
+    if warmup.uses_up_a_run(before, rules.before) or warmup.uses_up_a_run(after, rules.after) {
       fails
     } else {
       succeeds
-        and result.before.is_from(before, for_before, result.usual_shape)
-        and result.after.is_from(after, for_after, result.usual_shape)
+        and result.before.is_from(before, rules.before, result.usual_shape)
+        and result.after.is_from(after, rules.after, result.usual_shape)
     }
   }
 
@@ -139,13 +139,13 @@ pub fn assess(before: Side, after: Side, settings: Settings) -> Assessment {
     }
   }
 
-  (before_rule, after_rule) = settings.warmup.rules(before, after)
+  rules = settings.warmup.rules(before, after)
   usual_shape = timings.usual_shape(before, after)
-  trimmed_before = trimmed(before, before_rule, usual_shape)
-  trimmed_after = trimmed(after, after_rule, usual_shape)
-  unevenness = unevenness_of(before, before_rule, after, after_rule)
+  trimmed_before = trimmed(before, rules.before, usual_shape)
+  trimmed_after = trimmed(after, rules.after, usual_shape)
+  unevenness = unevenness_of(before, after, rules)
   shared = if unevenness is some(cause) {
-    compare_shared(before, after, cause, before_rule.usual(), settings.method)
+    compare_shared(before, after, cause, rules.common_warmup, settings.method)
   } else {
     none
   }
@@ -163,12 +163,10 @@ pub fn assess(before: Side, after: Side, settings: Settings) -> Assessment {
   }
 }
 
-fn unevenness_of(before: Side, before_rule: Rule, after: Side, after_rule: Rule) -> Unevenness? {
+fn unevenness_of(before: Side, after: Side, rules: Rules) -> Unevenness? {
   if shares.runs_differ(before, after) { return :runs }
   if shares.lengths_differ(before, after) { return :lengths }
-
-  old_warmup = warmup.median_detected(before, before_rule)
-  if old_warmup == warmup.median_detected(after, after_rule) { none } else { :warmups }
+  if rules.medians_differ { :warmups } else { none }
 }
 
 // Returns none if a side has just one boot.

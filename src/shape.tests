@@ -28,7 +28,7 @@ test "the shortest run that's planned for a warm-up lets it be found" {
   slow = each(0..12)
   run = List.filled_by(length_with_room(slow, :detect), at => if at < slow { 9.0 } else { 1.0 })
   side = side_of_boots([run, [1.0]])
-  rule = Policy.detect.rules(side, side).0
+  rule = Policy.detect.rules(side, side).before
   expect warmup.longest(side, rule) == slow
   expect warmup.unsettled_runs(side, rule) == 0
 }

@@ -14,46 +14,61 @@ fn is_short(run: Run) -> Bool { run.iterations.size < shortest_detectable }
 
 pub fn has_only_short_runs(side: Side) -> Bool { not side.map_runs(is_short).has(false) }
 
-// A policy as it applies to one side. An iteration is slow if it takes over `factor` times the
-// median of its run's later half. A short run loses the `usual` number, whatever its times.
-pub type Rule = slower_than(factor: F64, usual: Size) | fixed(Size)
+// A policy as it applies to one side.
+pub type Rule =
+  // Every run loses this many iterations, as --warmup asks.
+  | fixed(Size)
+  // A long run loses its opening iterations that take over `factor` times the median of its later
+  // half. A short one loses the `usual` number, whatever its times. A side with only short runs has
+  // no factor.
+  | detected(factor: F64?, usual: Size)
 
-fn Rule.factor(self) -> F64? {
-  if self is :slower_than(factor, _) { factor } else { none }
+// A policy as it applies to a benchmark.
+pub data Rules {
+  before: Rule,
+  after: Rule,
+  common_warmup: Size,   // what's taken for warm-up where all the runs have to lose the same
+  medians_differ: Bool,  // whether detection found another median warm-up on each side
 }
 
-// Returns the fixed warm-up, or else the usual one.
-pub fn Rule.usual(self) -> Size {
-  match self {
-    :slower_than(_, count) | :fixed(count) => count
+// A short run can't show its own warm-up, so it goes by the long runs of both sides. If it kept
+// what they lose, its side would look slower.
+pub fn Policy.rules(self, before: Side, after: Side) -> Rules {
+  claim if self is :fixed(count) {
+    result.before == :fixed(count)
+      and result.after == :fixed(count)
+      and result.common_warmup == count
   }
-}
-
-// Returns the rule for each side of a benchmark. A short run can't show its own warm-up, so it goes
-// by the long runs of both sides. If it kept what they lose, its side would look slower.
-pub fn Policy.rules(self, before: Side, after: Side) -> (Rule, Rule) {
-  claim if self is :fixed(count) { result.0 == :fixed(count) and result.1 == :fixed(count) }
 
   // Each side goes by its own jitter, and both by the same usual warm-up.
   claim if self is :detect {
-    identical(result.0.factor(), slow_factor(before))
-      and identical(result.1.factor(), slow_factor(after))
-      and result.0.usual() == result.1.usual()
-      and result.0.usual()
+    identical(result.before, Rule.detected(slow_factor(before), result.common_warmup))
+      and identical(result.after, Rule.detected(slow_factor(after), result.common_warmup))
+      and result.common_warmup
         == max(median_warmup(before, slow_factor(before)), median_warmup(after, slow_factor(after)))
   }
 
-  if self is :fixed(count) { return (:fixed(count), :fixed(count)) }
+  claim result.medians_differ == @finds_unequal(before, after)
 
-  before_factor = slow_factor(before)
-  after_factor = slow_factor(after)
-  usual = max(median_warmup(before, before_factor), median_warmup(after, after_factor))
-  (detecting(before_factor, usual), detecting(after_factor, usual))
-}
+  if self is :fixed(count) {
+    return Rules {
+      before: :fixed(count),
+      after: :fixed(count),
+      common_warmup: count,
+      medians_differ: false,
+    }
+  }
 
-// A side with no factor has only short runs.
-fn detecting(factor: F64?, usual: Size) -> Rule {
-  if factor is some(known) { :slower_than(known, usual) } else { :fixed(usual) }
+  (before_factor, after_factor) = (slow_factor(before), slow_factor(after))
+  before_median = median_warmup(before, before_factor)
+  after_median = median_warmup(after, after_factor)
+  usual = max(before_median, after_median)
+  Rules {
+    before: :detected(before_factor, usual),
+    after: :detected(after_factor, usual),
+    common_warmup: usual,
+    medians_differ: before_median != after_median,
+  }
 }
 
 // Whether the two sides' numbers for the usual warm-up differ.
@@ -61,9 +76,6 @@ pub spec fn Policy.finds_unequal(self, before: Side, after: Side) -> Bool {
   self is :detect
     and median_warmup(before, slow_factor(before)) != median_warmup(after, slow_factor(after))
 }
-
-// Returns a side's own number for the usual warm-up, which is 0 if its rule detects nothing.
-pub fn median_detected(side: Side, rule: Rule) -> Size { median_warmup(side, rule.factor()) }
 
 // Returns the median warm-up of a side's long runs, or 0 if it has none. Of two middle values, it
 // takes the lower.
@@ -123,7 +135,8 @@ fn detected_length(run: Run, factor: F64) -> Size? {
 fn Rule.length(self, run: Run) -> Size {
   match self {
     :fixed(count) => count
-    :slower_than(factor, usual) => detected_length(run, factor) else usual
+    :detected(some(factor), usual) => detected_length(run, factor) else usual
+    :detected(none, usual) => usual
   }
 }
 
@@ -139,28 +152,31 @@ spec fn is_trimmed_run(kept: Run, run: Run, rule: Rule) -> Bool {
   dropped = run.iterations.size - kept.iterations.size
   half = run.iterations.size / 2
   is_tail(kept, run) and match rule {
-    :slower_than(factor, _) if run.iterations.size >= 5 => {
+    :detected(some(factor), _) if run.iterations.size >= 5 => {
       limit = factor * median(later_half(run))
       dropped <= half
         and (every i in 0..dropped { run.iterations[i] > limit })
         and (dropped == half or not (run.iterations[dropped] > limit))
     }
-    else => dropped == rule.usual()
+    :detected(_, count) | :fixed(count) => dropped == count
   }
 }
 
 // Whether the rule would leave nothing of a run. Detection never does that to a long one.
 spec fn is_used_up(run: Run, rule: Rule) -> Bool {
-  run.iterations.size <= rule.usual() and (rule is :fixed(_) or run.iterations.size < 5)
+  match rule {
+    :detected(some(_), _) if run.iterations.size >= 5 => false
+    :detected(_, count) | :fixed(count) => run.iterations.size <= count
+  }
 }
 
 fn trim_run(run: Run, rule: Rule) -> Run {
   claim if succeeds { is_trimmed_run(result, run, rule) }
   claim fails == is_used_up(run, rule)
   claim match rule {
-    :slower_than(_, _) if run.iterations.size >= 5 =>
+    :detected(some(_), _) if run.iterations.size >= 5 =>
       succeeds and 2 * result.iterations.size >= run.iterations.size
-    :slower_than(_, count) | :fixed(count) => if count < run.iterations.size {
+    :detected(_, count) | :fixed(count) => if count < run.iterations.size {
       succeeds and result.iterations.size == run.iterations.size - count
     } else {
       fails
@@ -203,6 +219,7 @@ fn trim_build(build: Build, rule: Rule) -> Build {
 
 // Every build, boot and run stays, and a run loses only the opening stretch that the rule names.
 pub spec fn is_trimmed(kept: Side, side: Side, rule: Rule) -> Bool {
+  opaque
   kept.builds.size == side.builds.size
     and every i, build in side.builds { is_trimmed_build(kept.builds[i], build, rule) }
 }
@@ -230,7 +247,7 @@ pub fn longest(side: Side, rule: Rule) -> Size {
 // Counts the long runs whose whole first half is slow, so that they may have been warming up
 // throughout.
 pub fn unsettled_runs(side: Side, rule: Rule) -> Int {
-  :slower_than(factor, _) = rule else return 0
+  :detected(some(factor), _) = rule else return 0
   side
     .map_runs(run => (detected_length(run, factor), run.iterations.size))
     .count(((length, size)) => length == size / 2)

@@ -2,7 +2,7 @@ import random
 import ./fixtures { side_of_boots, simulated }
 
 // Returns the rule for a side that's compared with itself.
-fn rule_for(side: Side, policy: Policy = :detect) -> Rule { policy.rules(side, side).0 }
+fn rule_for(side: Side, policy: Policy = :detect) -> Rule { policy.rules(side, side).before }
 
 fn kept(iterations: [F64], policy: Policy = :detect) -> List<F64> {
   side = side_of_boots([iterations])
@@ -84,9 +84,10 @@ fn model_median(runs: [Sketch]) -> Int {
 test "trimming agrees with a plain model of the usual warm-up" (before: Sketches, after: Sketches) {
   usual = max(model_median(before), model_median(after))
   rules = Policy.detect.rules(sketched(before), sketched(after))
-  for (runs, rule) in [(before, rules.0), (after, rules.1)] {
+  expect rules.medians_differ == (model_median(before) != model_median(after))
+  for (runs, rule) in [(before, rules.before), (after, rules.after)] {
     side = sketched(runs)
-    expect median_detected(side, rule) == model_median(runs)
+    expect median_warmup(side, slow_factor(side)) == model_median(runs)
     if runs.first_where(run => run.length < 5 and run.length <= usual) is some(run) {
       expect trim(side, rule) fails RunTooShort { iterations, warmup }
         and (iterations, warmup) == (run.length, usual)
