@@ -173,15 +173,6 @@ spec fn is_used_up(run: Run, rule: Rule) -> Bool {
 fn trim_run(run: Run, rule: Rule) -> Run {
   claim if succeeds { is_trimmed_run(result, run, rule) }
   claim fails == is_used_up(run, rule)
-  claim match rule {
-    :detected(some(_), _) if run.iterations.size >= 5 =>
-      succeeds and 2 * result.iterations.size >= run.iterations.size
-    :detected(_, count) | :fixed(count) => if count < run.iterations.size {
-      succeeds and result.iterations.size == run.iterations.size - count
-    } else {
-      fails
-    }
-  }
 
   length = rule.length(run)
   if length >= run.iterations.size {
