@@ -3,7 +3,7 @@ import ./interval { Interval, Method, Ratio }
 import ./pace { Pace }
 import ./shares
 import ./stretch { Stretch }
-import ./timings { BootShape, Side, Suite }
+import ./timings { BootShape, Side }
 import ./verdict { Tolerance, Verdict }
 import ./warmup { Policy, Rule, Rules }
 
@@ -216,66 +216,3 @@ pub fn Assessment.ratio(self) -> F64 { interval.speed_ratio(@before.steady, @aft
 // A benchmark that lacks timings on a side can't be assessed, and is undecided.
 pub type Outcome = assessed(Assessment) | only_before | only_after | all_skipped
 pub data Benchmark { name: Text, outcome: Outcome }
-
-// A fixed or a usual warm-up would leave nothing of one of this benchmark's runs.
-pub data WarmupTooLong { benchmark: Text, iterations: Int, warmup: Int }
-
-// Whether the outcome comes from the timings that each file has under the benchmark's own name.
-pub spec fn Benchmark.is_from(self, before: Suite, after: Suite, settings: Settings) -> Bool {
-  match (side_of(before, @name), side_of(after, @name)) {
-    (some(old_side), some(new_side)) => @outcome is :assessed(assessment)
-      and assess(old_side, new_side, settings) returns expected
-      and identical(assessment, expected)
-    (some(_), none) => @outcome is :only_before
-    (none, some(_)) => @outcome is :only_after
-    (none, none) => @outcome is :all_skipped and (before.has(@name) or after.has(@name))
-  }
-}
-
-fn side_of(suite: Suite, name: Str) -> read Side? {
-  claim if suite.get(name) is some(side) { identical(result, side) } else { result is none }
-
-  try suite.get(name)
-}
-
-pub fn names(before: Suite, after: Suite) -> List<Text> {
-  Set.of(before.keys() + after.keys()).keys().sorted()
-}
-
-// Returns every benchmark that either file has, in the order of their names.
-pub fn assess_all(before: Suite, after: Suite, settings: Settings) -> List<Benchmark> {
-  claim if succeeds {
-    every benchmark in result { benchmark.is_from(before, after, settings) }
-  }
-
-  // None is left out, and none is listed twice.
-  claim if succeeds {
-    (every name, _ in before {
-      any benchmark in result { benchmark.name == name }
-    })
-      and (every name, _ in after {
-        any benchmark in result { benchmark.name == name }
-      })
-      and every i in 1..result.size { result[i - 1].name < result[i].name }
-  }
-
-  // The benchmark that a refusal names is one that can't be assessed.
-  claim if fails problem {
-    side_of(before, problem.benchmark) is some(old_side)
-      and side_of(after, problem.benchmark) is some(new_side)
-      and assess(old_side, new_side, settings) fails _
-  }
-
-  names(before, after).map(name => {
-    outcome: Outcome = match (side_of(before, name), side_of(after, name)) {
-      (some(old_side), some(new_side)) => :assessed(assess(old_side, new_side, settings) catch e {
-        fail WarmupTooLong { benchmark: name, iterations: e.iterations, warmup: e.warmup }
-      })
-      (some(_), none) => :only_before
-      (none, some(_)) => :only_after
-      (none, none) => :all_skipped
-    }
-
-    Benchmark { name, outcome }
-  })
-}

@@ -4,11 +4,12 @@
 import cli
 import io
 import system
-import ./benchmark { Benchmark, Looks, Settings, WarmupTooLong }
+import ./benchmark { Benchmark, Looks, Settings }
 import ./confidence { Confidence, ConfidencePercent }
 import ./costs { Cost, Costs }
 import ./gate
 import ./interval { Method, Resamples }
+import ./pairing { WarmupTooLong }
 import ./planner
 import ./report
 import ./results
@@ -96,7 +97,7 @@ data Report { text: Text, exit_code: u8 }
 
 fn make_report(options: Options) -> Report {
   claim if succeeds {
-    any benchmark.assess_all(_, _, chosen) returned assessed {
+    any pairing.assess_all(_, _, chosen) returned assessed {
       options.asks_for(chosen, assessed.size)
         and result.text == report_on(assessed, chosen, options)
         and result.exit_code == exit_code(assessed, chosen)
@@ -105,7 +106,7 @@ fn make_report(options: Options) -> Report {
 
   // The first file is the side before the patch, and the second the side after it. Each loses
   // the boots that were named for it.
-  claim before benchmark.assess_all(old_sides, new_sides, _) {
+  claim before pairing.assess_all(old_sides, new_sides, _) {
     (any read_results(file, to_skip) returned sides {
       identical(file, options.before)
         and to_skip == options.skip_before
@@ -120,8 +121,8 @@ fn make_report(options: Options) -> Report {
 
   before = read_results(options.before, options.skip_before)
   after = read_results(options.after, options.skip_after)
-  settings = options.settings(benchmark.names(before, after).size)
-  benchmarks = benchmark.assess_all(before, after, settings) catch e {
+  settings = options.settings(pairing.names(before, after).size)
+  benchmarks = pairing.assess_all(before, after, settings) catch e {
     fail BadInput { message: nothing_left(e, settings.warmup) }
   }
 
