@@ -1,10 +1,10 @@
 import random { Rng }
 import ./benchmark
-import ./fixtures { Noise, Shape, settings, side_of_boots, simulated, usual_costs }
+import ./fixtures { Noise, Shape, side_of_boots, simulated, usual_costs, usual_settings }
 import ./timings { Side, mean_of }
 
 fn advice_on(before: Side, after: Side, costs: Costs = usual_costs) -> Advice {
-  advise(benchmark.assess(before, after, settings()), Confidence(95), costs)
+  advise(benchmark.assess(before, after, usual_settings()), Confidence(95), costs)
 }
 
 // An iteration takes a millisecond.
@@ -73,7 +73,7 @@ fn Setup.side(self, doubled: Level?, edit rng: Rng) -> Side {
 // Returns the mean of what's measured in 600 experiments. The width from six boots is largely
 // chance, so a hundred would leave a gain uncertain by some 4%.
 fn on_average(setups: [Setup; 2], doubled: Level?, measure: fn(Assessment) -> F64?) -> F64 {
-  var rng = random.new(6), chosen = settings()
+  var rng = random.new(6), chosen = usual_settings()
   chosen.method.resamples = 100
   found = List.filled_by(600, _ => {
     sides = setups.map(setup => setup.side(doubled, edit rng))

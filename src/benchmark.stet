@@ -1,18 +1,12 @@
 // Takes one benchmark from its raw timings to its verdict.
 import ./interval { Interval, Method, Ratio }
 import ./pace { Pace }
+import ./settings { Settings }
 import ./shares
 import ./stretch { Stretch }
 import ./timings { BootShape, Side }
-import ./verdict { Tolerance, Verdict }
-import ./warmup { Policy, Rule, Rules }
-
-// How many reports the maintainer means to consult for one patch.
-pub type Looks = Int where 1 <= it <= 100
-
-pub data Settings { warmup: Policy, method: Method, tolerance: Tolerance, gate: Looks? = none }
-
-pub fn Settings.is_gated(self) -> Bool { @gate is not none }
+import ./verdict { Verdict }
+import ./warmup { Rule, Rules }
 
 // One side's timings without their warm-up, and what was learned in removing it.
 pub data Trimmed {

@@ -1,13 +1,14 @@
 import random { Rng }
-import ./fixtures { Noise, Shape, boot_of, cold_side, settings, side_of_boots, simulated }
+import ./fixtures { Noise, Shape, boot_of, cold_side, side_of_boots, simulated, usual_settings }
 import ./timings { Build }
+import ./warmup { Policy }
 
 fn verdict_on(after_mean: F64, boots: Int, boot_noise: F64) -> Verdict {
   var rng = random.new(3)
   noise = (0.0, boot_noise, 0.002, 0.01)
   before = simulated(edit rng, 1.0, (1, boots, 2, 10), noise)
   after = simulated(edit rng, after_mean, (1, boots, 2, 10), noise)
-  assess(before, after, settings()).verdict
+  assess(before, after, usual_settings()).verdict
 }
 
 test "each verdict is reached when the timings call for it" {
@@ -20,17 +21,17 @@ test "each verdict is reached when the timings call for it" {
 test "a thousand timings from one boot decide nothing" {
   before = side_of_boots([List.filled(1000, 2.0)])
   after = side_of_boots([List.filled(1000, each(1.0, 2.0, 4.0))])
-  expect assess(before, after, settings()).verdict == :undecided
+  expect assess(before, after, usual_settings()).verdict == :undecided
 }
 
 test "warm-up doesn't count toward the verdict" {
   cold = side_of_boots(List.filled(2, [9.0, 1.0, 1.0, 1.0, 1.0]))
   warm = side_of_boots(List.filled(2, List.filled(5, 1.0)))
-  assessment = assess(cold, warm, settings())
+  assessment = assess(cold, warm, usual_settings())
   expect assessment.verdict == :equivalent
   expect (assessment.before.warmup_iterations, assessment.after.warmup_iterations) == (2, 0)
   expect (assessment.before.warmup_seconds, assessment.after.warmup_seconds) == (18.0, 0.0)
-  expect assess(cold, warm, settings(:fixed(0))).ratio() == 2.6
+  expect assess(cold, warm, usual_settings(:fixed(0))).ratio() == 2.6
 }
 
 type Few = Int where 1 <= it <= 6
@@ -58,7 +59,7 @@ test "runs of any lengths lose just the warm-up that they share" (one: Layout, o
   with_long_run[0][0][0] = 5
   sides = [laid_out(with_long_run, slow), laid_out(other, slow)]
   first = each(0, 1)
-  assessment = assess(sides[first], sides[1 - first], settings())
+  assessment = assess(sides[first], sides[1 - first], usual_settings())
   expect assessment.ratio() == 1.0
   expect assessment.verdict == if assessment.interval is none { :undecided } else { :equivalent }
   for side in [assessment.before, assessment.after] {
@@ -82,7 +83,7 @@ test "mixing short and long runs brings no more false alarms than the confidence
     long_side = rng.below(2)
     before = cold_side(edit rng, slow, sides[0] + List.filled(1 - long_side, 8))
     after = cold_side(edit rng, slow, sides[1] + List.filled(long_side, 8))
-    assessment = assess(before, after, settings()) catch e {
+    assessment = assess(before, after, usual_settings()) catch e {
       // A side's few long runs can lose a steady iteration by chance, and so set a usual warm-up
       // that leaves nothing of a short run.
       expect slow < e.iterations <= e.warmup
@@ -100,7 +101,7 @@ test "mixing short and long runs brings no more false alarms than the confidence
 // Counts how many of 2,000 simulated experiments are called equivalent at a tolerance of 2%.
 fn equivalents(experiment: fn(edit Rng) -> (Side, Side)) -> Int {
   var rng = random.new(11), count = 0
-  chosen = settings()
+  chosen = usual_settings()
   for _ in 0..2000 {
     (before, after) = experiment(edit rng)
     if assess(before, after, chosen).verdict == :equivalent { count += 1 }
@@ -182,7 +183,7 @@ test "a useless patch is never a change, whatever the course and the lengths of 
   before: Several<Length>,
   after: Several<Length>,
 ) {
-  chosen = Settings { ..settings(each(Policy.detect, :fixed(0), :fixed(1))), tolerance: 0 }
+  chosen = Settings { ..usual_settings(each(Policy.detect, :fixed(0), :fixed(1))), tolerance: 0 }
   found = assess(on_course(course, before), on_course(course, after), chosen) catch _ { return }
   expect found.verdict is :equivalent | :undecided
 }
@@ -218,7 +219,7 @@ test "runs of unequal length bring no more false alarms than the confidence allo
     (:throttles, 30, 12),
     (:speeds_up, 20, 5),
   ]
-  chosen = Settings { ..settings(), tolerance: 0 }
+  chosen = Settings { ..usual_settings(), tolerance: 0 }
   var rng = random.new(7)
   false_alarms = trials.map(((habit, before_length, after_length)) => {
     verdicts = List.filled_by(200, _ => {
@@ -235,7 +236,7 @@ test "runs of unequal length bring no more false alarms than the confidence allo
 test "sides whose warm-ups differ get no interval of either kind from one boot" {
   cold = side_of_boots([[9.0, 1.0, 1.0, 1.0, 1.0]])
   warm = side_of_boots(List.filled(3, List.filled(5, 1.0)))
-  for found in [assess(cold, warm, settings()), assess(warm, cold, settings())] {
+  for found in [assess(cold, warm, usual_settings()), assess(warm, cold, usual_settings())] {
     expect found.unevenness == :warmups
     expect found.shared is none and found.interval is none
   }
@@ -253,7 +254,7 @@ fn warming_side(jitter: F64, edit rng: Rng) -> Side {
 test "a warm-up that only one side loses brings no more false alarms than the confidence allows" {
   set_time_limit(120s)
   (before_jitter, after_jitter) = each((0.01, 0.04), (0.04, 0.01))
-  chosen = Settings { ..settings(), tolerance: 0 }
+  chosen = Settings { ..usual_settings(), tolerance: 0 }
   var rng = random.new(7)
   verdicts = List.filled_by(200, _ => {
     before = warming_side(before_jitter, edit rng)
@@ -277,7 +278,7 @@ fn warming_then_throttling(edit rng: Rng) -> Side {
 
 test "a fixed warm-up keeps the confidence where only some runs would lose their opening" {
   set_time_limit(120s)
-  chosen = settings(:fixed(4))
+  chosen = usual_settings(:fixed(4))
   var rng = random.new(7)
   verdicts = List.filled_by(100, _ => {
     before = warming_then_throttling(edit rng)
@@ -306,7 +307,7 @@ test "runs per boot never make a change or hide one, whatever course a boot take
   slowdown = each(1.0, 1.03)
   before = with_runs(course, counts[0], is_rebuilt)
   after = slowed(with_runs(course, counts[1], is_rebuilt), slowdown)
-  bounds = assess(before, after, settings()).interval else panic("there are several boots")
+  bounds = assess(before, after, usual_settings()).interval else panic("there are several boots")
   expect bounds.low <= 1.0 / slowdown <= bounds.high
 }
 
@@ -325,7 +326,7 @@ fn cold_booted(runs: Int, edit rng: Rng) -> Side {
 test "unequal runs per boot bring no more wrong answers than the confidence allows" {
   set_time_limit(120s)
   (old_runs, new_runs) = each((10, 1), (1, 10), (10, 2), (2, 10))
-  chosen = settings()
+  chosen = usual_settings()
   var rng = random.new(7), false_alarms = 0, cleared = 0
   for _ in 0..400 {
     before = cold_booted(old_runs, edit rng)

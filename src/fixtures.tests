@@ -1,9 +1,9 @@
 // Ways to write down timings and settings in tests.
 import random { Rng }
-import ./benchmark { Settings }
 import ./confidence { Confidence }
 import ./costs { Costs }
 import ./interval { Method }
+import ./settings { Settings }
 import ./timings { Boot, Build, Run, Seconds, Side }
 import ./warmup { Policy }
 
@@ -77,7 +77,7 @@ pub fn cold_side(edit rng: Rng, slow: Size, lengths: [Int]) -> Side {
   Side { builds: [Build { boots: lengths.map(length => cold_boot(edit rng, slow, [length])) }] }
 }
 
-pub fn settings(warmup: Policy = :detect) -> Settings {
+pub fn usual_settings(warmup: Policy = :detect) -> Settings {
   Settings {
     warmup,
     method: Method { confidence: Confidence(95), resamples: 200, seed: 1 },

@@ -1,14 +1,15 @@
 import random { Rng }
-import ./benchmark { Looks, Settings }
+import ./benchmark
 import ./confidence { Confidence }
-import ./fixtures { Shape, settings, side_of_boots, simulated, usual_costs }
+import ./fixtures { Shape, side_of_boots, simulated, usual_costs, usual_settings }
 import ./planner
+import ./settings { Looks, Settings }
 import ./timings { Side }
 
 // Returns a benchmark whose boots take these times before the patch, and 1s after it.
 fn timed(before: [F64]) -> Benchmark {
   old_side = side_of_boots(before.map(seconds => [seconds]))
-  found = benchmark.assess(old_side, side_of_boots([[1.0], [1.0]]), settings())
+  found = benchmark.assess(old_side, side_of_boots([[1.0], [1.0]]), usual_settings())
   Benchmark { name: "f", outcome: :assessed(found) }
 }
 
@@ -88,7 +89,7 @@ fn Trial.decision(self, chosen: Settings, edit rng: Rng) -> Decision {
 
 // Counts how many of 200 tries end this way. 5% of them is 10.
 fn Trial.count(self, ending: Decision, is_shared: Bool = true) -> Int {
-  var chosen = Settings { ..settings(), gate: @looks }, rng = random.new(12)
+  var chosen = Settings { ..usual_settings(), gate: @looks }, rng = random.new(12)
   if is_shared {
     chosen.method.confidence = Confidence(95, @slowdowns.size * @looks)
   }

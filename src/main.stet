@@ -4,7 +4,7 @@
 import cli
 import io
 import system
-import ./benchmark { Benchmark, Looks, Settings }
+import ./benchmark { Benchmark }
 import ./confidence { Confidence, ConfidencePercent }
 import ./costs { Cost, Costs }
 import ./gate
@@ -13,6 +13,7 @@ import ./pairing { WarmupTooLong }
 import ./planner
 import ./report
 import ./results
+import ./settings { Looks, Settings }
 import ./timings { Suite }
 import ./verdict { Tolerance }
 import ./warmup { Policy }

@@ -1,9 +1,10 @@
 // Works out what a boot could do for one benchmark, and at what price.
-import ./benchmark { Assessment, Settings }
+import ./benchmark { Assessment }
 import ./costs { Costs }
 import ./forecast { Forecast }
 import ./pace { Pace }
 import ./plan { Count, Price, Work }
+import ./settings { Settings }
 import ./shape { LeastShape, is_well_shaped, must_keep_shape }
 import ./timings { Level }
 

@@ -1,12 +1,13 @@
 import ./benchmark
 import ./confidence { Confidence }
-import ./fixtures { boot_of, settings, side_of_boots, usual_costs }
+import ./fixtures { boot_of, side_of_boots, usual_costs, usual_settings }
 import ./timings { Build, Side }
 import ./warmup { Policy }
 
 fn outlook_of(before: Side, after: Side, policy: Policy = :detect) -> Outlook {
-  assessment = benchmark.assess(before, after, settings(policy))
-  of("f", assessment, before.top_level(), settings(policy)) else panic("the timings are short")
+  assessment = benchmark.assess(before, after, usual_settings(policy))
+  of("f", assessment, before.top_level(), usual_settings(policy))
+    else panic("the timings are short")
 }
 
 test "a run is priced from both sides' timings, with room for the longest warm-up" {

@@ -1,5 +1,6 @@
 // Pairs the two files' benchmarks by name, and assesses those that both have.
-import ./benchmark { Benchmark, Outcome, Settings, assess }
+import ./benchmark { Benchmark, Outcome, assess }
+import ./settings { Settings }
 import ./timings { Side, Suite }
 
 // A fixed or a usual warm-up would leave nothing of one of this benchmark's runs.

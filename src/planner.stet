@@ -3,12 +3,13 @@
 // A benchmark is pending if both sides have it and it still needs an answer. With the gate, that
 // means that its status is open. Without it, it means that its verdict is undecided.
 import math
-import ./benchmark { Assessment, Benchmark, Settings }
+import ./benchmark { Assessment, Benchmark }
 import ./confidence { Confidence }
 import ./costs { Cost, Costs }
 import ./gate
 import ./outlook { Outlook }
 import ./plan { Count, Design, Plan, Unit, Work }
+import ./settings { Settings }
 import ./shape
 import ./timings { Level }
 

@@ -1,14 +1,15 @@
 import random { Rng }
 import ./drift
 import ./fixtures {
-  Noise, Shape, boot_of, cold_boot, cold_side, settings, side_of_boots, simulated, usual_costs,
+  Noise, Shape, boot_of, cold_boot, cold_side, side_of_boots, simulated, usual_costs,
+  usual_settings,
 }
 import ./timings { Boot, BootShape, Build, Side }
 import ./verdict { Verdict }
 import ./warmup { Policy }
 
 // With no tolerance, a patch that does nothing is left undecided.
-fn strict() -> Settings { Settings { ..settings(:fixed(0)), tolerance: 0 } }
+fn strict() -> Settings { Settings { ..usual_settings(:fixed(0)), tolerance: 0 } }
 
 fn compared(name: Text, before: Side, after: Side) -> Benchmark {
   Benchmark { name, outcome: :assessed(benchmark.assess(before, after, strict())) }
@@ -34,7 +35,7 @@ test "only an undecided benchmark that both sides have is planned for" {
 }
 
 test "a cleared benchmark's builds don't make the gate's plan rebuild" {
-  gated = Settings { ..settings(), gate: 1 }
+  gated = Settings { ..usual_settings(), gate: 1 }
   cleared = undecided("cleared", 0.1, (4, 2, 1, 3), (0.001, 0.001, 0.0, 0.001))
   noisy = undecided("noisy", 0.1, (1, 3, 2, 3), (0.0, 0.03, 0.01, 0.01))
   :planned(chosen) =
@@ -92,9 +93,9 @@ test "a second build isn't planned if it would widen the interval" {
 test "a benchmark that takes centuries fits no budget" {
   side = side_of_boots([List.filled(each(1, 20), 1e9) + List.filled(21, 1e8)])
   benchmarks = [
-    Benchmark { name: "f", outcome: :assessed(benchmark.assess(side, side, settings())) },
+    Benchmark { name: "f", outcome: :assessed(benchmark.assess(side, side, usual_settings())) },
   ]
-  expect next_round(benchmarks, settings(), usual_costs, 8760h) is :unaffordable(none)
+  expect next_round(benchmarks, usual_settings(), usual_costs, 8760h) is :unaffordable(none)
 }
 
 test "the largest budget can be spent on the smallest timings, with nothing else to pay for" {
@@ -171,8 +172,13 @@ test "following a plan from short runs doesn't make a useless patch look like a 
   for _ in 0..100 {
     var before = cold_side(edit rng, 1, List.filled(before_boots, 3))
     var after = cold_side(edit rng, 1, List.filled(after_boots, 3))
-    first = Benchmark { name: "f", outcome: :assessed(benchmark.assess(before, after, settings())) }
-    :planned(round) = next_round([first], settings(), usual_costs, 1h) else panic("expected a plan")
+    first = Benchmark {
+      name: "f",
+      outcome: :assessed(benchmark.assess(before, after, usual_settings())),
+    }
+
+    :planned(round) =
+      next_round([first], usual_settings(), usual_costs, 1h) else panic("expected a plan")
     work = round.design.work[0]
     lengths = List.filled(work.runs, work.warmup + work.steady)
     for _ in 0..round.units {
@@ -180,7 +186,7 @@ test "following a plan from short runs doesn't make a useless patch look like a 
       after.builds[0].boots.push(cold_boot(edit rng, 1, lengths))
     }
 
-    if benchmark.assess(before, after, settings()).verdict is :faster | :slower {
+    if benchmark.assess(before, after, usual_settings()).verdict is :faster | :slower {
       false_alarms += 1
     }
   }
@@ -359,7 +365,7 @@ data Trial { machines: [Machine; 2], boots: [Int; 2], length: Int, boot_noise: F
 // Follows the first round's plan in 40 tries, and returns the verdicts that come of it.
 fn Trial.verdicts(self) -> List<Verdict> {
   var rng = random.new(5)
-  chosen = settings()
+  chosen = usual_settings()
   List.filled_by(40, _ => {
     var sides = List.filled_by(2, i => {
       boots = @machines[i].boots(edit rng, (@boots[i], 1, @length), @boot_noise)
@@ -494,7 +500,7 @@ test "following the gate's plan leaves a patch's ratio as it was, wherever in a 
 ) {
   // Detection gets runs that can show their warm-up, since finding one is meant to move the ratio.
   (policy, extra) = each((Policy.fixed(0), 0), (Policy.fixed(1), 1), (Policy.detect, 4))
-  chosen = Settings { ..settings(policy), gate: 2 }
+  chosen = Settings { ..usual_settings(policy), gate: 2 }
   unit = each(Unit.boot, :build(1))
   var sides = grids.map(grid => {
     var builds: List<Build> = [Build { boots: [grid.boot(runs, length + extra, 0.25)] }]

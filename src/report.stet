@@ -2,13 +2,14 @@
 import printf
 import unicode
 import ./advice { Advice }
-import ./benchmark { Assessment, Benchmark, Comparison, Looks, Settings, Trimmed, Unevenness }
+import ./benchmark { Assessment, Benchmark, Comparison, Trimmed, Unevenness }
 import ./confidence { Confidence }
 import ./costs { Costs }
 import ./gate { Status }
 import ./interval { Interval }
 import ./plan { Plan }
 import ./planner { NextRound }
+import ./settings { Looks, Settings }
 import ./timings { Level }
 import ./variation { Variation }
 import ./verdict { Tolerance }

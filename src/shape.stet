@@ -2,9 +2,10 @@
 //
 // A patch may slow only a run's later iterations, or a boot's later runs, so a plan starts from the
 // usual shape. The least that it asks for is that shape, with longer runs if a warm-up needs them.
-import ./benchmark { Assessment, Settings }
+import ./benchmark { Assessment }
 import ./drift
 import ./plan { Count, Work }
+import ./settings { Settings }
 import ./timings { Level }
 import ./warmup { Policy, has_only_short_runs, shortest_detectable }
 

@@ -1,10 +1,10 @@
 import ./benchmark
-import ./fixtures { settings, side_of_boots }
+import ./fixtures { side_of_boots, usual_settings }
 
 // Returns the length of the shortest run that can be planned after steady runs of these lengths.
 fn least_length(before: [Int], after: [Int], policy: Policy) -> Int {
   sides = [before, after].map(lengths => side_of_boots(lengths.map(size => List.filled(size, 1.0))))
-  found = least(benchmark.assess(sides[0], sides[1], settings(policy)), :boot, policy)
+  found = least(benchmark.assess(sides[0], sides[1], usual_settings(policy)), :boot, policy)
   found.warmup + found.steady
 }
 
@@ -19,9 +19,9 @@ test "a run is never shorter than the usual one, even where the sides are alike"
 test "sides whose warm-ups differ keep the timed length" {
   cold = side_of_boots(List.filled(2, [9.0] + List.filled(11, 1.0)))
   warm = side_of_boots(List.filled(2, List.filled(12, 1.0)))
-  assessment = benchmark.assess(cold, warm, settings())
+  assessment = benchmark.assess(cold, warm, usual_settings())
   expect least(assessment, :boot, :detect) == LeastShape { runs: 1, warmup: 1, steady: 11 }
-  expect not may_grow(assessment, :boot, settings())
+  expect not may_grow(assessment, :boot, usual_settings())
 }
 
 test "the shortest run that's planned for a warm-up lets it be found" {
