@@ -1,12 +1,11 @@
 // Takes one benchmark from its raw timings to its verdict.
-import ./interval { Interval, Method, Ratio }
+import ./interval { Interval }
 import ./pace { Pace }
 import ./settings { Settings }
-import ./shares
-import ./stretch { Stretch }
 import ./timings { BootShape, Side }
+import ./unevenness { Comparison, Unevenness }
 import ./verdict { Verdict }
-import ./warmup { Rule, Rules }
+import ./warmup { Rule }
 
 // One side's timings without their warm-up, and what was learned in removing it.
 pub data Trimmed {
@@ -24,33 +23,6 @@ spec fn Trimmed.is_from(self, side: Side, rule: Rule, usual: BootShape) -> Bool 
     and identical(@pace, pace.of(side, @steady, usual.runs))
     and @longest_warmup == warmup.longest(side, rule)
 }
-
-// What a stretch of the runs shows by itself, with no more trimming.
-pub data Comparison {
-  stretch: Stretch,
-  runs: Size?,  // how many of each boot's first runs it has, or none for all of them
-  ratio: Ratio,
-  interval: Interval,
-}
-
-spec fn Comparison.is_from(self, before: Side, after: Side, settings: Settings) -> Bool {
-  rules = settings.warmup.rules(before, after)
-  if not @stretch.is_shared(before, after, rules.common_warmup) { return false }
-
-  fewest = min(before.fewest_runs(), after.fewest_runs())
-  if @runs != if shares.runs_differ(before, after) { some(fewest) } else { none } { return false }
-
-  (old_part, new_part) = match @runs {
-    some(count) => (@stretch.cut(before).first_runs(count), @stretch.cut(after).first_runs(count))
-    none => (@stretch.cut(before), @stretch.cut(after))
-  }
-
-  identical(@ratio, interval.speed_ratio(old_part, new_part))
-    and identical(interval.bound(old_part, new_part, settings.method), some(@interval))
-}
-
-// What makes two sides uneven. If several things do, it's the first of them.
-pub type Unevenness = runs | lengths | warmups
 
 // Only `assess` can make one, so a report can't show a verdict that came from anywhere else.
 pub type Assessment {
@@ -99,12 +71,16 @@ pub fn assess(before: Side, after: Side, settings: Settings) -> Assessment {
   }
 
   claim if succeeds {
-    by_runs = shares.runs_differ(before, after)
-    by_lengths = shares.lengths_differ(before, after)
+    by_runs = unevenness.runs_differ(before, after)
+    by_lengths = unevenness.lengths_differ(before, after)
     result.is_uneven() == (by_runs or by_lengths or settings.warmup.finds_unequal(before, after))
-      and (result.unevenness is some(:runs)) == by_runs
+      and (result.unevenness is some(:runs(_))) == by_runs
       and (result.unevenness is some(:lengths)) == (by_lengths and not by_runs)
       and (result.shared is not none) == (result.is_uneven() and result.interval is not none)
+  }
+
+  claim if succeeds and result.unevenness is some(:runs(fewest)) {
+    fewest == min(before.fewest_runs(), after.fewest_runs())
   }
 
   claim if succeeds and result.shared is some(second) { second.is_from(before, after, settings) }
@@ -137,9 +113,9 @@ pub fn assess(before: Side, after: Side, settings: Settings) -> Assessment {
   usual_shape = timings.usual_shape(before, after)
   trimmed_before = trimmed(before, rules.before, usual_shape)
   trimmed_after = trimmed(after, rules.after, usual_shape)
-  unevenness = unevenness_of(before, after, rules)
-  shared = if unevenness is some(cause) {
-    compare_shared(before, after, cause, rules.common_warmup, settings.method)
+  cause = unevenness.find(before, after, rules)
+  shared = if cause is some(found) {
+    unevenness.compare_shared(before, after, found, rules.common_warmup, settings.method)
   } else {
     none
   }
@@ -150,45 +126,11 @@ pub fn assess(before: Side, after: Side, settings: Settings) -> Assessment {
     before: trimmed_before,
     after: trimmed_after,
     usual_shape,
-    unevenness,
+    unevenness: cause,
     shared,
     interval: bounds,
     verdict: verdict.decide(bounds, settings.tolerance),
   }
-}
-
-fn unevenness_of(before: Side, after: Side, rules: Rules) -> Unevenness? {
-  if shares.runs_differ(before, after) { return :runs }
-  if shares.lengths_differ(before, after) { return :lengths }
-  if rules.medians_differ { :warmups } else { none }
-}
-
-// Returns none if a side has just one boot.
-fn compare_shared(
-  before: Side,
-  after: Side,
-  cause: Unevenness,
-  usual_warmup: Size,
-  method: Method,
-) -> Comparison? {
-  shared = stretch.shared(before, after, usual_warmup)
-  runs: Size? = if cause == :runs { min(before.fewest_runs(), after.fewest_runs()) } else { none }
-  old_part = shared_part(before, shared, runs)
-  new_part = shared_part(after, shared, runs)
-  bounds = try interval.bound(old_part, new_part, method)
-  Comparison {
-    stretch: shared,
-    runs,
-    ratio: interval.speed_ratio(old_part, new_part),
-    interval: bounds,
-  }
-}
-
-fn shared_part(side: Side, shared: Stretch, runs: Size?) -> Side {
-  proved require side.reaches(shared.last)
-
-  part = shared.cut(side)
-  if runs is some(count) { part.first_runs(count) } else { part }
 }
 
 fn trimmed(side: Side, rule: Rule, usual: BootShape) -> Trimmed {

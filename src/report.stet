@@ -2,7 +2,7 @@
 import printf
 import unicode
 import ./advice { Advice }
-import ./benchmark { Assessment, Benchmark, Comparison, Trimmed, Unevenness }
+import ./benchmark { Assessment, Benchmark, Trimmed }
 import ./confidence { Confidence }
 import ./costs { Costs }
 import ./gate { Status }
@@ -11,6 +11,7 @@ import ./plan { Plan }
 import ./planner { NextRound }
 import ./settings { Looks, Settings }
 import ./timings { Level }
+import ./unevenness { Comparison, Unevenness }
 import ./variation { Variation }
 import ./verdict { Tolerance }
 
@@ -186,12 +187,12 @@ fn cautions(assessment: Assessment) -> Text {
 
 fn sides_differ(cause: Unevenness, shared: Comparison) -> Text {
   subject = match cause {
-    :runs => "Runs per boot"
+    :runs(_) => "Runs per boot"
     :lengths => "Run lengths"
     :warmups => "Warm-ups"
   }
 
-  runs = shared.runs.map(count => "runs 1 to {count} and ") else ""
+  runs = if cause is :runs(fewest) { "runs 1 to {fewest} and " } else { "" }
   "{subject} differ: the interval also covers {runs}iterations {shared.stretch.first} to "
     + "{shared.stretch.last} alone, with ratio {shared.ratio.to_fixed(4)}.\n"
 }

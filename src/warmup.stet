@@ -225,6 +225,7 @@ pub spec fn uses_up_a_run(side: Side, rule: Rule) -> Bool {
 
 pub fn trim(side: Side, rule: Rule) -> Side {
   claim if succeeds { is_trimmed(result, side, rule) }
+  claim if succeeds { result.has_one_boot() == side.has_one_boot() }
   claim fails == uses_up_a_run(side, rule)
 
   Side { builds: side.builds.map(build => trim_build(build, rule)) }

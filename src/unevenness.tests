@@ -1,5 +1,4 @@
 import ./fixtures { Lengths, boot_of, side_of_boots, side_of_lengths }
-import ./timings { Build }
 
 fn are_uneven_lengths(before: Lengths, after: Lengths) -> Bool {
   lengths_differ(side_of_lengths(before, _ => 1.0), side_of_lengths(after, _ => 1.0))
@@ -74,4 +73,22 @@ test "unevenness in runs per boot agrees with a plain model" (before: Lengths, a
 
   sides = layouts.map(lengths => side_of_lengths(lengths, _ => 1.0))
   expect runs_differ(sides[0], sides[1]) == (model_runs(layouts[0]) != model_runs(layouts[1]))
+}
+
+// Each iteration takes as many seconds as its position.
+fn numbered(lengths: List<Int>) -> Side {
+  side_of_boots(lengths.map(length => List.filled_by(length, at => F64(at + 1))))
+}
+
+test "the stretch follows the warm-up, and ends with the shortest run of either side" {
+  sides = [numbered([9, 7]), numbered([8, 4, 6])]
+  first = each(0, 1)
+  stretches = [0, 2, 3, 4, 9].map(warmup => shared_stretch(sides[first], sides[1 - first], warmup))
+  expect stretches.map(found => (found.first, found.last))
+    == [(1, 4), (3, 4), (4, 4), (4, 4), (4, 4)]
+}
+
+test "a cut keeps both ends of the stretch" {
+  expect Stretch { first: 2, last: 3 }.cut(numbered([3, 5]))
+    == side_of_boots([[2.0, 3.0], [2.0, 3.0]])
 }
