@@ -26,6 +26,10 @@ test "a boot's first runs set the pace only where they're the slower" {
   expect of_runs([[2.0, 2.0, 2.0, 6.0]], 2) == Pace { iteration: 3.0, cold_start: 0.0 }
 }
 
+test "a boot's steps add up to the mean of its runs so far" {
+  expect steps_of_mean(boot_of([[2.0], [4.0], [9.0]])) == [2.0, 1.0, 2.0]
+}
+
 test "a boot that was cut short is taken to go on as the others did, from its own pace" {
   expect of_runs([[1.0], [1.0, 3.0]], 2) == Pace { iteration: 2.0, cold_start: 0.0 }
   expect of_runs([[1.0], [3.0, 3.0]], 2) == Pace { iteration: 2.0, cold_start: 0.0 }
