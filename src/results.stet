@@ -145,13 +145,14 @@ fn to_build(build: Str, boots: Boots, skipped: Set<BootName>) -> Build? {
     if skipped.has(BootName { build, boot }) { none } else { checked }
   })
 
+  // The claims speak of the labels that aren't skipped, but the code converts every boot and then
+  // drops some. These steps join the two. As no conversion failed, a boot was dropped only if it's
+  // skipped, so `kept` lines up with those labels one for one.
   spec labels = boots.keys().sorted().filter(boot => not skipped.has(BootName { build, boot }))
   prove every boot in boots.keys().sorted() {
     boots.get(boot) is some(runs) and to_boot(runs) returns _
   }
 
-  prove every boot, _ in boots { boots.keys().sorted().has(boot) }
-  prove (labels.size > 0) == keeps_a_boot(build, boots, skipped)
   prove kept.size == labels.size
   prove every i, boot in labels {
     boots.get(boot) is some(runs) and to_boot(runs) returns whole and identical(kept[i], whole)
