@@ -1,6 +1,7 @@
 // These tests run the real main on a simulated machine.
 import time
 import server/scenarios { CommandResult, run_command, write_file }
+import ./command/rows { boot_rows, build_rows, run_per_boot, run_rows, timing_per_boot }
 
 const header = "benchmark,build,boot,run,iteration,seconds\n"
 
@@ -17,24 +18,18 @@ fn refusal(message: Str) -> CommandResult {
   CommandResult { exit_code: 2, stderr: "verdicts: {message}\n" }
 }
 
-// Returns the rows of a benchmark with one build, whose boots each hold one timing.
-fn boots(name: Str, timings: [F64]) -> Text {
-  var rows = ""
-  for boot, seconds in timings { rows += "{name},a,{boot},1,1,{seconds}\n" }
-  rows
-}
-
 const steady: List<F64> = [0.999, 1.0, 1.001]
 
 test "every benchmark of either file is called" with scenarios {
-  before =
-    ["exec", "fork", "gone", "mmap", "once", "pipe"].map(name => boots(name, steady)).join("")
-  after = boots("pipe", [0.9, 1.0, 1.1])
-    + boots("exec", [1.249, 1.25, 1.251])
-    + boots("fork", [0.499, 0.5, 0.501])
-    + boots("mmap", steady)
-    + boots("new", steady)
-    + boots("once", [0.5])
+  before = ["exec", "fork", "gone", "mmap", "once", "pipe"]
+    .map(name => timing_per_boot(name, steady))
+    .join("")
+  after = timing_per_boot("pipe", [0.9, 1.0, 1.1])
+    + timing_per_boot("exec", [1.249, 1.25, 1.251])
+    + timing_per_boot("fork", [0.499, 0.5, 0.501])
+    + timing_per_boot("mmap", steady)
+    + timing_per_boot("new", steady)
+    + timing_per_boot("once", [0.5])
   with_tool(() => {
     result = run_on(before, after)
     expect (result.exit_code, result.stderr) == (0, "")
@@ -60,7 +55,7 @@ test "every benchmark of either file is called" with scenarios {
 test "each level is shown with its variation and its gain" with scenarios {
   after = "f,a,1,1,1,99\nf,a,1,1,2,101\nf,b,1,1,1,104\nf,b,1,1,2,106\n"
   with_tool(() => {
-    expect run_on(boots("f", steady), after).stdout.contains("""
+    expect run_on(timing_per_boot("f", steady), after).stdout.contains("""
         level      before  variation  after  variation  gain
         build           1          -      2      3.31%   82%
         boot            3      0.10%      2          -    3%
@@ -74,7 +69,7 @@ test "each level is shown with its variation and its gain" with scenarios {
 }
 
 test "the tolerance and the confidence can be set" with scenarios {
-  rows = boots("f", steady)
+  rows = timing_per_boot("f", steady)
   with_tool(() => {
     expect run_on(rows, rows, "--tolerance 0.37").stdout.contains("f          equivalent")
     expect run_on(rows, rows, "--tolerance 0.35").stdout.contains("f          undecided")
@@ -83,7 +78,7 @@ test "the tolerance and the confidence can be set" with scenarios {
 }
 
 test "the costs can be set, and the report says what they were" with scenarios {
-  rows = boots("f", steady)
+  rows = timing_per_boot("f", steady)
   with_tool(() => {
     expect run_on(rows, rows, "--build-cost 3720.5s --boot-cost 90s --run-cost 0s").stdout
       .contains("A build is taken to cost 1h2m500ms, a boot 1m30s, and starting a run 0s.")
@@ -98,14 +93,16 @@ fn next_round(before: Str, after: Str, options: Str) -> Text {
 // A boot on each side takes 2 * 60s, and its one run 2 * 1s + 3s + 4s.
 test "a budget brings a plan" with scenarios {
   with_tool(() => {
-    expect next_round(boots("f", [3.0]), boots("f", [4.0]), "--budget 10m") == """
-        On each side, boot the same build 4 more times. In every boot, do:
-        benchmark  runs  iterations per run  of which warm-up
-        f             1                   1                 0
-        That takes 8m36s of the 10m budget. Add the new rows to the same files.
+    expect next_round(timing_per_boot("f", [3.0]), timing_per_boot("f", [4.0]), "--budget 10m")
+      == """
+          On each side, boot the same build 4 more times. In every boot, do:
+          benchmark  runs  iterations per run  of which warm-up
+          f             1                   1                 0
+          That takes 8m36s of the 10m budget. Add the new rows to the same files.
 
-      """
-    expect not run_on(boots("f", [3.0]), boots("f", [4.0])).stdout.contains("Next round")
+        """
+    expect not run_on(timing_per_boot("f", [3.0]), timing_per_boot("f", [4.0])).stdout
+      .contains("Next round")
   })
 }
 
@@ -117,12 +114,12 @@ test "results with several builds get new builds" with scenarios {
 }
 
 test "the report says why there's no plan" with scenarios {
-  once = boots("f", [0.25])
+  once = timing_per_boot("f", [0.25])
   with_tool(() => {
     expect next_round(once, once, "--budget 2m").contains("the smallest round needs 2m3s.")
     expect next_round(once, once, "--budget 122.5s").contains("takes 2m2.5s of the 2m2.5s budget")
     expect next_round(once, once, "--budget 1h --boot-cost 8760h").contains("more than a year")
-    expect next_round(boots("f", steady), boots("f", steady), "--budget 1h")
+    expect next_round(timing_per_boot("f", steady), timing_per_boot("f", steady), "--budget 1h")
       .contains("None is needed")
   })
 }
@@ -140,14 +137,14 @@ test "an option that's out of range is refused" with scenarios {
     "--looks 101 --gate",
   )
   with_tool(() => {
-    result = run_on(boots("f", steady), boots("f", steady), option)
+    result = run_on(timing_per_boot("f", steady), timing_per_boot("f", steady), option)
     expect (result.exit_code, result.stdout) == (2, "")
     expect result.stderr.contains(option.cut(' ').0)
   })
 }
 
 test "a benchmark's name can't write to the terminal" with scenarios {
-  rows = boots("\u{1b}[2Jf", steady)
+  rows = timing_per_boot("\u{1b}[2Jf", steady)
   with_tool(() => { expect not run_on(rows, rows).stdout.contains("\u{1b}") })
 }
 
@@ -162,24 +159,14 @@ test "bad input is refused, with its file and line" with scenarios {
   })
 }
 
-// Returns the rows of a benchmark with one build, whose boots each hold one run.
-fn runs(name: Str, timings: [List<F64>]) -> Text {
-  var rows = ""
-  for boot, run in timings {
-    for iteration, seconds in run { rows += "{name},1,{boot + 1},1,{iteration + 1},{seconds}\n" }
-  }
-
-  rows
-}
-
 // Returns a run of `length` iterations that take 1s, except that the first `slow` take 1.5s.
 fn cold_run(slow: Size, length: Size) -> List<F64> {
   List.filled(slow, 1.5) + List.filled(length - slow, 1.0)
 }
 
 test "a useless patch is equivalent when one side's runs are short" with scenarios {
-  before = runs("fork", List.filled(6, cold_run(1, 4)))
-  after = runs("fork", List.filled(6, cold_run(1, 5)))
+  before = run_per_boot("fork", List.filled(6, cold_run(1, 4)))
+  after = run_per_boot("fork", List.filled(6, cold_run(1, 5)))
   with_tool(() => {
     expect run_on(before, after) == CommandResult {
       stdout: """
@@ -231,8 +218,8 @@ fn also_covers(positions: Str, ratio: Str = "1.0000") -> Text {
 
 test "a useless patch is equivalent when long runs are added to short ones" with scenarios {
   planned = List.filled(19, cold_run(1, 8))
-  before = runs("fork", List.filled(20, cold_run(1, 3)) + planned)
-  after = runs("fork", List.filled(3, cold_run(1, 3)) + planned)
+  before = run_per_boot("fork", List.filled(20, cold_run(1, 3)) + planned)
+  after = run_per_boot("fork", List.filled(3, cold_run(1, 3)) + planned)
   with_tool(() => {
     expect findings(run_on(before, after)) == [
       "fork equivalent 1.0000 1.0000 to 1.0000",
@@ -243,13 +230,13 @@ test "a useless patch is equivalent when long runs are added to short ones" with
 }
 
 test "a real change is found when short and long runs are mixed" with scenarios {
-  before = runs("mmap", [
+  before = run_per_boot("mmap", [
     [1.5, 1.0, 1.0],
     [1.515, 1.01, 1.01],
     [1.485] + List.filled(7, 0.99),
     [1.5] + List.filled(7, 1.0),
   ])
-  after = runs("mmap", [
+  after = run_per_boot("mmap", [
     [1.56, 1.04, 1.04],
     [1.545, 1.03, 1.03],
     [1.575] + List.filled(7, 1.05),
@@ -262,8 +249,8 @@ test "a real change is found when short and long runs are mixed" with scenarios 
 }
 
 test "the usual warm-up is the lower of two middle values" with scenarios {
-  before = runs("exec", List.filled_by(4, slow => cold_run(slow, 8)) + [cold_run(1, 4)])
-  after = runs("exec", [cold_run(0, 8), cold_run(0, 8), cold_run(0, 3)])
+  before = run_per_boot("exec", List.filled_by(4, slow => cold_run(slow, 8)) + [cold_run(1, 4)])
+  after = run_per_boot("exec", [cold_run(0, 8), cold_run(0, 8), cold_run(0, 3)])
   with_tool(() => {
     expect findings(run_on(before, after)) == [
       "exec undecided 1.0000 0.9033 to 1.4641",
@@ -275,8 +262,8 @@ test "the usual warm-up is the lower of two middle values" with scenarios {
 
 test "a short run loses the larger side's warm-up, even half of it, with no warning"
     with scenarios {
-  before = runs("exec", List.filled(3, cold_run(0, 8)) + [cold_run(0, 4)])
-  after = runs("exec", [cold_run(2, 8), cold_run(2, 3), cold_run(2, 4)])
+  before = run_per_boot("exec", List.filled(3, cold_run(0, 8)) + [cold_run(0, 4)])
+  after = run_per_boot("exec", [cold_run(2, 8), cold_run(2, 3), cold_run(2, 4)])
   with_tool(() => {
     expect findings(run_on(before, after)) == [
       "exec equivalent 1.0000 1.0000 to 1.0000",
@@ -287,8 +274,8 @@ test "a short run loses the larger side's warm-up, even half of it, with no warn
 }
 
 test "runs that are slow for all of their first half bring a warning" with scenarios {
-  before = runs("exec", [cold_run(3, 6), cold_run(2, 6)])
-  after = runs("exec", [cold_run(4, 8), cold_run(0, 8)])
+  before = run_per_boot("exec", [cold_run(3, 6), cold_run(2, 6)])
+  after = run_per_boot("exec", [cold_run(4, 8), cold_run(0, 8)])
   with_tool(() => {
     expect findings(run_on(before, after)) == [
       "exec undecided 1.0000 0.1911 to 4.6660",
@@ -301,22 +288,26 @@ test "runs that are slow for all of their first half bring a warning" with scena
 
 test "a run that the usual warm-up would use up is refused" with scenarios {
   with_tool(() => {
-    expect run_on(boots("pipe", [1.5, 1.5]), runs("pipe", List.filled(2, cold_run(1, 6))))
+    expect run_on(
+      timing_per_boot("pipe", [1.5, 1.5]),
+      run_per_boot("pipe", List.filled(2, cold_run(1, 6))),
+    )
       == refusal(
         "the usual warm-up of 1 iteration leaves nothing of a run of pipe, "
           + "which has 1 iteration: remove such runs, or give --warmup"
       )
-    expect run_on(runs("pipe", [cold_run(3, 8)]), runs("pipe", [cold_run(2, 2)])) == refusal(
-      "the usual warm-up of 3 iterations leaves nothing of a run of pipe, "
-        + "which has 2 iterations: remove such runs, or give --warmup"
-    )
+    expect run_on(run_per_boot("pipe", [cold_run(3, 8)]), run_per_boot("pipe", [cold_run(2, 2)]))
+      == refusal(
+        "the usual warm-up of 3 iterations leaves nothing of a run of pipe, "
+          + "which has 2 iterations: remove such runs, or give --warmup"
+      )
   })
 }
 
 test "--warmup takes the place of the usual warm-up" with scenarios {
-  after = runs("pipe", [cold_run(1, 6), [1.65] + List.filled(5, 1.1)])
+  after = run_per_boot("pipe", [cold_run(1, 6), [1.65] + List.filled(5, 1.1)])
   with_tool(() => {
-    result = run_on(boots("pipe", [1.5, 1.65]), after, "--warmup 0")
+    result = run_on(timing_per_boot("pipe", [1.5, 1.65]), after, "--warmup 0")
     expect gains(result) == "- 82% - 30%"
     expect findings(result) == [
       "pipe undecided 1.3846 0.4249 to 3.2580",
@@ -327,8 +318,8 @@ test "--warmup takes the place of the usual warm-up" with scenarios {
 }
 
 test "a benchmark with only short runs isn't trimmed, whatever the others lose" with scenarios {
-  rows =
-    runs("exec", List.filled(2, cold_run(2, 8))) + runs("fork", [[1.5, 1.0, 1.0], [1.65, 1.1, 1.1]])
+  rows = run_per_boot("exec", List.filled(2, cold_run(2, 8)))
+    + run_per_boot("fork", [[1.5, 1.0, 1.0], [1.65, 1.1, 1.1]])
   with_tool(() => {
     expect findings(run_on(rows, rows)) == [
       "exec equivalent 1.0000 1.0000 to 1.0000",
@@ -341,15 +332,16 @@ test "a benchmark with only short runs isn't trimmed, whatever the others lose" 
 
 test "a benchmark that only one file has isn't refused for a short run" with scenarios {
   with_tool(() => {
-    expect findings(run_on(runs("gone", [cold_run(1, 6), [1.5]]), boots("new", steady)))
-      == ["gone undecided - -", "new undecided - -"]
+    expect findings(
+      run_on(run_per_boot("gone", [cold_run(1, 6), [1.5]]), timing_per_boot("new", steady))
+    ) == ["gone undecided - -", "new undecided - -"]
   })
 }
 
 test "a useless patch isn't faster because one side's runs are too short to lose their warm-up"
     with scenarios {
-  before = runs("fork", List.filled(6, cold_run(3, 5)))
-  after = runs("fork", List.filled(6, cold_run(3, 12)))
+  before = run_per_boot("fork", List.filled(6, cold_run(3, 5)))
+  after = run_per_boot("fork", List.filled(6, cold_run(3, 12)))
   with_tool(() => {
     expect gains(run_on(before, after)) == "- 39% - 70%"
     expect findings(run_on(before, after)) == [
@@ -374,7 +366,10 @@ fn stepped(times: [(F64, F64)], opening: Size, length: Size) -> List<List<F64>> 
 test "a useless patch isn't slower because one side's runs throttle for longer" with scenarios {
   times = [(0.8, 1.0), (0.816, 1.02), (0.784, 0.98)]
   with_tool(() => {
-    result = run_on(runs("exec", stepped(times, 10, 20)), runs("exec", stepped(times, 10, 60)))
+    result = run_on(
+      run_per_boot("exec", stepped(times, 10, 20)),
+      run_per_boot("exec", stepped(times, 10, 60)),
+    )
     expect gains(result) == "- 58% - 34%"
     expect findings(result) == [
       "exec undecided 0.9310 0.8678 to 1.0728",
@@ -385,8 +380,8 @@ test "a useless patch isn't slower because one side's runs throttle for longer" 
 }
 
 test "a real change is still found when the sides are uneven" with scenarios {
-  before = runs("mmap", stepped([(1.5, 1.0), (1.53, 1.02), (1.47, 0.98)], 1, 8))
-  after = runs("mmap", stepped([(1.8, 1.2), (1.845, 1.23), (1.755, 1.17)], 1, 16))
+  before = run_per_boot("mmap", stepped([(1.5, 1.0), (1.53, 1.02), (1.47, 0.98)], 1, 8))
+  after = run_per_boot("mmap", stepped([(1.8, 1.2), (1.845, 1.23), (1.755, 1.17)], 1, 16))
   with_tool(() => {
     expect findings(run_on(before, after)) == [
       "mmap slower 0.8333 0.7696 to 0.9024",
@@ -399,7 +394,10 @@ test "a real change is still found when the sides are uneven" with scenarios {
 test "a run that ends within the usual warm-up shares just its last position" with scenarios {
   times = [(1.5, 1.0), (1.53, 1.02), (1.47, 0.98)]
   with_tool(() => {
-    result = run_on(runs("pipe", stepped(times, 6, 5)), runs("pipe", stepped(times, 6, 14)))
+    result = run_on(
+      run_per_boot("pipe", stepped(times, 6, 5)),
+      run_per_boot("pipe", stepped(times, 6, 14)),
+    )
     expect findings(result) == [
       "pipe undecided 1.5000 0.9321 to 1.6092",
       "Warm-up iterations trimmed: 0 before, 18 after.",
@@ -409,8 +407,8 @@ test "a run that ends within the usual warm-up shares just its last position" wi
 }
 
 test "sides with equal shares of each length get no second interval" with scenarios {
-  before = runs("stat", [6, 6, 10].map(length => List.filled(length, 0.9999999)))
-  after = runs("stat", [6, 6, 6, 6, 10, 10].map(length => List.filled(length, 0.9999999)))
+  before = run_per_boot("stat", [6, 6, 10].map(length => List.filled(length, 0.9999999)))
+  after = run_per_boot("stat", [6, 6, 6, 6, 10, 10].map(length => List.filled(length, 0.9999999)))
   with_tool(() => {
     expect findings(run_on(before, after)) == [
       "stat equivalent 1.0000 1.0000 to 1.0000",
@@ -420,7 +418,7 @@ test "sides with equal shares of each length get no second interval" with scenar
 }
 
 test "a mean that rounds up to a second is given in seconds" with scenarios {
-  rows = boots("stat", [0.9999999, 0.9999999])
+  rows = timing_per_boot("stat", [0.9999999, 0.9999999])
   with_tool(() => {
     expect run_on(rows, rows).stdout.contains("Mean time: 1.000s before, 1.000s after.")
   })
@@ -428,12 +426,8 @@ test "a mean that rounds up to a second is given in seconds" with scenarios {
 
 // Each side has three runs of six and one of ten, but before the patch the three share a boot.
 test "the same runs are uneven if they have different weights" with scenarios {
-  var before = runs("open", [cold_run(1, 6), cold_run(1, 10)])
-  for run in 2..=3 {
-    for at, seconds in cold_run(1, 6) { before += "open,1,1,{run},{at + 1},{seconds}\n" }
-  }
-
-  after = runs("open", [6, 6, 6, 10].map(length => cold_run(1, length)))
+  before = build_rows("open", [List.filled(3, cold_run(1, 6)), [cold_run(1, 10)]])
+  after = run_per_boot("open", [6, 6, 6, 10].map(length => cold_run(1, length)))
   with_tool(() => {
     expect findings(run_on(before, after)) == [
       "open equivalent 1.0000 1.0000 to 1.0000",
@@ -444,7 +438,10 @@ test "the same runs are uneven if they have different weights" with scenarios {
 }
 
 test "uneven sides get no interval of either kind from one boot" with scenarios {
-  sides = [runs("fork", [cold_run(1, 6)]), runs("fork", List.filled(3, cold_run(1, 9)))]
+  sides = [
+    run_per_boot("fork", [cold_run(1, 6)]),
+    run_per_boot("fork", List.filled(3, cold_run(1, 9))),
+  ]
   first = each(0, 1)
   with_tool(() => {
     result = run_on(sides[first], sides[1 - first])
@@ -454,22 +451,14 @@ test "uneven sides get no interval of either kind from one boot" with scenarios 
 }
 
 // Returns two boots of two runs. Each opens with four iterations that are 10% slow, and then these.
-fn warming_rows(later: List<F64>) -> Text {
-  var rows = ""
-  for boot, pace in [0.9985, 1.0015] {
-    for run in 0..2 {
-      for at, factor in List.filled(4, 1.1) + later {
-        rows += "exec,1,{boot},{run},{at},{(pace * factor).to_fixed(6)}\n"
-      }
-    }
-  }
-
-  rows
+fn warming_boots(later: List<F64>) -> List<List<List<F64>>> {
+  course = List.filled(4, 1.1) + later
+  [0.9985, 1.0015].map(pace => List.filled(2, course.map(factor => pace * factor)))
 }
 
 test "a useless patch isn't slower because one side's jitter hides its warm-up" with scenarios {
-  before = warming_rows(List.filled(6, 1.0))
-  after = warming_rows([1.0, 0.96, 1.04, 1.0, 0.97, 1.03])
+  before = build_rows("exec", warming_boots(List.filled(6, 1.0)))
+  after = build_rows("exec", warming_boots([1.0, 0.96, 1.04, 1.0, 0.97, 1.03]))
   with_tool(() => {
     expect gains(run_on(before, after)) == "- 82% 51% 53%"
     expect findings(run_on(before, after)) == [
@@ -490,7 +479,7 @@ test "a plan doesn't lengthen the runs when one side has more boots" with scenar
   ]
   options = "--budget 7m --run-cost 1m"
   with_tool(() => {
-    expect next_round(runs("read", timed), runs("read", timed[..2]), options) == """
+    expect next_round(run_per_boot("read", timed), run_per_boot("read", timed[..2]), options) == """
         On each side, boot the same build 1 more time. In every boot, do:
         benchmark  runs  iterations per run  of which warm-up
         read          1                   6                 0
@@ -501,8 +490,8 @@ test "a plan doesn't lengthen the runs when one side has more boots" with scenar
 }
 
 test "a plan doesn't shorten the runs when one side has more boots" with scenarios {
-  before = runs("read", [9.75, 10.0, 10.25].map(seconds => List.filled(4, seconds)))
-  after = runs("read", [9.75, 10.25].map(seconds => List.filled(4, seconds)))
+  before = run_per_boot("read", [9.75, 10.0, 10.25].map(seconds => List.filled(4, seconds)))
+  after = run_per_boot("read", [9.75, 10.25].map(seconds => List.filled(4, seconds)))
   with_tool(() => {
     expect gains(run_on(before, after)) == "- 81% - 0%"
     expect next_round(before, after, "--budget 30m") == """
@@ -522,18 +511,12 @@ type Spare = Int where 0 <= it <= 100_000
 // A boot has two runs of six iterations. Each takes `pace` times 10ms, apart from a cold first one
 // that takes three times as long.
 fn paced_rows(name: Str, paces: [Pace], is_rebuilt: Bool) -> Text {
-  var rows = ""
-  for boot, pace in paces {
-    build = if is_rebuilt { boot } else { 0 }
-    for run in 0..2 {
-      for iteration in 0..6 {
-        hundredths = if iteration == 0 { 3 * pace } else { Int(pace) }
-        rows += "{name},{build},{boot},{run},{iteration},{hundredths}e-2\n"
-      }
-    }
-  }
+  boots = paces.map(pace => {
+    List.filled(2, [F64(3 * pace) / 100.0] + List.filled(5, F64(pace) / 100.0))
+  })
 
-  rows
+  if not is_rebuilt { return build_rows(name, boots) }
+  List.filled_by(boots.size, at => build_rows(name, boots[at..=at], "{at + 1}")).join("")
 }
 
 fn numbers_in(line: Str) -> List<Int> {
@@ -601,7 +584,7 @@ test "the printed plan takes what it says, within the budget" (
 
 // Returns the rows of four boots around `mean`. The furthest are off by the fraction `spread`.
 fn around(name: Str, mean: F64, spread: F64) -> Text {
-  boots(name, [-1.0, -0.5, 0.5, 1.0].map(step => mean * (1.0 + step * spread)))
+  timing_per_boot(name, [-1.0, -0.5, 0.5, 1.0].map(step => mean * (1.0 + step * spread)))
 }
 
 // Returns a gated report up to the end of its summary.
@@ -655,8 +638,12 @@ test "a patch fails if a benchmark is regressed, whatever the others gain" with 
 }
 
 test "a benchmark with no interval has its share, and leaves the patch open" with scenarios {
-  before = around("exec", 1.1, 0.002) + boots("fork", [1.0, 1.0]) + runs("mmap", [[2.0, 2.0, 2.0]])
-  after = around("exec", 1.0, 0.002) + runs("mmap", [[1.0, 1.0, 1.0]]) + boots("pipe", [1.0, 1.0])
+  before = around("exec", 1.1, 0.002)
+    + timing_per_boot("fork", [1.0, 1.0])
+    + run_per_boot("mmap", [[2.0, 2.0, 2.0]])
+  after = around("exec", 1.0, 0.002)
+    + run_per_boot("mmap", [[1.0, 1.0, 1.0]])
+    + timing_per_boot("pipe", [1.0, 1.0])
   with_tool(() => {
     result = run_on(before, after, "--gate --confidence 90 --tolerance 5")
     expect result.exit_code == 4
@@ -675,8 +662,8 @@ test "a benchmark with no interval has its share, and leaves the patch open" wit
 }
 
 test "many looks take the intervals above 99.9%" with scenarios {
-  before = boots("exec", [0.99, 1.01]) + around("fork", 1.1, 0.002)
-  after = boots("exec", [1.485, 1.515]) + around("fork", 1.0, 0.002)
+  before = timing_per_boot("exec", [0.99, 1.01]) + around("fork", 1.1, 0.002)
+  after = timing_per_boot("exec", [1.485, 1.515]) + around("fork", 1.0, 0.002)
   with_tool(() => {
     result = run_on(before, after, "--gate --looks 50")
     expect result.exit_code == 4
@@ -695,7 +682,8 @@ test "many looks take the intervals above 99.9%" with scenarios {
 
 // 5% shared among 2 benchmarks and 5 looks is 0.5%.
 test "below its heading, a gated report is the plain one at the shared confidence" with scenarios {
-  before = around("exec", 1.03, 0.01) + runs("fork", [[1.0, 1.1], [1.02, 1.1], [1.01, 1.13]])
+  before =
+    around("exec", 1.03, 0.01) + run_per_boot("fork", [[1.0, 1.1], [1.02, 1.1], [1.01, 1.13]])
   after = around("exec", 1.0, 0.01) + around("fork", 1.0, 0.01)
   with_tool(() => {
     gated = run_on(before, after, "--gate --looks 5").stdout.cut_text("95% joint interval\n").1
@@ -733,7 +721,7 @@ test "the gate plans for an open benchmark that's slower, and not a cleared one 
 
 // The higher the confidence, the more a few further builds are worth, and the less their boots are.
 test "the gate's plan is worked out at the shared confidence" with scenarios {
-  rows = build_rows("f", [0.9, 1.1], "a") + build_rows("f", [1.1, 0.91], "b")
+  rows = timing_per_boot("f", [0.9, 1.1], "a") + timing_per_boot("f", [1.1, 0.91], "b")
   with_tool(() => {
     gated = next_round(rows, rows, "--gate --looks 50 --budget 112m")
     expect gated == next_round(rows, rows, "--confidence 99.9 --budget 112m")
@@ -742,8 +730,8 @@ test "the gate's plan is worked out at the shared confidence" with scenarios {
 }
 
 test "the gate says why no round is needed" with scenarios {
-  rows = boots("exec", steady)
-  noisy = boots("fork", [0.9, 1.1])
+  rows = timing_per_boot("exec", steady)
+  noisy = timing_per_boot("fork", [0.9, 1.1])
   options = "--gate --budget {each(0s, 1h)}"
   none_open = "  None is needed: no benchmark that both sides have is open.\n"
   with_tool(() => {
@@ -756,7 +744,7 @@ test "the gate says why no round is needed" with scenarios {
 }
 
 test "the gate spells a name as the summary does" with scenarios {
-  rows = boots("\"a\u{1b}b\u{200e}c\nd\"", [1.0])
+  rows = timing_per_boot("\"a\u{1b}b\u{200e}c\nd\"", [1.0])
   with_tool(() => {
     expect opening(run_on(rows, rows, "--gate --confidence 99.9")) == """
       Patch: open
@@ -771,15 +759,15 @@ test "the gate spells a name as the summary does" with scenarios {
 
 test "--looks is refused without --gate" with scenarios {
   with_tool(() => {
-    result = run_on(boots("f", steady), boots("f", steady), "--looks 1")
+    result = run_on(timing_per_boot("f", steady), timing_per_boot("f", steady), "--looks 1")
     expect (result.exit_code, result.stdout) == (2, "")
     expect result.stderr.contains("--looks needs --gate")
   })
 }
 
 test "bad input comes before a patch's failure" with scenarios {
-  before = runs("exec", List.filled(2, [1.0, 1.0])) + boots("fork", steady)
-  after = runs("exec", List.filled(2, [2.0, 2.0])) + boots("fork", steady)
+  before = run_per_boot("exec", List.filled(2, [1.0, 1.0])) + timing_per_boot("fork", steady)
+  after = run_per_boot("exec", List.filled(2, [2.0, 2.0])) + timing_per_boot("fork", steady)
   with_tool(() => {
     expect run_on(before, after, "--gate").exit_code == 1
     expect run_on(before, after, "--gate --warmup 1")
@@ -788,16 +776,9 @@ test "bad input comes before a patch's failure" with scenarios {
   })
 }
 
-// Returns the rows of a build whose boots are numbered from 1, and each hold one timing.
-fn build_rows(name: Str, timings: [F64], build: Str = "1") -> Text {
-  var rows = ""
-  for boot, seconds in timings { rows += "{name},{build},{boot + 1},1,1,{seconds}\n" }
-  rows
-}
-
 test "a disturbed boot can be skipped" with scenarios {
-  before = build_rows("fork", [1.101, 1.104, 1.097])
-  after = build_rows("fork", [1.002, 0.999, 1.41, 1.004])
+  before = timing_per_boot("fork", [1.101, 1.104, 1.097])
+  after = timing_per_boot("fork", [1.002, 0.999, 1.41, 1.004])
   with_tool(() => {
     expect run_on(before, after, "--skip-after 1/3") == CommandResult {
       stdout: """
@@ -828,10 +809,10 @@ test "a disturbed boot can be skipped" with scenarios {
 }
 
 test "skipped boots are listed once each, in the order that they were first given" with scenarios {
-  before = build_rows("exec", [2.003, 2.61, 1.998, 2.9, 2.001])
-    + build_rows("pipe", [0.5012, 0.72, 0.4995, 0.66, 0.5004])
-  after = build_rows("exec", [2.7, 2.004, 2.001, 1.999])
-    + build_rows("pipe", [0.81, 0.5311, 0.5298, 0.5305])
+  before = timing_per_boot("exec", [2.003, 2.61, 1.998, 2.9, 2.001])
+    + timing_per_boot("pipe", [0.5012, 0.72, 0.4995, 0.66, 0.5004])
+  after = timing_per_boot("exec", [2.7, 2.004, 2.001, 1.999])
+    + timing_per_boot("pipe", [0.81, 0.5311, 0.5298, 0.5305])
   options = "--skip-after 1/1 --skip-before 1/4 --skip-before 1/2 --skip-before 1/4"
   with_tool(() => {
     expect run_on(before, after, options).stdout.cut_text("\n\nexec\n").0 == """
@@ -847,9 +828,9 @@ test "skipped boots are listed once each, in the order that they were first give
 }
 
 test "a build that's left with no boot isn't counted" with scenarios {
-  before = build_rows("mmap", [1.201, 1.204, 1.198])
-  after = build_rows("mmap", [1.9], "for-next/core")
-    + build_rows("mmap", [1.203, 1.199, 1.206], "for-next/mm")
+  before = timing_per_boot("mmap", [1.201, 1.204, 1.198])
+  after = timing_per_boot("mmap", [1.9], "for-next/core")
+    + timing_per_boot("mmap", [1.203, 1.199, 1.206], "for-next/mm")
   with_tool(() => {
     result = run_on(before, after, "--skip-after for-next/core/1")
     expect findings(result)[0] == "mmap equivalent 0.9986 0.9891 to 1.0082"
@@ -859,9 +840,10 @@ test "a build that's left with no boot isn't counted" with scenarios {
 }
 
 test "the gate goes by the boots that are left" with scenarios {
-  before = build_rows("exec", [2.003, 1.998, 2.001]) + build_rows("pipe", [0.5012, 0.4995, 0.5004])
-  after = build_rows("exec", [2.004, 2.7, 2.001, 1.999])
-    + build_rows("pipe", [0.5311, 0.81, 0.5298, 0.5305])
+  before = timing_per_boot("exec", [2.003, 1.998, 2.001])
+    + timing_per_boot("pipe", [0.5012, 0.4995, 0.5004])
+  after = timing_per_boot("exec", [2.004, 2.7, 2.001, 1.999])
+    + timing_per_boot("pipe", [0.5311, 0.81, 0.5298, 0.5305])
   with_tool(() => {
     result = run_on(before, after, "--skip-after 1/2 --gate --budget 1h")
     expect result.exit_code == 1
@@ -883,14 +865,9 @@ test "the gate goes by the boots that are left" with scenarios {
 
 test "a skipped boot's short run isn't refused, and doesn't make the sides uneven" with scenarios {
   warming: List<F64> = [3.0, 2.0]
-  before = runs("open", [1.002, 1.005, 1.001].map(later => warming + List.filled(4, later)))
-  var after = runs("open", [warming])
-  for (boot, later) in [(10, 1.004), (11, 1.001), (12, 1.006)] {
-    for at, seconds in warming + List.filled(4, later) {
-      after += "open,1,{boot},1,{at + 1},{seconds}\n"
-    }
-  }
-
+  before = run_per_boot("open", [1.002, 1.005, 1.001].map(later => warming + List.filled(4, later)))
+  settled = [1.004, 1.001, 1.006].map(later => warming + List.filled(4, later))
+  after = run_per_boot("open", [warming] + settled)
   with_tool(() => {
     expect findings(run_on(before, after, "--skip-after 1/1")) == [
       "open equivalent 0.9990 0.9909 to 1.0072",
@@ -900,8 +877,8 @@ test "a skipped boot's short run isn't refused, and doesn't make the sides uneve
 }
 
 test "a skipped boot doesn't count in a plan's prices" with scenarios {
-  before = build_rows("mmap", [10.1, 10.4, 9.8])
-  after = build_rows("mmap", [10.3, 9.9, 10.2, 95.0])
+  before = timing_per_boot("mmap", [10.1, 10.4, 9.8])
+  after = timing_per_boot("mmap", [10.3, 9.9, 10.2, 95.0])
   with_tool(() => {
     expect next_round(before, after, "--skip-after 1/4 --budget 1h") == """
         On each side, boot the same build 25 more times. In every boot, do:
@@ -914,9 +891,9 @@ test "a skipped boot doesn't count in a plan's prices" with scenarios {
 }
 
 test "a name that isn't of a boot on its own side is refused" with scenarios {
-  before = build_rows("fork", [1.101, 1.104, 1.097])
+  before = timing_per_boot("fork", [1.101, 1.104, 1.097])
   with_tool(() => {
-    expect run_on(before, build_rows("fork", [1.002, 0.999, 1.41, 1.004]), "--skip-before 1/4")
+    expect run_on(before, timing_per_boot("fork", [1.002, 0.999, 1.41, 1.004]), "--skip-before 1/4")
       == refusal(`before.csv: can't skip "1/4": no row has that build and boot`)
     expect run_on(
       before,
@@ -927,7 +904,7 @@ test "a name that isn't of a boot on its own side is refused" with scenarios {
 }
 
 test "a skipped boot's name can't write to the terminal" with scenarios {
-  rows = build_rows("f", steady, "a\u{1b}b")
+  rows = timing_per_boot("f", steady, "a\u{1b}b")
   with_tool(() => {
     expect run_on(rows, rows, "--skip-before a\u{1b}b/1").stdout
       .contains("\nBoots skipped before: a\u{fffd}b/1\n\n")
@@ -938,7 +915,8 @@ test "a skipped boot's name can't write to the terminal" with scenarios {
 
 test "a side that's skipped down to one boot gets no verdict" with scenarios {
   with_tool(() => {
-    result = run_on(boots("f", [2.0, 2.0]), boots("f", steady), "--skip-before a/0")
+    result =
+      run_on(timing_per_boot("f", [2.0, 2.0]), timing_per_boot("f", steady), "--skip-before 1/1")
     expect findings(result)[0] == "f undecided 2.0000 -"
   })
 }
@@ -950,7 +928,7 @@ test "skipping all of a benchmark's boots can't get a patch through the gate" wi
     ("fork,x,1,1,1,1\n", "--skip-before x/1 --skip-after x/1", "before or after"),
     ("", "--skip-after x/1", "before or after"),
   )
-  cleared = boots("exec", steady)
+  cleared = timing_per_boot("exec", steady)
   with_tool(() => {
     result =
       run_on(cleared + old_rows, cleared + "fork,x,1,1,1,2\n", "{options} --gate --budget 1h")
@@ -962,23 +940,13 @@ test "skipping all of a benchmark's boots can't get a patch through the gate" wi
 }
 
 test "skipping every boot leaves the patch open" with scenarios {
-  rows = boots("f", [1.0])
+  rows = timing_per_boot("f", [1.0])
   with_tool(() => {
-    expect run_on(rows, rows, "--skip-before a/0 --skip-after a/0 --gate").exit_code == 4
+    expect run_on(rows, rows, "--skip-before 1/1 --skip-after 1/1 --gate").exit_code == 4
   })
 }
 
 type DisturbedRun = List<Pace> where 1 <= it.size <= 12
-
-// Returns the rows of a boot that's labeled "backup". An iteration takes `pace` seconds.
-fn disturbed_rows(name: Str, build: Str, disturbed: [DisturbedRun]) -> Text {
-  var rows = ""
-  for run, paces in disturbed {
-    for iteration, pace in paces { rows += "{name},{build},backup,{run},{iteration},{pace}\n" }
-  }
-
-  rows
-}
 
 // The disturbed boot is one of several in its build before the patch, and the only one after it.
 test "whatever a skipped boot holds, the report is the one without its rows" (
@@ -990,13 +958,14 @@ test "whatever a skipped boot holds, the report is the one without its rows" (
   for index, (old_paces, new_paces, disturbed) in suite {
     before += paced_rows("b{index}", old_paces, is_rebuilt)
     after += paced_rows("b{index}", new_paces, is_rebuilt)
-    old_backup += disturbed_rows("b{index}", "0", disturbed)
-    new_backup += disturbed_rows("b{index}", "x", disturbed)
+    backup = disturbed.map(run => run.map(seconds => F64(seconds)))
+    old_backup += boot_rows("b{index}", "1", "backup", backup)
+    new_backup += boot_rows("b{index}", "x", "backup", backup)
   }
 
   options = "--budget 2h --resamples 100 {if is_gated { "--gate" } else { "" }}"
-  skips = "--skip-before 0/backup --skip-after x/backup"
-  lists = "Boots skipped before: 0/backup\nBoots skipped after: x/backup\n"
+  skips = "--skip-before 1/backup --skip-after x/backup"
+  lists = "Boots skipped before: 1/backup\nBoots skipped after: x/backup\n"
   with_tool(() => {
     without = run_on(before, after, options)
     expect without.stderr == ""
@@ -1009,11 +978,11 @@ test "whatever a skipped boot holds, the report is the one without its rows" (
 
 test "the advice is boots when only the side with few of them has boots that differ"
     with scenarios {
-  before = runs("fork", List.filled_by(100, boot => {
+  before = run_per_boot("fork", List.filled_by(100, boot => {
     List.filled_by(4, at => if (at + (boot + 1) / 2) % 2 == 0 { 1.06 } else { 0.94 })
   }))
 
-  after = runs("fork", [1.03, 0.97, 1.03, 0.97].map(seconds => List.filled(4, seconds)))
+  after = run_per_boot("fork", [1.03, 0.97, 1.03, 0.97].map(seconds => List.filled(4, seconds)))
   with_tool(() => {
     expect run_on(before, after).stdout.contains("""
         level      before  variation  after  variation  gain
@@ -1027,25 +996,13 @@ test "the advice is boots when only the side with few of them has boots that dif
   })
 }
 
-// Returns the rows of a benchmark with one build. Its boots and their runs are numbered from 1.
-fn nested_rows(name: Str, timings: [List<List<F64>>]) -> Text {
-  var rows = ""
-  for boot, boot_runs in timings {
-    for run, iterations in boot_runs {
-      for at, seconds in iterations { rows += "{name},1,{boot + 1},{run + 1},{at + 1},{seconds}\n" }
-    }
-  }
-
-  rows
-}
-
 test "following the gate's plan fails a patch that slows the later iterations" with scenarios {
   timed: List<F64> = [0.97, 1.0, 1.031]
   options = "--gate --looks 2 --budget 2h"
   with_tool(() => {
     before = timed.map(seconds => List.filled(20, seconds))
     after = stepped([(0.97, 1.067), (1.0, 1.1), (1.031, 1.1341)], 10, 20)
-    expect next_round(runs("fork", before), runs("fork", after), options) == """
+    expect next_round(run_per_boot("fork", before), run_per_boot("fork", after), options) == """
         On each side, boot the same build 43 more times. In every boot, do:
         benchmark  runs  iterations per run  of which warm-up
         fork          1                  20                 0
@@ -1053,7 +1010,8 @@ test "following the gate's plan fails a patch that slows the later iterations" w
 
       """
 
-    files = [before, after].map(side => runs("fork", List.filled_by(46, boot => side[boot % 3])))
+    files =
+      [before, after].map(side => run_per_boot("fork", List.filled_by(46, boot => side[boot % 3])))
     expect run_on(files[0], files[1], options).exit_code == 1
   })
 }
@@ -1062,7 +1020,7 @@ test "the usual shape takes the larger of two middle values" with scenarios {
   lengths: List<List<Int>> = [[2, 4], [2, 4], [2, 2, 4], [2, 4, 4]]
   files = [[4.85, 5.0, 5.155, 5.06], [5.1, 4.9, 5.015, 4.95]].map(paces => {
     timings = List.filled_by(4, boot => lengths[boot].map(size => List.filled(size, paces[boot])))
-    nested_rows("exec", timings)
+    build_rows("exec", timings)
   })
 
   with_tool(() => {
@@ -1079,7 +1037,7 @@ test "the usual shape takes the larger of two middle values" with scenarios {
 test "the gate's plan doesn't lengthen the runs, however cheap their iterations are"
     with scenarios {
   files = [[0.0097, 0.01031], [0.0098, 0.0103]].map(paces => {
-    runs("pipe", List.filled_by(4, boot => {
+    run_per_boot("pipe", List.filled_by(4, boot => {
       List.filled_by(4, at => paces[boot / 2] * if (boot + at) % 2 == 0 { 1.02 } else { 0.98 })
     }))
   })
@@ -1108,7 +1066,7 @@ fn also_covers_runs(count: Int, positions: Str, ratio: Str = "1.0000") -> Text {
 test "a useless patch doesn't fail because its boots have only their slow first run"
     with scenarios {
   times = [(10.89, 9.9), (11.0, 10.0), (11.121, 10.11)]
-  files = [10, 1].map(run_count => nested_rows("fork", cold_boots(times, run_count)))
+  files = [10, 1].map(run_count => build_rows("fork", cold_boots(times, run_count)))
   with_tool(() => {
     result = run_on(files[0], files[1], "--gate")
     expect result.exit_code == 4
@@ -1123,11 +1081,11 @@ test "a boot's first runs go by their labels, and their line replaces the one on
   var before = "", after = ""
   for boot, pace in [0.98, 1.0, 1.021] {
     for (run, seconds) in [("r11", pace), ("r8", 1.1 * pace), ("r10", pace), ("r9", 1.1 * pace)] {
-      for at in 1..=4 { before += "mmap,1,{boot},{run},{at},{seconds}\n" }
+      before += run_rows("mmap", "1", "{boot}", run, List.filled(4, seconds))
     }
 
     for run in ["r9", "r8"] {
-      for at in 1..=3 { after += "mmap,1,{boot},{run},{at},{1.32 * pace}\n" }
+      after += run_rows("mmap", "1", "{boot}", run, List.filled(3, 1.32 * pace))
     }
   }
 
@@ -1144,7 +1102,7 @@ test "a boot's first runs go by their labels, and their line replaces the one on
 
 test "sides with equal shares of each number of runs get no second interval" with scenarios {
   paces: List<List<F64>> = [[1.996, 2.0, 2.0042], [2.002, 1.994, 2.008, 2.0, 2.004, 1.998]]
-  files = paces.map(side => nested_rows("read", List.filled_by(side.size, boot => {
+  files = paces.map(side => build_rows("read", List.filled_by(side.size, boot => {
     List.filled(if boot % 3 == 0 { 1 } else { 2 }, List.filled(2, side[boot]))
   })))
 
@@ -1160,7 +1118,7 @@ test "sides with equal shares of each number of runs get no second interval" wit
 const make_times: List<(F64, F64)> = [(349.2, 291.0), (360.0, 300.0), (371.16, 309.3)]
 
 test "the smallest round pays for all of a usual boot's runs" with scenarios {
-  rows = nested_rows("make", cold_boots(make_times, 10))
+  rows = build_rows("make", cold_boots(make_times, 10))
   with_tool(() => {
     expect next_round(rows, rows, "--budget 8h")
       == "  The budget is too small: the smallest round needs 10h14m33s.\n"
@@ -1169,8 +1127,8 @@ test "the smallest round pays for all of a usual boot's runs" with scenarios {
 
 // Most boots have just their first run. On each side, another takes 61s and 6 * 360.12s.
 test "a plan with only first runs pays what first runs took" with scenarios {
-  before = nested_rows("make", cold_boots(make_times, 10))
-  after = nested_rows("make", cold_boots(make_times + make_times, 1))
+  before = build_rows("make", cold_boots(make_times, 10))
+  after = build_rows("make", cold_boots(make_times + make_times, 1))
   with_tool(() => {
     expect next_round(before, after, "--budget 7h") == """
         On each side, boot the same build 5 more times. In every boot, do:
@@ -1190,7 +1148,7 @@ test "the gate's plan gets longer runs only for a warm-up that doesn't fit" with
     (1, [3, 3, 3], [1, 6, 0]),
   ]
   (slow, lengths, planned) = each(cases)
-  rows = runs("f", List.filled_by(3, boot => {
+  rows = run_per_boot("f", List.filled_by(3, boot => {
     cold_run(slow, lengths[boot]).map(seconds => seconds * F64(boot + 1))
   }))
 
@@ -1200,7 +1158,7 @@ test "the gate's plan gets longer runs only for a warm-up that doesn't fit" with
 }
 
 test "rounding can put a change of just the tolerance outside it" with scenarios {
-  (quick, slow) = (boots("f", [1.0, 1.0]), boots("f", [1.02, 1.02]))
+  (quick, slow) = (timing_per_boot("f", [1.0, 1.0]), timing_per_boot("f", [1.02, 1.02]))
   with_tool(() => {
     expect findings(run_on(quick, slow))[0] == "f slower 0.9804 0.9803 to 0.9804"
     expect findings(run_on(slow, quick))[0] == "f equivalent 1.0200 1.0200 to 1.0200"
