@@ -1,24 +1,31 @@
 // These tests run the real main on a simulated machine.
 import time
 import server/scenarios { CommandResult, run_command, write_file }
+import ./command/reading { also_covers, also_covers_runs, findings, gains, numbers_in, opening }
 import ./command/rows { boot_rows, build_rows, run_per_boot, run_rows, timing_per_boot }
+import ./command/samples {
+  Pace, Several, around, cold_boots, cold_run, paced_rows, steady, stepped,
+}
 
 const header = "benchmark,build,boot,run,iteration,seconds\n"
 
+pub fn with_tool(scene: fn()) { scenarios.run(main, autostart: false, scene) }
+
 // Runs the command on two files that hold these rows.
-fn run_on(before: Str, after: Str, options: Str = "") -> CommandResult {
+pub fn run_on(before: Str, after: Str, options: Str = "") -> CommandResult {
   write_file("before.csv", header + before)
   write_file("after.csv", header + after)
   run_command("before.csv after.csv {options}")
 }
 
-fn with_tool(scene: fn()) { scenarios.run(main, autostart: false, scene) }
-
-fn refusal(message: Str) -> CommandResult {
-  CommandResult { exit_code: 2, stderr: "verdicts: {message}\n" }
+// Returns the report's last section.
+pub fn next_round(before: Str, after: Str, options: Str) -> Text {
+  run_on(before, after, options).stdout.cut_text("Next round\n").1 else panic("expected a plan")
 }
 
-const steady: List<F64> = [0.999, 1.0, 1.001]
+pub fn refusal(message: Str) -> CommandResult {
+  CommandResult { exit_code: 2, stderr: "verdicts: {message}\n" }
+}
 
 test "every benchmark of either file is called" with scenarios {
   before = ["exec", "fork", "gone", "mmap", "once", "pipe"]
@@ -83,11 +90,6 @@ test "the costs can be set, and the report says what they were" with scenarios {
     expect run_on(rows, rows, "--build-cost 3720.5s --boot-cost 90s --run-cost 0s").stdout
       .contains("A build is taken to cost 1h2m500ms, a boot 1m30s, and starting a run 0s.")
   })
-}
-
-// Returns the report's last section.
-fn next_round(before: Str, after: Str, options: Str) -> Text {
-  run_on(before, after, options).stdout.cut_text("Next round\n").1 else panic("expected a plan")
 }
 
 // A boot on each side takes 2 * 60s, and its one run 2 * 1s + 3s + 4s.
@@ -159,11 +161,6 @@ test "bad input is refused, with its file and line" with scenarios {
   })
 }
 
-// Returns a run of `length` iterations that take 1s, except that the first `slow` take 1.5s.
-fn cold_run(slow: Size, length: Size) -> List<F64> {
-  List.filled(slow, 1.5) + List.filled(length - slow, 1.0)
-}
-
 test "a useless patch is equivalent when one side's runs are short" with scenarios {
   before = run_per_boot("fork", List.filled(6, cold_run(1, 4)))
   after = run_per_boot("fork", List.filled(6, cold_run(1, 5)))
@@ -194,26 +191,6 @@ test "a useless patch is equivalent when one side's runs are short" with scenari
         """,
     }
   })
-}
-
-// Returns a report's calls and what it says about warm-up and lengths, with single spaces.
-fn findings(result: CommandResult) -> List<Text> {
-  expect (result.exit_code, result.stderr) == (0, "")
-  lines = result.stdout.lines().map(line => line.words().list().join(" "))
-  summary_end = lines.find("") else panic("a blank line follows the summary")
-  topics = ["trimmed", "halfway", "differ:"]
-  lines[1..summary_end] + lines.filter(line => topics.any(topic => line.contains(topic)))
-}
-
-// Returns the gain of each level, from the top down, in a report on one benchmark.
-fn gains(result: CommandResult) -> Text {
-  lines = result.stdout.lines()
-  at = lines.find_where(line => line.ends_with("gain")) else panic("expected a table of levels")
-  lines[at + 1..at + 5].filter_map(line => line.words().last()).join(" ")
-}
-
-fn also_covers(positions: Str, ratio: Str = "1.0000") -> Text {
-  "Run lengths differ: the interval also covers iterations {positions} alone, with ratio {ratio}."
 }
 
 test "a useless patch is equivalent when long runs are added to short ones" with scenarios {
@@ -357,12 +334,6 @@ test "a useless patch isn't faster because one side's runs are too short to lose
   })
 }
 
-// Returns a run for each pair of times. Its `opening` iterations take the first, and the rest the
-// second.
-fn stepped(times: [(F64, F64)], opening: Size, length: Size) -> List<List<F64>> {
-  times.map(((early, late)) => List.filled_by(length, i => if i < opening { early } else { late }))
-}
-
 test "a useless patch isn't slower because one side's runs throttle for longer" with scenarios {
   times = [(0.8, 1.0), (0.816, 1.02), (0.784, 0.98)]
   with_tool(() => {
@@ -504,24 +475,7 @@ test "a plan doesn't shorten the runs when one side has more boots" with scenari
   })
 }
 
-type Several<T> = List<T> where 1 <= it.size <= 3
-type Pace = Int where 1 <= it <= 40
 type Spare = Int where 0 <= it <= 100_000
-
-// A boot has two runs of six iterations. Each takes `pace` times 10ms, apart from a cold first one
-// that takes three times as long.
-fn paced_rows(name: Str, paces: [Pace], is_rebuilt: Bool) -> Text {
-  boots = paces.map(pace => {
-    List.filled(2, [F64(3 * pace) / 100.0] + List.filled(5, F64(pace) / 100.0))
-  })
-
-  if not is_rebuilt { return build_rows(name, boots) }
-  List.filled_by(boots.size, at => build_rows(name, boots[at..=at], "{at + 1}")).join("")
-}
-
-fn numbers_in(line: Str) -> List<Int> {
-  line.words().filter_map(word => word.replace(",", "").to_int())
-}
 
 fn duration_after(line: Str, word: Str) -> Duration {
   words = line.words().list()
@@ -580,17 +534,6 @@ test "the printed plan takes what it says, within the budget" (
     expect quoted <= budget
     expect -1e-6 <= quoted.float_seconds() - seconds <= 1.01
   })
-}
-
-// Returns the rows of four boots around `mean`. The furthest are off by the fraction `spread`.
-fn around(name: Str, mean: F64, spread: F64) -> Text {
-  timing_per_boot(name, [-1.0, -0.5, 0.5, 1.0].map(step => mean * (1.0 + step * spread)))
-}
-
-// Returns a gated report up to the end of its summary.
-fn opening(result: CommandResult) -> Text {
-  expect result.stderr == ""
-  result.stdout.cut_text("\n\nA ratio above 1").0
 }
 
 test "a patch passes if every benchmark is cleared, even an undecided one" with scenarios {
@@ -1051,16 +994,6 @@ test "the gate's plan doesn't lengthen the runs, however cheap their iterations 
 
       """
   })
-}
-
-// Returns boots with runs of six. Of each pair of times, a boot's first run takes the first.
-fn cold_boots(times: [(F64, F64)], run_count: Size) -> List<List<List<F64>>> {
-  stepped(times, 1, run_count).map(boot => boot.map(seconds => List.filled(6, seconds)))
-}
-
-fn also_covers_runs(count: Int, positions: Str, ratio: Str = "1.0000") -> Text {
-  "Runs per boot differ: the interval also covers runs 1 to {count} and "
-    + "iterations {positions} alone, with ratio {ratio}."
 }
 
 test "a useless patch doesn't fail because its boots have only their slow first run"
