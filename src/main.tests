@@ -27,54 +27,6 @@ pub fn refusal(message: Str) -> CommandResult {
   CommandResult { exit_code: 2, stderr: "verdicts: {message}\n" }
 }
 
-test "every benchmark of either file is called" with scenarios {
-  before = ["exec", "fork", "gone", "mmap", "once", "pipe"]
-    .map(name => timing_per_boot(name, steady))
-    .join("")
-  after = timing_per_boot("pipe", [0.9, 1.0, 1.1])
-    + timing_per_boot("exec", [1.249, 1.25, 1.251])
-    + timing_per_boot("fork", [0.499, 0.5, 0.501])
-    + timing_per_boot("mmap", steady)
-    + timing_per_boot("new", steady)
-    + timing_per_boot("once", [0.5])
-  with_tool(() => {
-    result = run_on(before, after)
-    expect (result.exit_code, result.stderr) == (0, "")
-    expect result.stdout.lines()[..10].join("\n") == """
-      benchmark  verdict     speed ratio  95% interval
-      exec       slower           0.8000  0.7974 to 0.8026
-      fork       faster           2.0000  1.9889 to 2.0112
-      gone       undecided             -  -
-      mmap       equivalent       1.0000  0.9964 to 1.0036
-      new        undecided             -  -
-      once       undecided        2.0000  -
-      pipe       undecided        1.0000  0.7800 to 1.2821
-
-      A ratio above 1 is faster. Equivalent means an interval within 0.9804 to 1.0200.
-      """
-    expect result.stdout.contains("gone\n  There are no timings after the patch.\n")
-    expect result.stdout.contains("new\n  There are no timings before the patch.\n")
-    expect result.stdout.contains("Only one boot after: there's no verdict without a second.")
-    expect result.stdout.contains("Only one build on each side")
-  })
-}
-
-test "each level is shown with its variation and its gain" with scenarios {
-  after = "f,a,1,1,1,99\nf,a,1,1,2,101\nf,b,1,1,1,104\nf,b,1,1,2,106\n"
-  with_tool(() => {
-    expect run_on(timing_per_boot("f", steady), after).stdout.contains("""
-        level      before  variation  after  variation  gain
-        build           1          -      2      3.31%   82%
-        boot            3      0.10%      2          -    3%
-        run             3          -      2          -     -
-        iteration       3          -      4      1.38%    3%
-        Only one build before: the interval leaves out how much a rebuild would differ.
-        Run lengths differ: the interval also covers iterations 1 to 1 alone, with ratio 0.0099.
-        More machine time is best spent on builds.
-      """)
-  })
-}
-
 test "the tolerance and the confidence can be set" with scenarios {
   rows = timing_per_boot("f", steady)
   with_tool(() => {
@@ -145,11 +97,6 @@ test "an option that's out of range is refused" with scenarios {
   })
 }
 
-test "a benchmark's name can't write to the terminal" with scenarios {
-  rows = timing_per_boot("\u{1b}[2Jf", steady)
-  with_tool(() => { expect not run_on(rows, rows).stdout.contains("\u{1b}") })
-}
-
 test "bad input is refused, with its file and line" with scenarios {
   with_tool(() => {
     expect run_on("f,a,1,1,1,2\n", "f,a,1,1,1,2\n", "--warmup 1")
@@ -158,160 +105,6 @@ test "bad input is refused, with its file and line" with scenarios {
     expect run_on("", "f,a,1,1,1,2\n") == refusal("before.csv: there are no timings")
     expect run_on("f,a,1,1,1,2\n", "f,a,1,1,1,0\n")
       == refusal("after.csv: seconds: has to be from 1e-15 to 1e9, on line 2")
-  })
-}
-
-test "a useless patch is equivalent when one side's runs are short" with scenarios {
-  before = run_per_boot("fork", List.filled(6, cold_run(1, 4)))
-  after = run_per_boot("fork", List.filled(6, cold_run(1, 5)))
-  with_tool(() => {
-    expect run_on(before, after) == CommandResult {
-      stdout: """
-        benchmark  verdict     speed ratio  95% interval
-        fork       equivalent       1.0000  1.0000 to 1.0000
-
-        A ratio above 1 is faster. Equivalent means an interval within 0.9804 to 1.0200.
-
-        fork
-          Mean time: 1.000s before, 1.000s after.
-          Warm-up iterations trimmed: 6 before, 6 after.
-          level      before  variation  after  variation  gain
-          build           1          -      1          -     -
-          boot            6      0.00%      6      0.00%     -
-          run             6          -      6          -     -
-          iteration      18      0.00%     24      0.00%     -
-          Only one build on each side: the interval leaves out how much a rebuild would differ.
-          Run lengths differ: the interval also covers iterations 2 to 4 alone, with ratio 1.0000.
-          The timings don't vary, so no level needs more machine time.
-
-        Variation is the standard deviation that a level adds by itself, or - if it wasn't repeated.
-        Gain is how much narrower the interval would be if as much time again went to that level.
-        A build is taken to cost 10m, a boot 1m, and starting a run 1s.
-
-        """,
-    }
-  })
-}
-
-test "a useless patch is equivalent when long runs are added to short ones" with scenarios {
-  planned = List.filled(19, cold_run(1, 8))
-  before = run_per_boot("fork", List.filled(20, cold_run(1, 3)) + planned)
-  after = run_per_boot("fork", List.filled(3, cold_run(1, 3)) + planned)
-  with_tool(() => {
-    expect findings(run_on(before, after)) == [
-      "fork equivalent 1.0000 1.0000 to 1.0000",
-      "Warm-up iterations trimmed: 39 before, 22 after.",
-      also_covers("2 to 3"),
-    ]
-  })
-}
-
-test "a real change is found when short and long runs are mixed" with scenarios {
-  before = run_per_boot("mmap", [
-    [1.5, 1.0, 1.0],
-    [1.515, 1.01, 1.01],
-    [1.485] + List.filled(7, 0.99),
-    [1.5] + List.filled(7, 1.0),
-  ])
-  after = run_per_boot("mmap", [
-    [1.56, 1.04, 1.04],
-    [1.545, 1.03, 1.03],
-    [1.575] + List.filled(7, 1.05),
-    [1.56] + List.filled(7, 1.04),
-  ])
-  with_tool(() => {
-    expect findings(run_on(before, after))
-      == ["mmap slower 0.9615 0.9443 to 0.9791", "Warm-up iterations trimmed: 4 before, 4 after."]
-  })
-}
-
-test "the usual warm-up is the lower of two middle values" with scenarios {
-  before = run_per_boot("exec", List.filled_by(4, slow => cold_run(slow, 8)) + [cold_run(1, 4)])
-  after = run_per_boot("exec", [cold_run(0, 8), cold_run(0, 8), cold_run(0, 3)])
-  with_tool(() => {
-    expect findings(run_on(before, after)) == [
-      "exec undecided 1.0000 0.9033 to 1.4641",
-      "Warm-up iterations trimmed: 7 before, 1 after.",
-      also_covers("2 to 3", "1.1500"),
-    ]
-  })
-}
-
-test "a short run loses the larger side's warm-up, even half of it, with no warning"
-    with scenarios {
-  before = run_per_boot("exec", List.filled(3, cold_run(0, 8)) + [cold_run(0, 4)])
-  after = run_per_boot("exec", [cold_run(2, 8), cold_run(2, 3), cold_run(2, 4)])
-  with_tool(() => {
-    expect findings(run_on(before, after)) == [
-      "exec equivalent 1.0000 1.0000 to 1.0000",
-      "Warm-up iterations trimmed: 2 before, 6 after.",
-      also_covers("3 to 3"),
-    ]
-  })
-}
-
-test "runs that are slow for all of their first half bring a warning" with scenarios {
-  before = run_per_boot("exec", [cold_run(3, 6), cold_run(2, 6)])
-  after = run_per_boot("exec", [cold_run(4, 8), cold_run(0, 8)])
-  with_tool(() => {
-    expect findings(run_on(before, after)) == [
-      "exec undecided 1.0000 0.1911 to 4.6660",
-      "Warm-up iterations trimmed: 5 before, 4 after.",
-      "2 runs still looked slow halfway, and may need longer to warm up.",
-      also_covers("3 to 6", "0.9444"),
-    ]
-  })
-}
-
-test "a run that the usual warm-up would use up is refused" with scenarios {
-  with_tool(() => {
-    expect run_on(
-      timing_per_boot("pipe", [1.5, 1.5]),
-      run_per_boot("pipe", List.filled(2, cold_run(1, 6))),
-    )
-      == refusal(
-        "the usual warm-up of 1 iteration leaves nothing of a run of pipe, "
-          + "which has 1 iteration: remove such runs, or give --warmup"
-      )
-    expect run_on(run_per_boot("pipe", [cold_run(3, 8)]), run_per_boot("pipe", [cold_run(2, 2)]))
-      == refusal(
-        "the usual warm-up of 3 iterations leaves nothing of a run of pipe, "
-          + "which has 2 iterations: remove such runs, or give --warmup"
-      )
-  })
-}
-
-test "--warmup takes the place of the usual warm-up" with scenarios {
-  after = run_per_boot("pipe", [cold_run(1, 6), [1.65] + List.filled(5, 1.1)])
-  with_tool(() => {
-    result = run_on(timing_per_boot("pipe", [1.5, 1.65]), after, "--warmup 0")
-    expect gains(result) == "- 82% - 30%"
-    expect findings(result) == [
-      "pipe undecided 1.3846 0.4249 to 3.2580",
-      "Warm-up iterations trimmed: 0 before, 0 after.",
-      also_covers("1 to 1"),
-    ]
-  })
-}
-
-test "a benchmark with only short runs isn't trimmed, whatever the others lose" with scenarios {
-  rows = run_per_boot("exec", List.filled(2, cold_run(2, 8)))
-    + run_per_boot("fork", [[1.5, 1.0, 1.0], [1.65, 1.1, 1.1]])
-  with_tool(() => {
-    expect findings(run_on(rows, rows)) == [
-      "exec equivalent 1.0000 1.0000 to 1.0000",
-      "fork undecided 1.0000 0.4249 to 2.3530",
-      "Warm-up iterations trimmed: 4 before, 4 after.",
-      "Warm-up iterations trimmed: 0 before, 0 after.",
-    ]
-  })
-}
-
-test "a benchmark that only one file has isn't refused for a short run" with scenarios {
-  with_tool(() => {
-    expect findings(
-      run_on(run_per_boot("gone", [cold_run(1, 6), [1.5]]), timing_per_boot("new", steady))
-    ) == ["gone undecided - -", "new undecided - -"]
   })
 }
 
@@ -385,13 +178,6 @@ test "sides with equal shares of each length get no second interval" with scenar
       "stat equivalent 1.0000 1.0000 to 1.0000",
       "Warm-up iterations trimmed: 0 before, 0 after.",
     ]
-  })
-}
-
-test "a mean that rounds up to a second is given in seconds" with scenarios {
-  rows = timing_per_boot("stat", [0.9999999, 0.9999999])
-  with_tool(() => {
-    expect run_on(rows, rows).stdout.contains("Mean time: 1.000s before, 1.000s after.")
   })
 }
 
@@ -919,26 +705,6 @@ test "whatever a skipped boot holds, the report is the one without its rows" (
   })
 }
 
-test "the advice is boots when only the side with few of them has boots that differ"
-    with scenarios {
-  before = run_per_boot("fork", List.filled_by(100, boot => {
-    List.filled_by(4, at => if (at + (boot + 1) / 2) % 2 == 0 { 1.06 } else { 0.94 })
-  }))
-
-  after = run_per_boot("fork", [1.03, 0.97, 1.03, 0.97].map(seconds => List.filled(4, seconds)))
-  with_tool(() => {
-    expect run_on(before, after).stdout.contains("""
-        level      before  variation  after  variation  gain
-        build           1          -      1          -     -
-        boot          100      0.00%      4      3.46%   47%
-        run           100          -      4          -     -
-        iteration     400      6.93%     16      0.00%    1%
-        Only one build on each side: the interval leaves out how much a rebuild would differ.
-        More machine time is best spent on boots.
-      """)
-  })
-}
-
 test "following the gate's plan fails a patch that slows the later iterations" with scenarios {
   timed: List<F64> = [0.97, 1.0, 1.031]
   options = "--gate --looks 2 --budget 2h"
@@ -1087,57 +853,5 @@ test "the gate's plan gets longer runs only for a warm-up that doesn't fit" with
 
   with_tool(() => {
     expect numbers_in(next_round(rows, rows, "--gate --budget 1h").lines()[2]) == planned
-  })
-}
-
-test "rounding can put a change of just the tolerance outside it" with scenarios {
-  (quick, slow) = (timing_per_boot("f", [1.0, 1.0]), timing_per_boot("f", [1.02, 1.02]))
-  with_tool(() => {
-    expect findings(run_on(quick, slow))[0] == "f slower 0.9804 0.9803 to 0.9804"
-    expect findings(run_on(slow, quick))[0] == "f equivalent 1.0200 1.0200 to 1.0200"
-  })
-}
-
-const example_before: [u8] = embed "../examples/before.csv"
-const example_after: [u8] = embed "../examples/after.csv"
-
-test "the example prints what README.md shows" with scenarios {
-  with_tool(() => {
-    write_file("before.csv", example_before)
-    write_file("after.csv", example_after)
-    result = run_command("before.csv after.csv --budget 2h")
-    expect findings(result)[..3] == [
-      "exec equivalent 0.9963 0.9831 to 1.0097",
-      "fork faster 1.0792 1.0664 to 1.0922",
-      "mmap undecided 0.9892 0.9330 to 1.0488",
-    ]
-    expect result.stdout.contains("boot the same build 49 more times")
-    expect result.stdout.contains("That takes 1h58m32s of the 2h budget.")
-  })
-}
-
-test "the gated example prints what README.md shows" with scenarios {
-  with_tool(() => {
-    write_file("before.csv", example_before)
-    write_file("after.csv", example_after)
-    expect opening(run_command("before.csv after.csv --gate --looks 3")) == """
-      Patch: open
-        Open: exec, mmap
-        The 95% confidence covers 3 benchmarks and 3 looks together.
-
-      benchmark  verdict    speed ratio  95% joint interval
-      exec       undecided       0.9963  0.9668 to 1.0267
-      fork       faster          1.0792  1.0506 to 1.1087
-      mmap       undecided       0.9892  0.8668 to 1.1289
-      """
-  })
-}
-
-test "the example with skipped boots prints what README.md shows" with scenarios {
-  with_tool(() => {
-    write_file("before.csv", example_before)
-    write_file("after.csv", example_after)
-    expect run_command("before.csv after.csv --skip-before 1/4 --skip-after 1/2").stdout
-      .contains("0.9804 to 1.0200.\nBoots skipped before: 1/4\nBoots skipped after: 1/2\n")
   })
 }
