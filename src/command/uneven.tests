@@ -84,15 +84,17 @@ test "sides with equal shares of each length get no second interval" with scenar
   })
 }
 
-// Each side has three runs of six and one of ten, but before the patch the three share a boot.
+// Each side has a boot of three runs and a boot of one, and three runs of six and one of ten. But
+// the run of ten is half of the mean before the patch, and a sixth of it after.
 test "the same runs are uneven if they have different weights" with scenarios {
-  before = build_rows("open", [List.filled(3, cold_run(1, 6)), [cold_run(1, 10)]])
-  after = run_per_boot("open", [6, 6, 6, 10].map(length => cold_run(1, length)))
+  (six, ten) = (cold_run(1, 6), cold_run(1, 10))
+  before = build_rows("open", [[six, six, six], [ten]])
+  after = build_rows("open", [[six, six, ten], [six]])
   with_tool(() => {
     expect findings(run_on(before, after)) == [
       "open equivalent 1.0000 1.0000 to 1.0000",
       "Warm-up iterations trimmed: 4 before, 4 after.",
-      also_covers_runs(1, "2 to 6"),
+      also_covers("2 to 6"),
     ]
   })
 }
@@ -135,6 +137,19 @@ test "a useless patch doesn't fail because its boots have only their slow first 
     expect opening(result).ends_with("fork       undecided       0.9182  0.8849 to 1.0376")
     expect gains(result) == "- 58% 12% 0%"
     expect result.stdout.contains("\n  {also_covers_runs(1, "1 to 6")}\n")
+  })
+}
+
+test "the same runs are uneven if one side has several of them in a boot" with scenarios {
+  (six, ten) = (cold_run(1, 6), cold_run(1, 10))
+  before = build_rows("open", [[six, six, six], [ten]])
+  after = run_per_boot("open", [six, six, six, ten])
+  with_tool(() => {
+    expect findings(run_on(before, after)) == [
+      "open equivalent 1.0000 1.0000 to 1.0000",
+      "Warm-up iterations trimmed: 4 before, 4 after.",
+      also_covers_runs(1, "2 to 6"),
+    ]
   })
 }
 
