@@ -1,7 +1,8 @@
-// Runs the real main on a simulated machine. The tests here are of its options and of bad input.
+// Runs the real main on a simulated machine. The tests here are of its options and its input.
 // Those of each other subject have a file in command/, and use these helpers.
 import server/scenarios { CommandResult, run_command, write_file }
-import ./command/rows { timing_per_boot }
+import ./command/reading { findings }
+import ./command/rows { run_per_boot, timing_per_boot }
 import ./command/samples { steady }
 
 const header = "benchmark,build,boot,run,iteration,seconds\n"
@@ -65,6 +66,22 @@ test "--looks is refused without --gate" with scenarios {
     result = run_on(timing_per_boot("f", steady), timing_per_boot("f", steady), "--looks 1")
     expect (result.exit_code, result.stdout) == (2, "")
     expect result.stderr.contains("--looks needs --gate")
+  })
+}
+
+test "a file may have other columns, in any order and case" with scenarios {
+  columns = "Seconds, Note, ITERATION, run, boot, build, Benchmark\r\n"
+  with_tool(() => {
+    write_file("old.csv", columns + "3, quiet, 2, 1, a, 1, fork\r\n3, quiet, 1, 1, a, 1, fork\r\n")
+    write_file("new.csv", columns + "2, quiet, 1, 1, a, 1, fork\r\n2, quiet, 2, 1, a, 1, fork\r\n")
+    result = run_command("old.csv new.csv --budget 10m")
+    expect findings(result)[0] == "fork undecided 1.5000 -"
+    expect result.stdout.contains("That takes 8m48s of the 10m budget.")
+    expect result == run_on(
+      run_per_boot("fork", [[3.0, 3.0]]),
+      run_per_boot("fork", [[2.0, 2.0]]),
+      "--budget 10m",
+    )
   })
 }
 

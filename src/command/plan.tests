@@ -2,8 +2,8 @@
 import time
 import server/scenarios
 import ../main { next_round, run_on, with_tool }
-import ./reading { gains, numbers_in }
-import ./rows { build_rows, run_per_boot, timing_per_boot }
+import ./reading { findings, gains, numbers_in }
+import ./rows { build_rows, run_per_boot, side_rows, timing_per_boot }
 import ./samples { Pace, Several, cold_boots, cold_run, paced_rows, steady, stepped }
 
 // A boot on each side takes 2 * 60s, and its one run 2 * 1s + 3s + 4s.
@@ -26,6 +26,40 @@ test "results with several builds get new builds" with scenarios {
   rows = "f,a,1,1,1,1\nf,b,1,1,1,2\n"
   with_tool(() => {
     expect next_round(rows, rows, "--budget 1h").contains("make 2 new builds, with 1 boot of each.")
+  })
+}
+
+test "new builds are priced at the costs that were given" with scenarios {
+  files = [[9.7, 10.0, 10.3], [10.4, 9.8, 10.1]].map(means => {
+    builds =
+      means.map(mean => [0.999, 1.001].map(pace => List.filled(1, List.filled(2, pace * mean))))
+    side_rows("link", builds)
+  })
+
+  options = "--budget 1h --build-cost 5m --boot-cost 30s --run-cost 2s"
+  with_tool(() => {
+    expect findings(run_on(files[0], files[1], options))[0]
+      == "link undecided 0.9901 0.8915 to 1.0996"
+    expect next_round(files[0], files[1], options) == """
+        On each side, make 5 new builds, with 1 boot of each. In every boot, do:
+        benchmark  runs  iterations per run  of which warm-up
+        link          1                   2                 0
+        That takes 58m41s of the 1h budget. Add the new rows to the same files.
+
+      """
+  })
+}
+
+test "there's no plan if all that fits is a second build for a side with many boots"
+    with scenarios {
+  before = timing_per_boot("pipe", [0.96, 1.0, 1.04, 0.97, 1.03, 1.0, 0.98, 1.02])
+  builds: List<List<List<List<F64>>>> =
+    [0.98, 1.0, 1.03, 0.99, 1.01, 1.02].map(first => [[[first]], [[first + 0.002]]])
+  after = side_rows("pipe", builds)
+  with_tool(() => {
+    expect findings(run_on(before, after))[0] == "pipe undecided 0.9940 0.9637 to 1.0254"
+    expect next_round(before, after, "--budget 25m")
+      == "  Nothing that fits the budget would narrow the intervals.\n"
   })
 }
 
@@ -124,6 +158,22 @@ test "the gate's plan gets longer runs only for a warm-up that doesn't fit" with
 
   with_tool(() => {
     expect numbers_in(next_round(rows, rows, "--gate --budget 1h").lines()[2]) == planned
+  })
+}
+
+test "the gate's plan lengthens short runs that open slowly on just one side" with scenarios {
+  before = run_per_boot("mmap", [9.7, 10.0, 10.3].map(seconds => List.filled(3, seconds)))
+  after = run_per_boot("mmap", stepped([(11.155, 9.7), (11.5, 10.0), (11.845, 10.3)], 1, 3))
+  options = "--gate --budget 30m"
+  with_tool(() => {
+    expect run_on(before, after, options).exit_code == 4
+    expect next_round(before, after, options) == """
+        On each side, boot the same build 7 more times. In every boot, do:
+        benchmark  runs  iterations per run  of which warm-up
+        mmap          1                   6                 0
+        That takes 28m42s of the 30m budget. Add the new rows to the same files.
+
+      """
   })
 }
 

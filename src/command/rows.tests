@@ -14,6 +14,10 @@ pub fn build_rows(name: Str, boots: [List<List<F64>>], build: Str = "1") -> Text
   List.filled_by(boots.size, at => boot_rows(name, build, "{at + 1}", boots[at])).join("")
 }
 
+pub fn side_rows(name: Str, builds: [List<List<List<F64>>>]) -> Text {
+  List.filled_by(builds.size, at => build_rows(name, builds[at], "{at + 1}")).join("")
+}
+
 // Returns the rows of a build whose boots each hold one of these runs.
 pub fn run_per_boot(name: Str, runs: [List<F64>], build: Str = "1") -> Text {
   build_rows(name, runs.map(run => List.filled(1, run)), build)

@@ -1,5 +1,5 @@
 // Timings that the tests of several subjects use.
-import ./rows { build_rows, timing_per_boot }
+import ./rows { side_rows, timing_per_boot }
 
 pub const steady: List<F64> = [0.999, 1.0, 1.001]
 
@@ -34,6 +34,5 @@ pub fn paced_rows(name: Str, paces: [Pace], is_rebuilt: Bool) -> Text {
     List.filled(2, [F64(3 * pace) / 100.0] + List.filled(5, F64(pace) / 100.0))
   })
 
-  if not is_rebuilt { return build_rows(name, boots) }
-  List.filled_by(boots.size, at => build_rows(name, boots[at..=at], "{at + 1}")).join("")
+  side_rows(name, if is_rebuilt { boots.map(boot => List.filled(1, boot)) } else { [boots] })
 }

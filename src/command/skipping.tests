@@ -69,6 +69,14 @@ test "a name that isn't of a boot on its own side is refused" with scenarios {
   })
 }
 
+test "a repeated row is refused even in a skipped boot" with scenarios {
+  rows = timing_per_boot("exec", steady)
+  with_tool(() => {
+    expect run_on(rows, rows + boot_rows("exec", "1", "3", [[1.4]]), "--skip-after 1/3")
+      == refusal("after.csv: line 5: the same labels as line 4")
+  })
+}
+
 test "a skipped boot's name can't write to the terminal" with scenarios {
   rows = timing_per_boot("f", steady, "a\u{1b}b")
   with_tool(() => {
@@ -162,7 +170,15 @@ test "skipping all of a benchmark's boots can't get a patch through the gate" wi
     result =
       run_on(cleared + old_rows, cleared + "fork,x,1,1,1,2\n", "{options} --gate --budget 1h")
     expect result.exit_code == 4
-    expect opening(result).contains("Open: fork\n  The 95% confidence covers 2 benchmarks")
+    expect opening(result) == """
+      Patch: open
+        Open: fork
+        The 95% confidence covers 2 benchmarks and 1 look together.
+
+      benchmark  verdict     speed ratio  95% joint interval
+      exec       equivalent       1.0000  0.9949 to 1.0051
+      fork       undecided             -  -
+      """
     expect result.stdout.contains("\nfork\n  There are no timings {lacking} the patch.\n\n")
     expect result.stdout.ends_with("no benchmark that both sides have is open.\n")
   })

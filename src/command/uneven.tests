@@ -191,3 +191,33 @@ test "sides with equal shares of each number of runs get no second interval" wit
     expect not result.stdout.contains("differ:")
   })
 }
+
+test "sides with unequal runs per boot can pass the gate" with scenarios {
+  run = [2.0, 2.0, 2.0, 1.0, 1.0, 1.0]
+  before =
+    build_rows("read", [0.998, 1.0, 1.002].map(pace => List.filled(2, run.map(s => pace * s))))
+  after = run_per_boot("read", [1.003, 0.999, 1.001].map(pace => run.map(s => pace * s)))
+  with_tool(() => {
+    result = run_on(before, after, "--gate")
+    expect result.exit_code == 0
+    expect opening(result).ends_with("read       equivalent       0.9990  0.9920 to 1.0061")
+    expect result.stdout.contains("\n  {also_covers_runs(1, "4 to 6", "0.9990")}\n")
+  })
+}
+
+test "a short run shortens the shared stretch, even if it isn't among the first runs"
+    with scenarios {
+  before = build_rows("stat", [
+    List.filled(2, List.filled(4, 0.99)),
+    [List.filled(4, 1.0), List.filled(2, 1.0)],
+    List.filled(2, List.filled(4, 1.011)),
+  ])
+  after = run_per_boot("stat", stepped([(1.089, 1.3068), (1.1, 1.32), (1.113, 1.3356)], 2, 4))
+  with_tool(() => {
+    expect findings(run_on(before, after)) == [
+      "stat slower 0.8262 0.7842 to 0.9437",
+      "Warm-up iterations trimmed: 0 before, 0 after.",
+      also_covers_runs(1, "1 to 2", "0.9088"),
+    ]
+  })
+}
