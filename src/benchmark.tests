@@ -1,4 +1,5 @@
 import random { Rng }
+import ./drawn { Course, Layout, Several, UpTo }
 import ./fixtures { Noise, Shape, boot_of, cold_side, side_of_boots, simulated, usual_settings }
 import ./timings { Build }
 import ./warmup { Policy }
@@ -34,15 +35,9 @@ test "warm-up doesn't count toward the verdict" {
   expect assess(cold, warm, usual_settings(:fixed(0))).ratio() == 2.6
 }
 
-type Few = Int where 1 <= it <= 6
-type Several<T> = List<T> where 1 <= it.size <= 4
-
-// For each build, boot and run, how many iterations follow the warm-up.
-type Layout = Several<Several<Several<Few>>>
-
-// Each run opens with `slow` iterations of 1.5s, and the rest take 1s. A run of five or more can
-// lose only half of itself, so it's made twice as long as its warm-up if it isn't already.
-fn laid_out(layout: Layout, slow: Size) -> Side {
+// Each run opens with `slow` iterations of 1.5s, and the layout says how many of 1s follow. A run
+// of five or more can lose only half of itself, so it's at least twice as long as its warm-up.
+fn laid_out(layout: Layout<6>, slow: Size) -> Side {
   builds = layout.map(boots => Build {
     boots: boots.map(runs => boot_of(runs.map(steady => {
       length = if slow + steady < 5 { steady } else { max(steady, slow) }
@@ -53,7 +48,10 @@ fn laid_out(layout: Layout, slow: Size) -> Side {
   Side { builds }
 }
 
-test "runs of any lengths lose just the warm-up that they share" (one: Layout, other: Layout) {
+test "runs of any lengths lose just the warm-up that they share" (
+  one: Layout<6>,
+  other: Layout<6>,
+) {
   slow = each(0..=4)
   var with_long_run = one
   with_long_run[0][0][0] = 5
@@ -167,21 +165,17 @@ test "warm-up in short runs doesn't pass off a change beyond the tolerance as eq
   }
 }
 
-type Time = Int where 1 <= it <= 100
-type Course = List<Time> where 1 <= it.size <= 12
-type Length = Int where 1 <= it <= 30
-
 // Returns twelve boots with runs of these lengths. A run's iterations take the course's times, and
 // any further ones as long as the last. The boots are alike, so their spread can't hide a bias.
-fn on_course(course: Course, lengths: [Length]) -> Side {
+fn on_course(course: Course, lengths: [UpTo<30>]) -> Side {
   runs = lengths.map(length => List.filled_by(length, at => F64(course[min(at, course.size - 1)])))
   Side { builds: [Build { boots: List.filled(12, boot_of(runs)) }] }
 }
 
 test "a useless patch is never a change, whatever the course and the lengths of its runs" (
   course: Course,
-  before: Several<Length>,
-  after: Several<Length>,
+  before: Several<UpTo<30>, 4>,
+  after: Several<UpTo<30>, 4>,
 ) {
   chosen = Settings { ..usual_settings(each(Policy.detect, :fixed(0), :fixed(1))), tolerance: 0 }
   found = assess(on_course(course, before), on_course(course, after), chosen) catch _ { return }
@@ -290,7 +284,7 @@ test "a fixed warm-up keeps the confidence where only some runs would lose their
 
 // Returns a side whose boots have these numbers of runs, twelve times over. The course gives the
 // time of a boot's first run, of its second and so on.
-fn with_runs(course: Course, counts: [Few], is_rebuilt: Bool) -> Side {
+fn with_runs(course: Course, counts: [UpTo<6>], is_rebuilt: Bool) -> Side {
   boots = counts.map(count => {
     boot_of(List.filled_by(count, at => [F64(course[min(at, course.size - 1)])]))
   })
@@ -301,7 +295,7 @@ fn with_runs(course: Course, counts: [Few], is_rebuilt: Bool) -> Side {
 
 test "runs per boot never make a change or hide one, whatever course a boot takes" (
   course: Course,
-  counts: [Several<Few>; 2],
+  counts: [Several<UpTo<6>, 4>; 2],
   is_rebuilt: Bool,
 ) {
   slowdown = each(1.0, 1.03)

@@ -2,6 +2,7 @@
 import random { Rng }
 import ./confidence { Confidence }
 import ./costs { Costs }
+import ./drawn { Layout }
 import ./interval { Method }
 import ./settings { Settings }
 import ./timings { Boot, Build, Run, Seconds, Side }
@@ -18,14 +19,8 @@ pub fn side_of_boots(boots: [List<F64>]) -> Side {
   Side { builds: [Build { boots: boots.map(run => boot_of([run])) }] }
 }
 
-type Length = Int where 1 <= it <= 14
-type Several<T> = List<T> where 1 <= it.size <= 4
-
-// For each build and boot, the lengths of its runs.
-pub type Lengths = Several<Several<Several<Length>>>
-
 // Returns a side on which an iteration's time depends only on its place in the run, from 0.
-pub fn side_of_lengths(lengths: Lengths, seconds_at: fn(Int) -> F64) -> Side {
+pub fn side_of_lengths(lengths: Layout<14>, seconds_at: fn(Int) -> F64) -> Side {
   builds = lengths.map(boots => Build {
     boots: boots.map(
       runs => boot_of(runs.map(length => List.filled_by(length, at => seconds_at(at))))

@@ -1,3 +1,4 @@
+import ./drawn { UpTo }
 import ./fixtures { Noise, Shape, boot_of, side_of_boots, simulated }
 
 fn method(resamples: Resamples = 2000, seed: Int = 1) -> Method {
@@ -122,8 +123,7 @@ test "timings as far apart as they can be give an interval without an end" {
     == Interval { low: 0.0, high: F64.infinity() }
 }
 
-type Time = Int where 1 <= it <= 1000
-type Boots = List<Time> where 4 <= it.size <= 8
+type Boots = List<UpTo<1000>> where 4 <= it.size <= 8
 
 test "an interval's ends are just the numbers that are printed" (before: Boots, after: Boots) {
   sides = [before, after].map(boots => side_of_boots(boots.map(time => [F64(time) / 100.0])))

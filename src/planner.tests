@@ -1,4 +1,5 @@
 import random { Rng }
+import ./drawn { Course, Layout, Several, Time, UpTo }
 import ./drift
 import ./fixtures {
   Noise, Shape, boot_of, cold_boot, cold_side, side_of_boots, simulated, usual_costs,
@@ -224,14 +225,7 @@ test "a plan pays for a slow opening that wasn't trimmed" {
   expect round.units == 7
 }
 
-type Time = Int where 1 <= it <= 100
-type Length = Int where 1 <= it <= 12
-type Several<T> = List<T> where 1 <= it.size <= 4
-
-// For each build and boot, the lengths of its runs.
-type Layout = Several<Several<Several<Length>>>
-
-data Experiment { times: Several<Time>, lengths: Layout }
+data Experiment { times: Several<Time, 4>, lengths: Layout<12> }
 
 fn Experiment.machine(self) -> Machine {
   Machine { course: @times.sorted().reversed().map(seconds => F64(seconds)) }
@@ -239,7 +233,7 @@ fn Experiment.machine(self) -> Machine {
 
 fn Experiment.side(self) -> Side { @machine().side(@lengths) }
 
-fn Machine.side(self, lengths: Layout) -> Side {
+fn Machine.side(self, lengths: Layout<12>) -> Side {
   builds = lengths.map(boots => Build {
     boots: boots.map(runs => boot_of(runs.map(length => @run(length)))),
   })
@@ -274,10 +268,8 @@ test "a plan for longer runs pays for throttling that set in near the end" {
     <= 7200.0
 }
 
-type Times = List<Time> where 1 <= it.size <= 12
-
 // The times may rise and fall in any order, and the longest run has shown all of them.
-data Survey { times: Times, lengths: Layout }
+data Survey { times: Course, lengths: Layout<12> }
 
 fn Survey.machine(self) -> Machine {
   lengths = @lengths.flat_map(boots => boots.flat_map(runs => runs))
@@ -400,7 +392,7 @@ type Short = Int where 2 <= it <= 4
 
 // Each boot goes at its own pace, and its run opens with iterations that take 10% longer.
 test "following a plan gets the warm-up of short runs trimmed" (
-  paces: Several<Time>,
+  paces: Several<Time, 4>,
   length: Short,
 ) {
   slow = each(1..length)
@@ -429,8 +421,6 @@ test "a plan for runs that throttle doesn't make a useless patch look slower" {
   expect trial.verdicts().count(found => found is :faster | :slower) <= 2
 }
 
-type Units = Int where 1 <= it <= 6
-
 // Adds units to a side's builds. Each of their boots is like `boot`.
 fn add_units(edit builds: List<Build>, unit: Unit, count: Int, boot: Boot) {
   match unit {
@@ -441,8 +431,8 @@ fn add_units(edit builds: List<Build>, unit: Unit, count: Int, boot: Boot) {
 
 // Both sides have the same machine, with no noise, so nothing but the plan can move the ratio.
 test "following a plan leaves a useless patch's ratio at 1, whatever course its runs take" (
-  times: Times,
-  units: [Units; 2],
+  times: Course,
+  units: [UpTo<6>; 2],
 ) {
   chosen = Settings { ..strict(), warmup: each(Policy.detect, :fixed(0), :fixed(1)) }
   unit = each(Unit.boot, :build(1))
@@ -480,7 +470,7 @@ test "a plan settles a useless patch on a machine that throttles just past the t
 
 // An iteration's time depends on its run's place in the boot, and on its own place in that run.
 // Past the end of either, the times stay as they were.
-data Grid { runs: Several<Times> }
+data Grid { runs: Several<Course, 4> }
 
 fn Grid.run(self, at: Int, length: Int, pace: F64 = 1.0) -> List<F64> {
   times = @runs[min(at, @runs.size - 1)]
@@ -495,8 +485,8 @@ fn Grid.boot(self, runs: Int, length: Int, pace: F64 = 1.0) -> Boot {
 // nothing but the plan can move the ratio.
 test "following the gate's plan leaves a patch's ratio as it was, wherever in a boot it acts" (
   grids: [Grid; 2],
-  runs: Units,
-  length: Length,
+  runs: UpTo<6>,
+  length: UpTo<12>,
 ) {
   // Detection gets runs that can show their warm-up, since finding one is meant to move the ratio.
   (policy, extra) = each((Policy.fixed(0), 0), (Policy.fixed(1), 1), (Policy.detect, 4))
@@ -580,7 +570,7 @@ fn expect_to_fit(sides: [Side], chosen: Settings, boot_on: fn(Int, BootShape) ->
 
 // Returns a boot with runs of these lengths. They all take the machine's course, each at its own
 // pace, and none is slower than the one before it.
-fn Machine.warming_boot(self, paces: Several<Time>, lengths: [Int]) -> Boot {
+fn Machine.warming_boot(self, paces: Several<Time, 4>, lengths: [Int]) -> Boot {
   factors = Machine { course: paces.sorted().reversed().map(pace => F64(pace)) }.run(lengths.size)
   boot_of(
     List.filled_by(lengths.size, at => @run(lengths[at]).map(seconds => seconds * factors[at]))
@@ -589,8 +579,8 @@ fn Machine.warming_boot(self, paces: Several<Time>, lengths: [Int]) -> Boot {
 
 test "however slow a boot's first runs are, a plan costs no more than it says" (
   surveys: [Survey; 2],
-  paces: [Several<Time>; 2],
-  length: Length,
+  paces: [Several<Time, 4>; 2],
+  length: UpTo<12>,
 ) {
   chosen = Settings { ..strict(), warmup: each(Policy.detect, :fixed(0), :fixed(1)) }
   layouts = [surveys[0].lengths, surveys[each(0, 1)].lengths]
@@ -613,8 +603,8 @@ test "however slow a boot's first runs are, a plan costs no more than it says" (
 // planned iteration has been measured.
 test "a gated plan costs no more than it says, whatever course a boot takes" (
   grids: [Grid; 2],
-  run_counts: [Several<Units>; 2],
-  length: Length,
+  run_counts: [Several<UpTo<6>, 4>; 2],
+  length: UpTo<12>,
 ) {
   (policy, extra) = each((Policy.fixed(0), 0), (Policy.fixed(1), 1), (Policy.detect, 4))
   sides = List.filled_by(2, i => {

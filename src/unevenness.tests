@@ -1,4 +1,7 @@
-import ./fixtures { Lengths, boot_of, side_of_boots, side_of_lengths }
+import ./drawn { Layout }
+import ./fixtures { boot_of, side_of_boots, side_of_lengths }
+
+type Lengths = Layout<14>
 
 fn are_uneven_lengths(before: Lengths, after: Lengths) -> Bool {
   lengths_differ(side_of_lengths(before, _ => 1.0), side_of_lengths(after, _ => 1.0))

@@ -1,4 +1,5 @@
 import random
+import ./drawn { Layout, UpTo }
 import ./fixtures { boot_of, side_of_boots, simulated }
 
 // Returns each level's standard deviation in percent, from the top down.
@@ -48,11 +49,9 @@ test "simulated noise is found at the level where it was added, in units of uneq
   }
 }
 
-type Several<T> = List<T> where 1 <= it.size <= 4
-type Length = Int where 1 <= it <= 200
-type Micros = Int where 1 <= it <= 1_000_000_000
+type Micros = UpTo<1_000_000_000>
 
-test "equal timings vary at no level" (micros: Micros, lengths: Several<Several<Several<Length>>>) {
+test "equal timings vary at no level" (micros: Micros, lengths: Layout<200>) {
   builds = lengths.map(boots => Build {
     boots: boots.map(runs => boot_of(runs.map(length => List.filled(length, F64(micros) / 1e6)))),
   })

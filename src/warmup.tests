@@ -1,4 +1,5 @@
 import random
+import ./drawn { Several, UpTo }
 import ./fixtures { side_of_boots, simulated }
 
 // Returns the rule for a side that's compared with itself.
@@ -56,12 +57,11 @@ test "a fixed warm-up takes just that many, and never a whole run" {
   expect kept([1.0, 2.0, 3.0], :fixed(3)) fails RunTooShort { iterations: 3, warmup: 3 }
 }
 
-type Length = Int where 1 <= it <= 9
 type Slow = Int where 0 <= it <= 4
 
 // A run that opens with `slow` slow iterations, as far as a run of its length can show them.
-data Sketch { length: Length, slow: Slow }
-type Sketches = List<Sketch> where 1 <= it.size <= 8
+data Sketch { length: UpTo<9>, slow: Slow }
+type Sketches = Several<Sketch, 8>
 
 fn Sketch.opening(self) -> Int {
   min(@slow, if @length < 5 { @length } else { @length / 2 })

@@ -1,10 +1,11 @@
 // The next round: when there's a plan, what shape it has and what it costs.
 import time
 import server/scenarios
+import ../drawn { Several }
 import ../main { next_round, run_on, with_tool }
 import ./reading { findings, gains, numbers_in }
 import ./rows { build_rows, run_per_boot, side_rows, timing_per_boot }
-import ./samples { Pace, Several, cold_boots, cold_run, paced_rows, steady, stepped }
+import ./samples { Paces, cold_boots, cold_run, paced_rows, steady, stepped }
 
 // A boot on each side takes 2 * 60s, and its one run 2 * 1s + 3s + 4s.
 test "a budget brings a plan" with scenarios {
@@ -232,7 +233,7 @@ fn duration_after(line: Str, word: Str) -> Duration {
 
 // This reads only what a maintainer would, and adds the round up without the planner's help.
 test "the printed plan takes what it says, within the budget" (
-  suite: Several<(Several<Pace>, Several<Pace>)>,
+  suite: Several<(Paces, Paces), 3>,
   is_rebuilt: Bool,
   spare: Spare,
 ) with scenarios {

@@ -1,4 +1,5 @@
 // Timings that the tests of several subjects use.
+import ../drawn { Several, UpTo }
 import ./rows { side_rows, timing_per_boot }
 
 pub const steady: List<F64> = [0.999, 1.0, 1.001]
@@ -24,8 +25,8 @@ pub fn cold_boots(times: [(F64, F64)], run_count: Size) -> List<List<List<F64>>>
   stepped(times, 1, run_count).map(boot => boot.map(seconds => List.filled(6, seconds)))
 }
 
-pub type Several<T> = List<T> where 1 <= it.size <= 3
-pub type Pace = Int where 1 <= it <= 40
+pub type Pace = UpTo<40>
+pub type Paces = Several<Pace, 3>
 
 // A boot has two runs of six iterations. Each takes `pace` times 10ms, apart from a cold first one
 // that takes three times as long.

@@ -1,9 +1,10 @@
 // Leaving out a boot that was disturbed.
 import server/scenarios { CommandResult }
+import ../drawn { Several }
 import ../main { next_round, refusal, run_on, with_tool }
 import ./reading { findings, opening }
 import ./rows { boot_rows, run_per_boot, timing_per_boot }
-import ./samples { Pace, Several, paced_rows, steady }
+import ./samples { Pace, Paces, paced_rows, steady }
 
 test "a disturbed boot can be skipped" with scenarios {
   before = timing_per_boot("fork", [1.101, 1.104, 1.097])
@@ -191,11 +192,11 @@ test "skipping every boot leaves the patch open" with scenarios {
   })
 }
 
-type DisturbedRun = List<Pace> where 1 <= it.size <= 12
+type DisturbedRun = Several<Pace, 12>
 
 // The disturbed boot is one of several in its build before the patch, and the only one after it.
 test "whatever a skipped boot holds, the report is the one without its rows" (
-  suite: Several<(Several<Pace>, Several<Pace>, Several<DisturbedRun>)>,
+  suite: Several<(Paces, Paces, Several<DisturbedRun, 3>), 3>,
   is_rebuilt: Bool,
   is_gated: Bool,
 ) with scenarios {

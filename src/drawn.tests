@@ -1,0 +1,13 @@
+// The types that tests draw their inputs from. A test gives the largest value where it uses one.
+
+pub type UpTo<most> = Int where 1 <= it <= most
+pub type Several<T, most> = List<T> where 1 <= it.size <= most
+
+// A whole number of seconds.
+pub type Time = UpTo<100>
+
+// The times of a run's first iterations, or of a boot's first runs.
+pub type Course = Several<Time, 12>
+
+// For each build and boot, the lengths of its runs.
+pub type Layout<longest> = Several<Several<Several<UpTo<longest>, 4>, 4>, 4>
