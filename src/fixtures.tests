@@ -1,5 +1,6 @@
 // Ways to write down timings and settings in tests.
 import random { Rng }
+import ./benchmark { Assessment, Benchmark }
 import ./confidence { Confidence }
 import ./costs { Costs }
 import ./drawn { Layout }
@@ -70,6 +71,10 @@ pub fn cold_boot(edit rng: Rng, slow: Size, lengths: [Int]) -> Boot {
 // Simulates a side with one build, whose boots each hold one such run.
 pub fn cold_side(edit rng: Rng, slow: Size, lengths: [Int]) -> Side {
   Side { builds: [Build { boots: lengths.map(length => cold_boot(edit rng, slow, [length])) }] }
+}
+
+pub fn benchmark_of(assessment: Assessment, name: Str = "f") -> Benchmark {
+  Benchmark { name, outcome: :assessed(assessment) }
 }
 
 pub fn usual_settings(warmup: Policy = :detect) -> Settings {

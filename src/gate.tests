@@ -1,7 +1,7 @@
 import random { Rng }
 import ./benchmark
 import ./confidence { Confidence }
-import ./fixtures { Shape, side_of_boots, simulated, usual_costs, usual_settings }
+import ./fixtures { Shape, benchmark_of, side_of_boots, simulated, usual_costs, usual_settings }
 import ./planner
 import ./settings { Looks, Settings }
 import ./timings { Side }
@@ -10,7 +10,7 @@ import ./timings { Side }
 fn timed(before: [F64]) -> Benchmark {
   old_side = side_of_boots(before.map(seconds => [seconds]))
   found = benchmark.assess(old_side, side_of_boots([[1.0], [1.0]]), usual_settings())
-  Benchmark { name: "f", outcome: :assessed(found) }
+  benchmark_of(found)
 }
 
 test "statuses at and around the floor" {
@@ -69,7 +69,7 @@ fn Trial.decision(self, chosen: Settings, edit rng: Rng) -> Decision {
   var after = @slowdowns.map(slowdown => noisy_side(slowdown, (1, 3, 1, 1), edit rng))
   for _ in 0..@looks {
     benchmarks = List.filled_by(@slowdowns.size, i => {
-      Benchmark { name: "{i}", outcome: :assessed(benchmark.assess(before[i], after[i], chosen)) }
+      benchmark_of(benchmark.assess(before[i], after[i], chosen), "{i}")
     })
 
     :planned(round) = planner.next_round(benchmarks, chosen, usual_costs, 20m)

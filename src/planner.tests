@@ -2,7 +2,7 @@ import random { Rng }
 import ./drawn { Course, Layout, Several, Time, UpTo }
 import ./drift
 import ./fixtures {
-  Noise, Shape, boot_of, cold_boot, cold_side, side_of_boots, simulated, usual_costs,
+  Noise, Shape, benchmark_of, boot_of, cold_boot, cold_side, side_of_boots, simulated, usual_costs,
   usual_settings,
 }
 import ./timings { Boot, BootShape, Build, Side }
@@ -13,7 +13,7 @@ import ./warmup { Policy }
 fn strict() -> Settings { Settings { ..usual_settings(:fixed(0)), tolerance: 0 } }
 
 fn compared(name: Text, before: Side, after: Side) -> Benchmark {
-  Benchmark { name, outcome: :assessed(benchmark.assess(before, after, strict())) }
+  benchmark_of(benchmark.assess(before, after, strict()), name)
 }
 
 fn undecided(name: Text, mean: F64, shape: Shape, noise: Noise) -> Benchmark {
@@ -25,6 +25,17 @@ fn undecided(name: Text, mean: F64, shape: Shape, noise: Noise) -> Benchmark {
 fn plan_for(benchmarks: [Benchmark], budget: Cost, costs: Costs = usual_costs) -> Plan {
   :planned(chosen) = next_round(benchmarks, strict(), costs, budget) else panic("expected a plan")
   chosen
+}
+
+// Returns the plan for this benchmark alone, if it gets one.
+fn plan_after(
+  found: Assessment,
+  chosen: Settings,
+  budget: Cost,
+  costs: Costs = usual_costs,
+) -> Plan? {
+  :planned(round) = next_round([benchmark_of(found)], chosen, costs, budget) else return none
+  round
 }
 
 test "only an undecided benchmark that both sides have is planned for" {
@@ -93,9 +104,7 @@ test "a second build isn't planned if it would widen the interval" {
 
 test "a benchmark that takes centuries fits no budget" {
   side = side_of_boots([List.filled(each(1, 20), 1e9) + List.filled(21, 1e8)])
-  benchmarks = [
-    Benchmark { name: "f", outcome: :assessed(benchmark.assess(side, side, usual_settings())) },
-  ]
+  benchmarks = [benchmark_of(benchmark.assess(side, side, usual_settings()))]
   expect next_round(benchmarks, usual_settings(), usual_costs, 8760h) is :unaffordable(none)
 }
 
@@ -173,13 +182,8 @@ test "following a plan from short runs doesn't make a useless patch look like a 
   for _ in 0..100 {
     var before = cold_side(edit rng, 1, List.filled(before_boots, 3))
     var after = cold_side(edit rng, 1, List.filled(after_boots, 3))
-    first = Benchmark {
-      name: "f",
-      outcome: :assessed(benchmark.assess(before, after, usual_settings())),
-    }
-
-    :planned(round) =
-      next_round([first], usual_settings(), usual_costs, 1h) else panic("expected a plan")
+    first = benchmark.assess(before, after, usual_settings())
+    round = plan_after(first, usual_settings(), 1h) else panic("expected a plan")
     work = round.design.work[0]
     lengths = List.filled(work.runs, work.warmup + work.steady)
     for _ in 0..round.units {
@@ -247,8 +251,7 @@ test "where runs never slow down, a plan fits the budget whatever was trimmed" (
 ) {
   chosen = Settings { ..strict(), warmup: each(Policy.detect, :fixed(0), :fixed(1)) }
   assessment = benchmark.assess(before.side(), after.side(), chosen) catch _ { return }
-  benchmarks = [Benchmark { name: "f", outcome: :assessed(assessment) }]
-  :planned(round) = next_round(benchmarks, chosen, usual_costs, 100h) else return
+  round = plan_after(assessment, chosen, 100h) else return
   expect seconds_to_follow(round, [before.machine(), after.machine()]) <= round.cost.float_seconds()
 }
 
@@ -327,8 +330,7 @@ test "following a plan narrows the interval on average, however many builds each
     before = simulated(edit rng, 1.0, before_shape, noise)
     after = simulated(edit rng, 1.0, after_shape, noise)
     first = benchmark.assess(before, after, chosen)
-    benchmarks = [Benchmark { name: "f", outcome: :assessed(first) }]
-    :planned(round) = next_round(benchmarks, chosen, usual_costs, budget) else {
+    round = plan_after(first, chosen, budget) else {
       expect budget < 8h or first.verdict != :undecided
       continue
     }
@@ -364,12 +366,8 @@ fn Trial.verdicts(self) -> List<Verdict> {
       Side { builds: [Build { boots }] }
     })
 
-    first = Benchmark {
-      name: "f",
-      outcome: :assessed(benchmark.assess(sides[0], sides[1], chosen)),
-    }
-
-    if next_round([first], chosen, usual_costs, @budget) is :planned(round) {
+    first = benchmark.assess(sides[0], sides[1], chosen)
+    if plan_after(first, chosen, @budget) is some(round) {
       Work { runs, warmup, steady, .. } = round.design.work[0]
       for i, machine in @machines {
         more = machine.boots(edit rng, (round.units, runs, warmup + steady), @boot_noise)
@@ -400,8 +398,7 @@ test "following a plan gets the warm-up of short runs trimmed" (
   timed = machines.map(machine => machine.run(length))
   chosen = Settings { ..strict(), warmup: :detect }
   first = benchmark.assess(side_of_boots(timed), side_of_boots(timed), chosen)
-  benchmarks = [Benchmark { name: "f", outcome: :assessed(first) }]
-  :planned(round) = next_round(benchmarks, chosen, usual_costs, 24h) else panic("expected a plan")
+  round = plan_after(first, chosen, 24h) else panic("expected a plan")
   work = round.design.work[0]
   side = side_of_boots(timed + [machines[0].run(work.warmup + work.steady)])
   expect benchmark.assess(side, side, chosen).before.warmup_iterations == slow * side.count(:run)
@@ -442,8 +439,7 @@ test "following a plan leaves a useless patch's ratio at 1, whatever course its 
   for i, count in units { add_units(edit sides[i].builds, unit, count - 1, timed) }
 
   first = benchmark.assess(sides[0], sides[1], chosen) catch _ { return }
-  benchmarks = [Benchmark { name: "f", outcome: :assessed(first) }]
-  :planned(round) = next_round(benchmarks, chosen, usual_costs, 2h) else return
+  round = plan_after(first, chosen, 2h) else return
   work = round.design.work[0]
   planned = boot_of(List.filled(work.runs, machine.run(work.warmup + work.steady)))
   for edit side in sides {
@@ -499,9 +495,8 @@ test "following the gate's plan leaves a patch's ratio as it was, wherever in a 
   })
 
   first = benchmark.assess(sides[0], sides[1], chosen)
-  benchmarks = [Benchmark { name: "f", outcome: :assessed(first) }]
   costs = Costs { ..usual_costs, boot: 4h }
-  :planned(round) = next_round(benchmarks, chosen, costs, 48h) else panic("expected a plan")
+  round = plan_after(first, chosen, 48h, costs) else panic("expected a plan")
   work = round.design.work[0]
   for i, grid in grids {
     planned = grid.boot(work.runs, work.warmup + work.steady)
@@ -529,11 +524,10 @@ test "a plan has at least the usual shape, and just that with the gate or where 
   layouts = [before.lengths, each(before.lengths, after.lengths)]
   sides = [before.machine().side(layouts[0]), after.machine().side(layouts[1])]
   assessment = benchmark.assess(sides[0], sides[1], chosen) catch _ { return }
-  benchmarks = [Benchmark { name: "f", outcome: :assessed(assessment) }]
 
   // A costly run makes long ones tempting, and a costly boot makes many of them so.
   costs = each(usual_costs, Costs { ..usual_costs, run: 1h }, Costs { ..usual_costs, boot: 4h })
-  :planned(round) = next_round(benchmarks, chosen, costs, 100h) else return
+  round = plan_after(assessment, chosen, 100h, costs) else return
   Work { runs, warmup, steady, .. } = round.design.work[0]
   boots = layouts.flat_map(builds => builds.flat_map(build => build))
   lengths = boots.flat_map(boot => boot.map(length => Int(length)))
