@@ -1,7 +1,10 @@
+import arrays
 import random { Rng }
-import ./drawn { Course, Layout, Several, UpTo }
-import ./fixtures { Noise, Shape, boot_of, cold_side, side_of_boots, simulated, usual_settings }
-import ./timings { Build }
+import ./drawn { Course, Layout, Several, UpTo, in_seconds }
+import ./fixtures { Noise, Shape, side_of_boots, simulated, usual_settings }
+import ./machine {
+  Machine, NoisyMachine, alike, cold_machine, on_course, one_run_each, opening_with,
+}
 import ./warmup { Policy }
 
 fn verdict_on(after_mean: F64, boots: Int, boot_noise: F64) -> Verdict {
@@ -38,14 +41,11 @@ test "warm-up doesn't count toward the verdict" {
 // Each run opens with `slow` iterations of 1.5s, and the layout says how many of 1s follow. A run
 // of five or more can lose only half of itself, so it's at least twice as long as its warm-up.
 fn laid_out(layout: Layout<6>, slow: Size) -> Side {
-  builds = layout.map(boots => Build {
-    boots: boots.map(runs => boot_of(runs.map(steady => {
-      length = if slow + steady < 5 { steady } else { max(steady, slow) }
-      List.filled(slow, 1.5) + List.filled(length, 1.0)
-    }))),
-  })
+  lengths = layout.map(boots => boots.map(runs => runs.map(steady => {
+    slow + if slow + steady < 5 { steady } else { max(steady, slow) }
+  })))
 
-  Side { builds }
+  opening_with(slow, 1.5).side(lengths)
 }
 
 test "runs of any lengths lose just the warm-up that they share" (
@@ -79,8 +79,9 @@ test "mixing short and long runs brings no more false alarms than the confidence
 
     // One side is sure to have a long run.
     long_side = rng.below(2)
-    before = cold_side(edit rng, slow, sides[0] + List.filled(1 - long_side, 8))
-    after = cold_side(edit rng, slow, sides[1] + List.filled(long_side, 8))
+    before =
+      cold_machine(slow).side(one_run_each(sides[0] + List.filled(1 - long_side, 8)), edit rng)
+    after = cold_machine(slow).side(one_run_each(sides[1] + List.filled(long_side, 8)), edit rng)
     assessment = assess(before, after, usual_settings()) catch e {
       // A side's few long runs can lose a steady iteration by chance, and so set a usual warm-up
       // that leaves nothing of a short run.
@@ -157,71 +158,63 @@ test "warm-up in short runs doesn't pass off a change beyond the tolerance as eq
   (before_lengths, after_lengths) = each((mixed, long), (long, mixed))
   for slowdown in just_beyond_tolerance + [1.0] {
     count = equivalents((edit rng) => {
-      before = cold_side(edit rng, 1, before_lengths)
-      (before, slowed(cold_side(edit rng, 1, after_lengths), slowdown))
+      before = cold_machine(1).side(one_run_each(before_lengths), edit rng)
+      (before, slowed(cold_machine(1).side(one_run_each(after_lengths), edit rng), slowdown))
     })
 
     expect if slowdown == 1.0 { count > 1000 } else { count <= 50 }
   }
 }
 
-// Returns twelve boots with runs of these lengths. A run's iterations take the course's times, and
-// any further ones as long as the last. The boots are alike, so their spread can't hide a bias.
-fn on_course(course: Course, lengths: [UpTo<30>]) -> Side {
-  runs = lengths.map(length => List.filled_by(length, at => F64(course[min(at, course.size - 1)])))
-  Side { builds: [Build { boots: List.filled(12, boot_of(runs)) }] }
-}
-
+// The twelve boots of a side are alike, so their spread can't hide a bias.
 test "a useless patch is never a change, whatever the course and the lengths of its runs" (
   course: Course,
   before: Several<UpTo<30>, 4>,
   after: Several<UpTo<30>, 4>,
 ) {
   chosen = Settings { ..usual_settings(each(Policy.detect, :fixed(0), :fixed(1))), tolerance: 0 }
-  found = assess(on_course(course, before), on_course(course, after), chosen) catch _ { return }
+  sides = [before, after].map(runs => on_course(in_seconds(course)).side([List.filled(12, runs)]))
+  found = assess(sides[0], sides[1], chosen) catch _ { return }
   expect found.verdict is :equivalent | :undecided
 }
 
-type Habit = faint_warmup | long_warmup | stalls | throttles | speeds_up
+// Counts how many tries call a useless patch a change. Each side has its own machine and layout.
+fn false_alarms_in(
+  tries: Int,
+  machines: [NoisyMachine; 2],
+  layouts: [List<List<Int>>; 2],
+  chosen: Settings,
+  edit rng: Rng,
+) -> Int {
+  verdicts = List.filled_by(tries, _ => {
+    before = machines[0].side(layouts[0], edit rng)
+    assess(before, machines[1].side(layouts[1], edit rng), chosen).verdict
+  })
 
-// Returns how long the iteration at this place in a run takes, apart from noise.
-fn Habit.seconds(self, at: Int) -> F64 {
-  match self {
-    :faint_warmup => if at == 0 { 1.03 } else { 1.0 }
-    :long_warmup => if at < 4 { 1.5 } else { 1.0 }
-    :stalls => if at % 10 == 9 { 3.0 } else { 1.0 }
-    :throttles => if at < 10 { 0.8 } else { 1.0 }
-    :speeds_up => 1.0 - 0.001 * F64(at)
-  }
-}
-
-// Simulates twenty boots with one run each. Boots vary by 0.2%, and iterations by 1%.
-fn Habit.side(self, length: Int, edit rng: Rng) -> Side {
-  side_of_boots(List.filled_by(20, _ => {
-    boot = 1.0 + 0.002 * rng.normal()
-    List.filled_by(length, at => @seconds(at) * (boot + 0.01 * rng.normal()))
-  }))
+  verdicts.count(found => found is :faster | :slower)
 }
 
 // 5% of 200 is 10. With no tolerance, an interval that leaves out 1 always counts.
 test "runs of unequal length bring no more false alarms than the confidence allows" {
   set_time_limit(120s)
-  trials: List<(Habit, Int, Int)> = [
-    (:faint_warmup, 2, 8),
-    (:long_warmup, 6, 12),
-    (:stalls, 6, 40),
-    (:throttles, 30, 12),
-    (:speeds_up, 20, 5),
+  faint_warmup = opening_with(1, 1.03)
+  long_warmup = opening_with(4, 1.5)
+  stalls = on_course(List.filled_by(40, at => if at % 10 == 9 { 3.0 } else { 1.0 }))
+  throttles = opening_with(10, 0.8)
+  speeds_up = on_course(List.filled_by(20, at => 1.0 - 0.001 * F64(at)))
+  trials: List<(Machine, Int, Int)> = [
+    (faint_warmup, 2, 8),
+    (long_warmup, 6, 12),
+    (stalls, 6, 40),
+    (throttles, 30, 12),
+    (speeds_up, 20, 5),
   ]
   chosen = Settings { ..usual_settings(), tolerance: 0 }
   var rng = random.new(7)
-  false_alarms = trials.map(((habit, before_length, after_length)) => {
-    verdicts = List.filled_by(200, _ => {
-      before = habit.side(before_length, edit rng)
-      assess(before, habit.side(after_length, edit rng), chosen).verdict
-    })
-
-    verdicts.count(found => found is :faster | :slower)
+  false_alarms = trials.map(((exact, before_length, after_length)) => {
+    noisy = exact.with_noise(boots: 0.002, iterations: 0.01)
+    layouts = [alike(20, 1, before_length), alike(20, 1, after_length)]
+    false_alarms_in(200, [noisy, noisy], layouts, chosen, edit rng)
   })
 
   expect false_alarms.filter(count => count > 10) == []
@@ -236,95 +229,58 @@ test "sides whose warm-ups differ get no interval of either kind from one boot" 
   }
 }
 
-// Simulates twenty boots with a run of ten, whose first four iterations are 10% slow.
-fn warming_side(jitter: F64, edit rng: Rng) -> Side {
-  side_of_boots(List.filled_by(20, _ => {
-    boot = 1.0 + 0.002 * rng.normal()
-    (List.filled(4, 1.1) + List.filled(6, 1.0)).map(cold => cold * (boot + jitter * rng.normal()))
-  }))
-}
-
 // 5% of 200 is 10.
 test "a warm-up that only one side loses brings no more false alarms than the confidence allows" {
   set_time_limit(120s)
-  (before_jitter, after_jitter) = each((0.01, 0.04), (0.04, 0.01))
+  jitters = each([0.01, 0.04], [0.04, 0.01])
+  machines = arrays.map(jitters, jitter => opening_with(4, 1.1).with_noise(0.002, jitter))
+  layout = alike(20, 1, 10)
   chosen = Settings { ..usual_settings(), tolerance: 0 }
   var rng = random.new(7)
-  verdicts = List.filled_by(200, _ => {
-    before = warming_side(before_jitter, edit rng)
-    assess(before, warming_side(after_jitter, edit rng), chosen).verdict
-  })
-
-  expect verdicts.count(found => found is :faster | :slower) <= 10
+  expect false_alarms_in(200, machines, [layout, layout], chosen, edit rng) <= 10
 }
 
-// Simulates twenty boots of ten runs that warm up and then throttle. Boots and iterations vary by
-// 0.5%. Detection would trim only some of the runs.
-fn warming_then_throttling(edit rng: Rng) -> Side {
-  course = List.filled(4, 1.25) + List.filled(4, 1.0) + List.filled(2, 1.1)
-  boots = List.filled_by(20, _ => {
-    boot = 1.0 + 0.005 * rng.normal()
-    boot_of(List.filled_by(10, _ => course.map(seconds => seconds * (boot + 0.005 * rng.normal()))))
-  })
-
-  Side { builds: [Build { boots }] }
-}
-
+// The runs warm up and then throttle, so detection would trim only some of them.
 test "a fixed warm-up keeps the confidence where only some runs would lose their opening" {
   set_time_limit(120s)
+  course = List.filled(4, 1.25) + List.filled(4, 1.0) + List.filled(2, 1.1)
+  noisy = on_course(course).with_noise(boots: 0.005, iterations: 0.005)
+  layout = alike(20, 10, 10)
   chosen = usual_settings(:fixed(4))
   var rng = random.new(7)
-  verdicts = List.filled_by(100, _ => {
-    before = warming_then_throttling(edit rng)
-    assess(before, warming_then_throttling(edit rng), chosen).verdict
-  })
-
-  expect verdicts.count(found => found is :faster | :slower) <= 5
+  expect false_alarms_in(100, [noisy, noisy], [layout, layout], chosen, edit rng) <= 5
 }
 
-// Returns a side whose boots have these numbers of runs, twelve times over. The course gives the
-// time of a boot's first run, of its second and so on.
-fn with_runs(course: Course, counts: [UpTo<6>], is_rebuilt: Bool) -> Side {
-  boots = counts.map(count => {
-    boot_of(List.filled_by(count, at => [F64(course[min(at, course.size - 1)])]))
-  })
-
-  if is_rebuilt { return Side { builds: List.filled(12, Build { boots }) } }
-  Side { builds: [Build { boots: boots.flat_map(boot => List.filled(12, boot)) }] }
-}
-
+// Each side has boots with these numbers of runs, twelve times over. A run has one iteration.
 test "runs per boot never make a change or hide one, whatever course a boot takes" (
   course: Course,
   counts: [Several<UpTo<6>, 4>; 2],
   is_rebuilt: Bool,
 ) {
   slowdown = each(1.0, 1.03)
-  before = with_runs(course, counts[0], is_rebuilt)
-  after = slowed(with_runs(course, counts[1], is_rebuilt), slowdown)
-  bounds = assess(before, after, usual_settings()).interval else panic("there are several boots")
-  expect bounds.low <= 1.0 / slowdown <= bounds.high
-}
-
-// Simulates twenty boots whose first run is 10% slow. Boots vary by 1%, and runs by 0.5%.
-fn cold_booted(runs: Int, edit rng: Rng) -> Side {
-  boots = List.filled_by(20, _ => {
-    boot = 1.0 + 0.01 * rng.normal()
-    times = [1.1] + List.filled(runs - 1, 1.0)
-    boot_of(times.map(seconds => List.filled(1, seconds * (boot + 0.005 * rng.normal()))))
+  exact = on_course([1.0]).with_run_paces(in_seconds(course))
+  sides = counts.map(runs => {
+    boots = runs.map(count => List.filled(count, 1))
+    if is_rebuilt { return exact.side(List.filled(12, boots)) }
+    exact.side([boots.flat_map(boot => List.filled(12, boot))])
   })
 
-  Side { builds: [Build { boots }] }
+  found = assess(sides[0], slowed(sides[1], slowdown), usual_settings())
+  bounds = found.interval else panic("there are several boots")
+  expect bounds.low <= 1.0 / slowdown <= bounds.high
 }
 
 // 5% of 400 is 20. Only one end of the interval can clear a slowdown, so that's allowed 10.
 test "unequal runs per boot bring no more wrong answers than the confidence allows" {
   set_time_limit(120s)
   (old_runs, new_runs) = each((10, 1), (1, 10), (10, 2), (2, 10))
+  cold_booted =
+    on_course([1.0]).with_run_paces([1.1, 1.0]).with_noise(boots: 0.01, iterations: 0.005)
   chosen = usual_settings()
   var rng = random.new(7), false_alarms = 0, cleared = 0
   for _ in 0..400 {
-    before = cold_booted(old_runs, edit rng)
-    after = cold_booted(new_runs, edit rng)
+    before = cold_booted.side(alike(20, old_runs, 1), edit rng)
+    after = cold_booted.side(alike(20, new_runs, 1), edit rng)
     if assess(before, after, chosen).verdict is :faster | :slower { false_alarms += 1 }
 
     harmful = assess(before, slowed(after, 1.0201), chosen)

@@ -11,3 +11,9 @@ pub type Course = Several<Time, 12>
 
 // For each build and boot, the lengths of its runs.
 pub type Layout<longest> = Several<Several<Several<UpTo<longest>, 4>, 4>, 4>
+
+pub fn in_seconds(times: [Time]) -> List<F64> { times.map(time => F64(time)) }
+
+pub fn lengths_of<longest>(layout: Layout<longest>) -> List<List<List<Int>>> {
+  layout.map(boots => boots.map(runs => runs.map(length => Int(length))))
+}

@@ -3,7 +3,6 @@ import random { Rng }
 import ./benchmark { Assessment, Benchmark }
 import ./confidence { Confidence }
 import ./costs { Costs }
-import ./drawn { Layout }
 import ./interval { Method }
 import ./settings { Settings }
 import ./timings { Boot, Build, Run, Seconds, Side }
@@ -15,21 +14,11 @@ pub fn run_of(iterations: [F64]) -> Run {
 
 pub fn boot_of(runs: [List<F64>]) -> Boot { Boot { runs: runs.map(run => run_of(run)) } }
 
+// Returns a side with one build.
+pub fn side_of(take boots: List<Boot>) -> Side { Side { builds: [Build { boots }] } }
+
 // Returns a side with one build, whose boots each hold one run.
-pub fn side_of_boots(boots: [List<F64>]) -> Side {
-  Side { builds: [Build { boots: boots.map(run => boot_of([run])) }] }
-}
-
-// Returns a side on which an iteration's time depends only on its place in the run, from 0.
-pub fn side_of_lengths(lengths: Layout<14>, seconds_at: fn(Int) -> F64) -> Side {
-  builds = lengths.map(boots => Build {
-    boots: boots.map(
-      runs => boot_of(runs.map(length => List.filled_by(length, at => seconds_at(at))))
-    ),
-  })
-
-  Side { builds }
-}
+pub fn side_of_boots(boots: [List<F64>]) -> Side { side_of(boots.map(run => boot_of([run]))) }
 
 // A number for each level: build, boot, run and iteration.
 pub type Shape = (Int, Int, Int, Int)
@@ -54,23 +43,6 @@ pub fn simulated(edit rng: Rng, mean: F64, shape: Shape, noise: Noise) -> Side {
   })
 
   Side { builds }
-}
-
-// Simulates a boot's runs of these lengths, whose first `slow` iterations take half as long again
-// as the rest. Boots and iterations each vary by 1%.
-pub fn cold_boot(edit rng: Rng, slow: Size, lengths: [Int]) -> Boot {
-  boot = 1.0 + 0.01 * rng.normal()
-  runs = lengths.map(length => List.filled_by(length, iteration => {
-    cold = if iteration < slow { 1.5 } else { 1.0 }
-    cold * (boot + 0.01 * rng.normal())
-  }))
-
-  boot_of(runs)
-}
-
-// Simulates a side with one build, whose boots each hold one such run.
-pub fn cold_side(edit rng: Rng, slow: Size, lengths: [Int]) -> Side {
-  Side { builds: [Build { boots: lengths.map(length => cold_boot(edit rng, slow, [length])) }] }
 }
 
 pub fn benchmark_of(assessment: Assessment, name: Str = "f") -> Benchmark {

@@ -2,9 +2,9 @@ import random { Rng }
 import ./drawn { Course, Layout, Several, Time, UpTo }
 import ./drift
 import ./fixtures {
-  Noise, Shape, benchmark_of, boot_of, cold_boot, cold_side, side_of_boots, simulated, usual_costs,
-  usual_settings,
+  Noise, Shape, benchmark_of, boot_of, side_of_boots, simulated, usual_costs, usual_settings,
 }
+import ./machine { alike, cold_machine }
 import ./timings { Boot, BootShape, Build, Side }
 import ./verdict { Verdict }
 import ./warmup { Policy }
@@ -178,17 +178,18 @@ test "no small design does 2% better where boots are held to the usual shape" {
 test "following a plan from short runs doesn't make a useless patch look like a change" {
   set_time_limit(120s)
   (before_boots, after_boots) = each((20, 3), (3, 20))
+  cold = cold_machine(1)
   var rng = random.new(5), false_alarms = 0
   for _ in 0..100 {
-    var before = cold_side(edit rng, 1, List.filled(before_boots, 3))
-    var after = cold_side(edit rng, 1, List.filled(after_boots, 3))
+    var before = cold.side(alike(before_boots, 1, 3), edit rng)
+    var after = cold.side(alike(after_boots, 1, 3), edit rng)
     first = benchmark.assess(before, after, usual_settings())
     round = plan_after(first, usual_settings(), 1h) else panic("expected a plan")
     work = round.design.work[0]
     lengths = List.filled(work.runs, work.warmup + work.steady)
     for _ in 0..round.units {
-      before.builds[0].boots.push(cold_boot(edit rng, 1, lengths))
-      after.builds[0].boots.push(cold_boot(edit rng, 1, lengths))
+      before.builds[0].boots.push(cold.boot(lengths, edit rng))
+      after.builds[0].boots.push(cold.boot(lengths, edit rng))
     }
 
     if benchmark.assess(before, after, usual_settings()).verdict is :faster | :slower {

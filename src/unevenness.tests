@@ -1,10 +1,13 @@
-import ./drawn { Layout }
-import ./fixtures { boot_of, side_of_boots, side_of_lengths }
+import ./drawn { Layout, lengths_of }
+import ./fixtures { boot_of, side_of_boots }
+import ./machine { on_course }
 
 type Lengths = Layout<14>
 
+fn laid_out(lengths: Lengths) -> Side { on_course([1.0]).side(lengths_of(lengths)) }
+
 fn are_uneven_lengths(before: Lengths, after: Lengths) -> Bool {
-  lengths_differ(side_of_lengths(before, _ => 1.0), side_of_lengths(after, _ => 1.0))
+  lengths_differ(laid_out(before), laid_out(after))
 }
 
 test are_uneven_lengths {
@@ -74,7 +77,7 @@ test "unevenness in runs per boot agrees with a plain model" (before: Lengths, a
     builds.map(boots => boots.map(runs => copy runs.first_items(most)))
   })
 
-  sides = layouts.map(lengths => side_of_lengths(lengths, _ => 1.0))
+  sides = layouts.map(lengths => laid_out(lengths))
   expect runs_differ(sides[0], sides[1]) == (model_runs(layouts[0]) != model_runs(layouts[1]))
 }
 

@@ -1,6 +1,7 @@
 import random
-import ./drawn { Layout, UpTo }
+import ./drawn { Layout, UpTo, lengths_of }
 import ./fixtures { boot_of, side_of_boots, simulated }
+import ./machine { on_course }
 
 // Returns each level's standard deviation in percent, from the top down.
 fn percents(variation: Variation, places: Int = 2) -> Text {
@@ -52,9 +53,6 @@ test "simulated noise is found at the level where it was added, in units of uneq
 type Micros = UpTo<1_000_000_000>
 
 test "equal timings vary at no level" (micros: Micros, lengths: Layout<200>) {
-  builds = lengths.map(boots => Build {
-    boots: boots.map(runs => boot_of(runs.map(length => List.filled(length, F64(micros) / 1e6)))),
-  })
-
-  expect of_side(Side { builds }).known(each(Level.all)) == 0.0
+  side = on_course([F64(micros) / 1e6]).side(lengths_of(lengths))
+  expect of_side(side).known(each(Level.all)) == 0.0
 }
