@@ -1,10 +1,10 @@
 import random { Rng }
-import ./drawn { Course, Layout, Several, Time, UpTo }
+import ./drawn { Course, Layout, Several, Time, UpTo, in_seconds, lengths_of }
 import ./drift
 import ./fixtures {
-  Noise, Shape, benchmark_of, boot_of, side_of_boots, simulated, usual_costs, usual_settings,
+  Noise, Shape, benchmark_of, side_of, side_of_boots, simulated, usual_costs, usual_settings,
 }
-import ./machine { alike, cold_machine }
+import ./machine { Machine, alike, cold_machine, on_course }
 import ./timings { Boot, BootShape, Build, Side }
 import ./verdict { Verdict }
 import ./warmup { Policy }
@@ -161,7 +161,7 @@ test "no small design does 2% better where boots are held to the usual shape" {
   for _ in 0..40 {
     noise = (0.0, 0.02 * rng.float(), 0.04 * rng.float(), 0.1 * rng.float())
     before = simulated(edit rng, 0.05 + rng.float(), (builds, 3, 3, 4), noise)
-    var after = Side { builds: [Build { boots: before.builds[0].boots + before.builds[0].boots }] }
+    var after = side_of(before.builds[0].boots + before.builds[0].boots)
     after.builds[0].boots[0].runs[0].iterations.truncate(shortest_timed)
     benchmark = compared("f", before, after)
     budget = builds * (25 + rng.below(300)) * 1m
@@ -174,6 +174,9 @@ test "no small design does 2% better where boots are held to the usual shape" {
   }
 }
 
+// Returns the lengths of a planned boot's runs.
+fn planned_runs(work: Work) -> List<Int> { List.filled(work.runs, work.warmup + work.steady) }
+
 // 5% of 100 is 5.
 test "following a plan from short runs doesn't make a useless patch look like a change" {
   set_time_limit(120s)
@@ -185,8 +188,7 @@ test "following a plan from short runs doesn't make a useless patch look like a 
     var after = cold.side(alike(after_boots, 1, 3), edit rng)
     first = benchmark.assess(before, after, usual_settings())
     round = plan_after(first, usual_settings(), 1h) else panic("expected a plan")
-    work = round.design.work[0]
-    lengths = List.filled(work.runs, work.warmup + work.steady)
+    lengths = planned_runs(round.design.work[0])
     for _ in 0..round.units {
       before.builds[0].boots.push(cold.boot(lengths, edit rng))
       after.builds[0].boots.push(cold.boot(lengths, edit rng))
@@ -198,14 +200,6 @@ test "following a plan from short runs doesn't make a useless patch look like a 
   }
 
   expect false_alarms <= 5
-}
-
-// A machine on which every run takes the same course: its iterations take these times, and any
-// further ones take as long as the last.
-data Machine { course: List<F64> }
-
-fn Machine.run(self, length: Int) -> List<F64> {
-  List.filled_by(length, i => @course[min(i, @course.size - 1)])
 }
 
 // Returns the seconds that following the plan takes on the two sides, at the usual costs.
@@ -226,39 +220,27 @@ fn seconds_to_follow(round: Plan, machines: [Machine]) -> F64 {
 test "a plan pays for a slow opening that wasn't trimmed" {
   side = side_of_boots([1.0, 1.5, 2.0].map(pace => [90.0, 60.0, 60.0, 60.0].map(s => pace * s)))
   round = plan_for([compared("f", side, side)], 2h)
-  expect seconds_to_follow(round, List.filled(2, Machine { course: [135.0, 90.0] })) <= 7200.0
+  expect seconds_to_follow(round, List.filled(2, on_course([135.0, 90.0]))) <= 7200.0
   expect round.units == 7
 }
 
-data Experiment { times: Several<Time, 4>, lengths: Layout<12> }
-
-fn Experiment.machine(self) -> Machine {
-  Machine { course: @times.sorted().reversed().map(seconds => F64(seconds)) }
-}
-
-fn Experiment.side(self) -> Side { @machine().side(@lengths) }
-
-fn Machine.side(self, lengths: Layout<12>) -> Side {
-  builds = lengths.map(boots => Build {
-    boots: boots.map(runs => boot_of(runs.map(length => @run(length)))),
-  })
-
-  Side { builds }
-}
+fn descending(times: [Time]) -> List<F64> { in_seconds(times.sorted().reversed()) }
 
 test "where runs never slow down, a plan fits the budget whatever was trimmed" (
-  before: Experiment,
-  after: Experiment,
+  times: [Several<Time, 4>; 2],
+  layouts: [Layout<12>; 2],
 ) {
   chosen = Settings { ..strict(), warmup: each(Policy.detect, :fixed(0), :fixed(1)) }
-  assessment = benchmark.assess(before.side(), after.side(), chosen) catch _ { return }
+  machines = times.map(course => on_course(descending(course)))
+  sides = List.filled_by(2, i => machines[i].side(lengths_of(layouts[i])))
+  assessment = benchmark.assess(sides[0], sides[1], chosen) catch _ { return }
   round = plan_after(assessment, chosen, 100h) else return
-  expect seconds_to_follow(round, [before.machine(), after.machine()]) <= round.cost.float_seconds()
+  expect seconds_to_follow(round, machines) <= round.cost.float_seconds()
 }
 
 // Priced at the run's mean, 25 boots with 55 iterations each took 2h20m.
 test "a plan for longer runs pays for the pace that they slow down to" {
-  throttling = Machine { course: [1.0, 1.0, 1.0, 2.0] }
+  throttling = on_course([1.0, 1.0, 1.0, 2.0])
   side = side_of_boots([throttling.run(each(6, 7, 12))])
   expect seconds_to_follow(plan_for([compared("f", side, side)], 2h), [throttling, throttling])
     <= 7200.0
@@ -266,34 +248,32 @@ test "a plan for longer runs pays for the pace that they slow down to" {
 
 // Priced at the later half's mean, 25 boots with 55 iterations each took 2h17m.
 test "a plan for longer runs pays for throttling that set in near the end" {
-  throttling = Machine { course: List.filled(6, 1.0) + [2.0] }
+  throttling = on_course(List.filled(6, 1.0) + [2.0])
   side = side_of_boots([throttling.run(8)])
   expect seconds_to_follow(plan_for([compared("f", side, side)], 2h), [throttling, throttling])
     <= 7200.0
 }
 
-// The times may rise and fall in any order, and the longest run has shown all of them.
-data Survey { times: Course, lengths: Layout<12> }
-
-fn Survey.machine(self) -> Machine {
-  lengths = @lengths.flat_map(boots => boots.flat_map(runs => runs))
-  longest = lengths.max() else panic("there are runs")
-  Machine { course: @times.first_items(longest).map(seconds => F64(seconds)) }
+// The times may rise and fall in any order. Returns a machine that has no more of them than the
+// longest run shows.
+fn as_far_as_timed(course: Course, layout: Layout<12>) -> Machine {
+  lengths = layout.flat_map(boots => boots.flat_map(runs => runs))
+  on_course(in_seconds(course.first_items(lengths.max() else panic("there are runs"))))
 }
 
 test "a run of any length costs no more than its price, whatever course the timed ones took" (
-  before: Survey,
-  after: Survey,
+  courses: [Course; 2],
+  layouts: [Layout<12>; 2],
 ) {
   chosen = Settings { ..strict(), warmup: each(Policy.detect, :fixed(0), :fixed(1)) }
-  sides = [before, after].map(survey => survey.machine().side(survey.lengths))
+  machines = List.filled_by(2, i => as_far_as_timed(courses[i], layouts[i]))
+  sides = List.filled_by(2, i => machines[i].side(lengths_of(layouts[i])))
   assessment = benchmark.assess(sides[0], sides[1], chosen) catch _ { return }
   priced = outlook.of("f", assessment, :boot, chosen) else panic("the timings are short")
   for steady in 1..=30 {
     design = Design { unit: :boot, work: [Work { ..priced.least, steady }] }
     round = plan.fit(design, usual_costs, 100h) else panic("a boot takes under 3h")
-    expect seconds_to_follow(round, [before.machine(), after.machine()])
-      <= round.cost.float_seconds()
+    expect seconds_to_follow(round, machines) <= round.cost.float_seconds()
   }
 }
 
@@ -343,36 +323,23 @@ test "following a plan narrows the interval on average, however many builds each
   expect narrowing >= 0.0
 }
 
-// Simulates boots of one build on the machine. They vary by `boot_noise`, and iterations by 1%.
-fn Machine.boots(self, edit rng: Rng, shape: (Int, Int, Int), boot_noise: F64) -> List<Boot> {
-  (boots, runs, length) = shape
-  List.filled_by(boots, _ => {
-    boot = 1.0 + boot_noise * rng.normal()
-    boot_of(List.filled_by(runs, _ => {
-      @run(length).map(seconds => seconds * (boot + 0.01 * rng.normal()))
-    }))
-  })
-}
-
-// A first round has this many boots on each side's machine, with one run of `length` in each.
+// A first round has this many boots on each side's machine, with one run of `length` in each. Boots
+// vary by `boot_noise`, and iterations by 1%.
 data Trial { machines: [Machine; 2], boots: [Int; 2], length: Int, boot_noise: F64, budget: Cost }
 
 // Follows the first round's plan in 40 tries, and returns the verdicts that come of it.
 fn Trial.verdicts(self) -> List<Verdict> {
   var rng = random.new(5)
   chosen = usual_settings()
+  noisy = @machines.map(exact => exact.with_noise(boots: @boot_noise, iterations: 0.01))
   List.filled_by(40, _ => {
-    var sides = List.filled_by(2, i => {
-      boots = @machines[i].boots(edit rng, (@boots[i], 1, @length), @boot_noise)
-      Side { builds: [Build { boots }] }
-    })
-
+    var sides = List.filled_by(2, i => noisy[i].side(alike(@boots[i], 1, @length), edit rng))
     first = benchmark.assess(sides[0], sides[1], chosen)
     if plan_after(first, chosen, @budget) is some(round) {
       Work { runs, warmup, steady, .. } = round.design.work[0]
-      for i, machine in @machines {
-        more = machine.boots(edit rng, (round.units, runs, warmup + steady), @boot_noise)
-        sides[i].builds[0].boots += more
+      layout = alike(round.units, runs, warmup + steady)
+      for i, edit side in sides {
+        side.builds[0].boots += noisy[i].side(layout, edit rng).builds[0].boots
       }
     }
 
@@ -382,7 +349,7 @@ fn Trial.verdicts(self) -> List<Verdict> {
 
 // A run of one iteration would time nothing but the warm-up, which the patch leaves alone.
 test "a plan from short runs doesn't bury a regression under their warm-up" {
-  machines = [Machine { course: [66.0, 60.0] }, Machine { course: [66.0, 63.0] }]
+  machines = [on_course([66.0, 60.0]), on_course([66.0, 63.0])]
   trial = Trial { machines, boots: [4, 4], length: 4, boot_noise: 0.05, budget: 24h }
   expect trial.verdicts().count(found => found == :equivalent) <= 1
 }
@@ -395,7 +362,7 @@ test "following a plan gets the warm-up of short runs trimmed" (
   length: Short,
 ) {
   slow = each(1..length)
-  machines = paces.map(pace => Machine { course: List.filled(slow, 1.1 * F64(pace)) + [F64(pace)] })
+  machines = paces.map(pace => on_course(List.filled(slow, 1.1 * F64(pace)) + [F64(pace)]))
   timed = machines.map(machine => machine.run(length))
   chosen = Settings { ..strict(), warmup: :detect }
   first = benchmark.assess(side_of_boots(timed), side_of_boots(timed), chosen)
@@ -407,7 +374,7 @@ test "following a plan gets the warm-up of short runs trimmed" (
 
 // Longer runs are slower on average here, and they'd be most of the runs after but not before.
 test "a plan for runs that throttle doesn't make a useless patch look slower" {
-  machine = Machine { course: [1.0, 1.0, 1.0, 1.2] }
+  machine = on_course([1.0, 1.0, 1.0, 1.2])
   trial = Trial {
     machines: [machine, machine],
     boots: [20, 2],
@@ -434,15 +401,15 @@ test "following a plan leaves a useless patch's ratio at 1, whatever course its 
 ) {
   chosen = Settings { ..strict(), warmup: each(Policy.detect, :fixed(0), :fixed(1)) }
   unit = each(Unit.boot, :build(1))
-  machine = Machine { course: times.map(seconds => F64(seconds)) }
-  timed = boot_of([machine.course])
-  var sides = List.filled(2, Side { builds: [Build { boots: [timed] }] })
+  machine = on_course(in_seconds(times))
+  timed = machine.boot([times.size])
+  var sides = List.filled(2, side_of([timed]))
   for i, count in units { add_units(edit sides[i].builds, unit, count - 1, timed) }
 
   first = benchmark.assess(sides[0], sides[1], chosen) catch _ { return }
   round = plan_after(first, chosen, 2h) else return
   work = round.design.work[0]
-  planned = boot_of(List.filled(work.runs, machine.run(work.warmup + work.steady)))
+  planned = machine.boot(planned_runs(work))
   for edit side in sides {
     add_units(edit side.builds, round.design.unit, round.units, planned)
   }
@@ -453,7 +420,7 @@ test "following a plan leaves a useless patch's ratio at 1, whatever course its 
 
 // The timed runs keep an even pace, so nothing warns of what longer ones would do.
 test "a plan settles a useless patch on a machine that throttles just past the timed length" {
-  machine = Machine { course: List.filled(8, 1.0) + [1.2] }
+  machine = on_course(List.filled(8, 1.0) + [1.2])
   trial = Trial {
     machines: [machine, machine],
     boots: each([20, 2], [2, 20]),
@@ -465,23 +432,15 @@ test "a plan settles a useless patch on a machine that throttles just past the t
   expect trial.verdicts().count(found => found == :equivalent) >= 38
 }
 
-// An iteration's time depends on its run's place in the boot, and on its own place in that run.
-// Past the end of either, the times stay as they were.
-data Grid { runs: Several<Course, 4> }
-
-fn Grid.run(self, at: Int, length: Int, pace: F64 = 1.0) -> List<F64> {
-  times = @runs[min(at, @runs.size - 1)]
-  Machine { course: times.map(seconds => pace * F64(seconds)) }.run(length)
-}
-
-fn Grid.boot(self, runs: Int, length: Int, pace: F64 = 1.0) -> Boot {
-  boot_of(List.filled_by(runs, at => @run(at, length, pace)))
+// Returns a machine on which each of a boot's first runs has a course of its own.
+fn on_courses(courses: [Course], pace: F64 = 1.0) -> Machine {
+  Machine { courses: courses.map(course => course.map(time => pace * F64(time))) }
 }
 
 // The first two boots differ so much that the patch is open. They do so on both sides alike, so
 // nothing but the plan can move the ratio.
 test "following the gate's plan leaves a patch's ratio as it was, wherever in a boot it acts" (
-  grids: [Grid; 2],
+  courses: [Several<Course, 4>; 2],
   runs: UpTo<6>,
   length: UpTo<12>,
 ) {
@@ -489,18 +448,18 @@ test "following the gate's plan leaves a patch's ratio as it was, wherever in a 
   (policy, extra) = each((Policy.fixed(0), 0), (Policy.fixed(1), 1), (Policy.detect, 4))
   chosen = Settings { ..usual_settings(policy), gate: 2 }
   unit = each(Unit.boot, :build(1))
-  var sides = grids.map(grid => {
-    var builds: List<Build> = [Build { boots: [grid.boot(runs, length + extra, 0.25)] }]
-    add_units(edit builds, unit, 1, grid.boot(runs, length + extra, 4.0))
+  lengths = List.filled(runs, length + extra)
+  var sides = courses.map(of_side => {
+    var builds: List<Build> = [Build { boots: [on_courses(of_side, 0.25).boot(lengths)] }]
+    add_units(edit builds, unit, 1, on_courses(of_side, 4.0).boot(lengths))
     Side { builds }
   })
 
   first = benchmark.assess(sides[0], sides[1], chosen)
   costs = Costs { ..usual_costs, boot: 4h }
   round = plan_after(first, chosen, 48h, costs) else panic("expected a plan")
-  work = round.design.work[0]
-  for i, grid in grids {
-    planned = grid.boot(work.runs, work.warmup + work.steady)
+  for i, of_side in courses {
+    planned = on_courses(of_side).boot(planned_runs(round.design.work[0]))
     add_units(edit sides[i].builds, round.design.unit, round.units, planned)
   }
 
@@ -514,16 +473,18 @@ fn model_median(numbers: [Int]) -> Int {
 }
 
 test "a plan has at least the usual shape, and just that with the gate or where the sides differ" (
-  drawn: Survey,
-  after: Survey,
+  courses: [Course; 2],
+  drawn: [Layout<12>; 2],
 ) {
   // A drawn side seldom has a warm-up that doesn't fit.
-  before = each(drawn, Survey { times: [9, 1], lengths: [[[6, 2, 2]]] })
+  befores: List<(Course, Layout<12>)> = [(courses[0], drawn[0]), ([9, 1], [[[6, 2, 2]]])]
+  (old_course, old_layout) = each(befores)
+  machines = [as_far_as_timed(old_course, old_layout), as_far_as_timed(courses[1], drawn[1])]
   policy = each(Policy.detect, :fixed(0), :fixed(1))
   is_gated = each(false, true)
   chosen = Settings { ..strict(), warmup: policy, gate: if is_gated { 1 } else { none } }
-  layouts = [before.lengths, each(before.lengths, after.lengths)]
-  sides = [before.machine().side(layouts[0]), after.machine().side(layouts[1])]
+  layouts = [lengths_of(old_layout), lengths_of(each(old_layout, drawn[1]))]
+  sides = List.filled_by(2, i => machines[i].side(layouts[i]))
   assessment = benchmark.assess(sides[0], sides[1], chosen) catch _ { return }
 
   // A costly run makes long ones tempting, and a costly boot makes many of them so.
@@ -531,7 +492,7 @@ test "a plan has at least the usual shape, and just that with the gate or where 
   round = plan_after(assessment, chosen, 100h, costs) else return
   Work { runs, warmup, steady, .. } = round.design.work[0]
   boots = layouts.flat_map(builds => builds.flat_map(build => build))
-  lengths = boots.flat_map(boot => boot.map(length => Int(length)))
+  lengths = boots.flat_map(boot => boot)
   (usual_runs, usual_length) = (model_median(boots.map(boot => boot.size)), model_median(lengths))
   expect runs >= usual_runs and warmup + steady >= usual_length
 
@@ -548,65 +509,50 @@ test "a plan has at least the usual shape, and just that with the gate or where 
   }
 }
 
-// Plans from these sides, and follows the plan on machines whose boots are made by `boot_on`. It's
-// given the side's number and the planned shape.
-fn expect_to_fit(sides: [Side], chosen: Settings, boot_on: fn(Int, BootShape) -> Boot) {
+// Plans from these sides, and follows the plan on their machines.
+fn expect_to_fit(sides: [Side], machines: [Machine], chosen: Settings) {
   assessment = benchmark.assess(sides[0], sides[1], chosen) catch _ { return }
   priced = outlook.of("f", assessment, :boot, chosen) else panic("the timings are short")
   free = Costs { build: 0s, boot: 0s, run: 0s }
   for more in 0..if priced.may_grow { 8 } else { 1 } {
     work = Work { ..priced.least, runs: priced.least.runs + more }
     round = plan.fit(Design { unit: :boot, work: [work] }, free, 8760h) else panic("a boot fits")
-    shape = BootShape { runs: work.runs, length: work.warmup + work.steady }
-    boots = Side { builds: [Build { boots: [boot_on(0, shape), boot_on(1, shape)] }] }
+    boots = side_of(machines.map(machine => machine.boot(planned_runs(work))))
     expect F64(round.units) * boots.seconds() <= round.cost.float_seconds()
   }
 }
 
-// Returns a boot with runs of these lengths. They all take the machine's course, each at its own
-// pace, and none is slower than the one before it.
-fn Machine.warming_boot(self, paces: Several<Time, 4>, lengths: [Int]) -> Boot {
-  factors = Machine { course: paces.sorted().reversed().map(pace => F64(pace)) }.run(lengths.size)
-  boot_of(
-    List.filled_by(lengths.size, at => @run(lengths[at]).map(seconds => seconds * factors[at]))
-  )
-}
-
+// A side's runs all take one course, each at its own pace, and none is slower than the one before.
 test "however slow a boot's first runs are, a plan costs no more than it says" (
-  surveys: [Survey; 2],
+  courses: [Course; 2],
+  drawn: [Layout<12>; 2],
   paces: [Several<Time, 4>; 2],
   length: UpTo<12>,
 ) {
   chosen = Settings { ..strict(), warmup: each(Policy.detect, :fixed(0), :fixed(1)) }
-  layouts = [surveys[0].lengths, surveys[each(0, 1)].lengths]
-  machines = surveys.map(survey => {
-    Machine { course: survey.times.first_items(length).map(seconds => F64(seconds)) }
+  layouts = [drawn[0], drawn[each(0, 1)]].map(layout => {
+    layout.map(boots => boots.map(runs => runs.map(_ => Int(length))))
   })
 
-  sides = List.filled_by(2, i => Side {
-    builds: layouts[i].map(boots => Build {
-      boots: boots.map(runs => machines[i].warming_boot(paces[i], runs.map(_ => Int(length)))),
-    }),
+  machines = List.filled_by(2, i => {
+    on_course(in_seconds(courses[i].first_items(length))).with_run_paces(descending(paces[i]))
   })
 
-  expect_to_fit(sides, chosen, (i, shape) => {
-    machines[i].warming_boot(paces[i], List.filled(shape.runs, Int(shape.length)))
-  })
+  expect_to_fit(List.filled_by(2, i => machines[i].side(layouts[i])), machines, chosen)
 }
 
 // One boot of each side has six runs, and detection gets runs that can show their warm-up. So every
 // planned iteration has been measured.
 test "a gated plan costs no more than it says, whatever course a boot takes" (
-  grids: [Grid; 2],
+  courses: [Several<Course, 4>; 2],
   run_counts: [Several<UpTo<6>, 4>; 2],
   length: UpTo<12>,
 ) {
   (policy, extra) = each((Policy.fixed(0), 0), (Policy.fixed(1), 1), (Policy.detect, 4))
+  machines = courses.map(of_side => on_courses(of_side))
   sides = List.filled_by(2, i => {
-    boots = (run_counts[i] + [6]).map(runs => grids[i].boot(runs, length + extra))
-    Side { builds: [Build { boots }] }
+    machines[i].side([(run_counts[i] + [6]).map(runs => List.filled(runs, length + extra))])
   })
 
-  gated = Settings { ..strict(), warmup: policy, gate: 1 }
-  expect_to_fit(sides, gated, (i, shape) => grids[i].boot(shape.runs, shape.length))
+  expect_to_fit(sides, machines, Settings { ..strict(), warmup: policy, gate: 1 })
 }
