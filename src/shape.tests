@@ -24,6 +24,14 @@ test "sides whose warm-ups differ keep the timed length" {
   expect not may_grow(assessment, :boot, usual_settings())
 }
 
+// The runs open slowly, but slow down again, so longer ones would have another mean.
+test "short runs aren't lengthened if that would move the ratio by itself" {
+  (after_boots, length) = each((3, 6), (2, 3))
+  sides = [3, after_boots].map(boots => side_of_boots(List.filled(boots, [3.0, 1.0, 2.0])))
+  found = least(benchmark.assess(sides[0], sides[1], usual_settings()), :boot, :detect)
+  expect found == LeastShape { runs: 1, warmup: 0, steady: length }
+}
+
 test "the shortest run that's planned for a warm-up lets it be found" {
   slow = each(0..12)
   run = List.filled_by(length_with_room(slow, :detect), at => if at < slow { 9.0 } else { 1.0 })
