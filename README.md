@@ -256,8 +256,8 @@ that the next section lists. They cover the calls that don't panic. **No error r
 - Every benchmark of either file is listed once. It's judged from its own timings, with your settings.
 - A side keeps just the boots that weren't skipped. Trimming takes only an unbroken opening stretch of a
   run, by the rules above, and is refused exactly when it would leave nothing.
-- A side with one boot gets no interval and no verdict. Any other interval holds the speed ratio, the
-  resampled interval and Student's. For sides that were found uneven, it holds the second interval too.
+- A benchmark with one boot on a side gets no interval and no verdict. Every interval holds the speed
+  ratio, the resampled interval and Student's. For sides that were found uneven, it holds the second too.
 - Equivalent means exactly that the whole interval is within the tolerance. Faster has a ratio above 1,
   and slower has one below 1.
 - The gate passes a patch exactly when every benchmark is cleared, and fails it exactly when one is
@@ -270,17 +270,17 @@ that the next section lists. They cover the calls that don't panic. **No error r
 ## What's only tested
 - **The measurements** are tested by worked examples, plain models and simulated noise. They are the
   ratio, the resampled interval and Student's, each benchmark's share of the confidence, what counts as
-  slow, the usual warm-up, whether sides are uneven, the usual shape, whether short runs hide a warm-up,
+  slow, the usual warm-up, whether sides are uneven, the usual shape, the room that a warm-up needs,
   a plan's estimated times, and the variation, gains and advice. That no ratio is negative or not a
   number is checked on every call.
 - **The error rates** are counted in simulated experiments with normal noise. Those include uneven sides,
   and following the gate's plans for patches that slow every iteration alike.
-- **That a plan is a good one** is tested against a search of all small plans, and by following plans on
-  simulated machines. There they have to keep to the budget, narrow the interval on average, and not move
-  the ratio by themselves.
+- **That there's a plan when one would help, and that it's a good one,** is tested against a search of
+  small plans, and by following plans on simulated machines. They have to keep to the budget, and not
+  move the ratio by themselves. That they narrow the interval is tried only on steady runs of four.
 - **Input and output** are tested by running the command. That covers reading the files and the options,
   putting runs in order, finding the boots to skip and that their times change nothing, the exit code for
-  bad input, and the report's wording and layout.
+  bad input, and putting the verdicts and numbers into the report.
 
 ## Working on it
 `stet prove --thorough` and `stet test --thorough --scripts` check everything. Each module in src/ begins
