@@ -132,7 +132,7 @@ fn to_side(builds: Builds, skipped: Set<BootName>) -> Side? {
     }
   }
 
-  kept = in_order(builds, builds.keys().sorted(), (build, boots) => to_build(build, boots, skipped))
+  kept = by_label(builds, (build, boots) => to_build(build, boots, skipped))
   if kept.is_empty() { none } else { Side { builds: kept } }
 }
 
@@ -140,7 +140,7 @@ fn to_build(build: Str, boots: Boots, skipped: Set<BootName>) -> Build? {
   claim if succeeds { (result is not none) == keeps_a_boot(build, boots, skipped) }
   claim if succeeds and result is some(found) { has_kept_boots(found, build, boots, skipped) }
 
-  kept = in_order(boots, boots.keys().sorted(), (boot, runs) => {
+  kept = by_label(boots, (boot, runs) => {
     checked = to_boot(runs)  // This refuses a repeated row, even in a boot that's skipped.
     if skipped.has(BootName { build, boot }) { none } else { checked }
   })
@@ -161,11 +161,11 @@ fn to_build(build: Str, boots: Boots, skipped: Set<BootName>) -> Build? {
   if kept.is_empty() { none } else { Build { boots: kept } }
 }
 
-// Unlike builds and boots, runs have to be in the order that they ran. So a label with fewer bytes
-// comes first, which puts run 9 before run 10.
+// This doesn't use `by_label`, since no run is left out, and runs have to be in the order that they
+// ran. So a label with fewer bytes comes first, which puts run 9 before run 10.
 fn to_boot(runs: Runs) -> Boot {
   labels = runs.keys().sorted_by(label => (label.size, label[..]))
-  Boot { runs: in_order(runs, labels, (_, timings) => some(to_run(timings))) }
+  Boot { runs: labels.map(label => to_run(unit_at(runs, label))) }
 }
 
 fn to_run(timings: [Timing]) -> Run {
@@ -189,12 +189,12 @@ fn to_run(timings: [Timing]) -> Run {
   Run { iterations: ordered.map(timing => timing.seconds) }
 }
 
-// Converts the units in the order of `labels`, and leaves out those that convert to none. The map's
-// own order is that of the rows, which mustn't have any effect on what is resampled.
-fn in_order<T, U: Owned, E>(
-  units: Map<Text, T>,
-  labels: [Text],
-  convert: fn(Str, T) -> U? fails E,
-) -> List<U> {
-  labels.filter_map(label => convert(label, units.get(label) else panic("that's one of its keys")))
+// Converts builds or boots in the byte order of their labels, so that the order of the rows has no
+// effect on what is resampled. Leaves out those that convert to none.
+fn by_label<T, U: Owned, E>(units: Map<Text, T>, convert: fn(Str, T) -> U? fails E) -> List<U> {
+  units.keys().sorted().filter_map(label => convert(label, unit_at(units, label)))
+}
+
+fn unit_at<T>(units: Map<Text, T>, label: Str) -> read T {
+  units.get(label) else panic("that's one of its keys")
 }
