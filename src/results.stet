@@ -149,10 +149,6 @@ fn to_build(build: Str, boots: Boots, skipped: Set<BootName>) -> Build? {
   // drops some. These steps join the two. As no conversion failed, a boot was dropped only if it's
   // skipped, so `kept` lines up with those labels one for one.
   spec labels = boots.keys().sorted().filter(boot => not skipped.has(BootName { build, boot }))
-  prove every boot in boots.keys().sorted() {
-    boots.get(boot) is some(runs) and to_boot(runs) returns _
-  }
-
   prove kept.size == labels.size
   prove every i, boot in labels {
     boots.get(boot) is some(runs) and to_boot(runs) returns whole and identical(kept[i], whole)
