@@ -1,4 +1,3 @@
-import arrays
 import random { Rng }
 import ./drawn { Course, Layout, Several, UpTo, in_seconds }
 import ./fixtures { Noise, Shape, side_of_boots, simulated, usual_settings }
@@ -181,7 +180,7 @@ test "a useless patch is never a change, whatever the course and the lengths of 
 // Counts how many tries call a useless patch a change. Each side has its own machine and layout.
 fn false_alarms_in(
   tries: Int,
-  machines: [NoisyMachine; 2],
+  machines: [NoisyMachine],
   layouts: [List<List<Int>>; 2],
   chosen: Settings,
   edit rng: Rng,
@@ -233,7 +232,7 @@ test "sides whose warm-ups differ get no interval of either kind from one boot" 
 test "a warm-up that only one side loses brings no more false alarms than the confidence allows" {
   set_time_limit(120s)
   jitters = each([0.01, 0.04], [0.04, 0.01])
-  machines = arrays.map(jitters, jitter => opening_with(4, 1.1).with_noise(0.002, jitter))
+  machines = jitters.map(jitter => opening_with(4, 1.1).with_noise(0.002, jitter))
   layout = alike(20, 1, 10)
   chosen = Settings { ..usual_settings(), tolerance: 0 }
   var rng = random.new(7)
