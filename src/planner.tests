@@ -476,8 +476,12 @@ test "a plan has at least the usual shape, and just that with the gate or where 
   courses: [Course; 2],
   drawn: [Layout<12>; 2],
 ) {
-  // A drawn side seldom has a warm-up that doesn't fit.
-  befores: List<(Course, Layout<12>)> = [(courses[0], drawn[0]), ([9, 1], [[[6, 2, 2]]])]
+  // A drawn side seldom has a warm-up that doesn't fit, or one that its short runs hide.
+  befores: List<(Course, Layout<12>)> = [
+    (courses[0], drawn[0]),
+    ([9, 1], [[[6, 2, 2]]]),
+    ([9, 1], [[[3, 3, 3]]]),
+  ]
   (old_course, old_layout) = each(befores)
   machines = [as_far_as_timed(old_course, old_layout), as_far_as_timed(courses[1], drawn[1])]
   policy = each(Policy.detect, :fixed(0), :fixed(1))
